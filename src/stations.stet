@@ -1,0 +1,43 @@
+// The coordinator's list of polling stations.
+import calls
+import unicode
+import server/backend { Staff, Tx }
+import ./labels
+import ./state { State }
+import ./station { Address, Code, Label, Name, Station }
+
+pub data Details { code: Code, name: Name, district: Label, kind: Label, address: Address = "" }
+
+pub fn Details.new(saved: Station) -> Details {
+  Station { code, name, district, kind, address } = saved
+  Details { code, name, district, kind, address }
+}
+
+pub data ListedStation { key id: Text, details: Details }
+
+export query list(_: Staff, db: State) -> List<ListedStation> {
+  db.stations.all().map(row => ListedStation { id: row.key(), details: Details(row.value()) })
+}
+
+export mutation add(_: Staff, edit db: State, edit tx: Tx, details: Details) -> Text {
+  id = tx.new_id()
+  save(edit db, id, details)
+  id
+}
+
+pub fn save(edit db: State, id: Str, details: Details) {
+  if db.stations.find(it => it.code, unicode.name_key(details.code)) is some((other_id, other))
+      and other_id != id {
+    fail calls.invalid("{other.name} already has the code {other.code}.", field: "code")
+  }
+
+  tidied = Station {
+    code: unicode.trim(details.code),
+    name: unicode.trim(details.name),
+    district: labels.district(db, details.district),
+    kind: labels.kind(db, details.kind),
+    address: unicode.trim(details.address),
+  }
+
+  db.stations.put(id, tidied)
+}
