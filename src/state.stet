@@ -1,5 +1,6 @@
 // What the server saves, and the rules that every change has to follow. access.stet says who may
 // see what.
+import calls
 import server/members
 import server/saved_state
 import server/store
@@ -16,6 +17,10 @@ pub type State {
 }
 
 pub State is store.Tables
+
+pub fn State.station(self, id: Str) -> Station {
+  @stations.get(id) else fail calls.not_found("That station is no longer on the list.")
+}
 
 pub const database = saved_state.Database<State>.new()
 

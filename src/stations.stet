@@ -1,12 +1,17 @@
 // The coordinator's list of polling stations.
-import calls
+import calls { Edit, Seen }
+import fields
 import unicode
 import server/backend { Staff, Tx }
 import ./labels
 import ./state { State }
-import ./station { Address, Code, Label, Name, Station }
+import ./station { Address, Code, Name, Station }
+
+pub type Label = station.Label
 
 pub data Details { code: Code, name: Name, district: Label, kind: Label, address: Address = "" }
+
+pub Details is fields.Fields
 
 pub fn Details.new(saved: Station) -> Details {
   Station { code, name, district, kind, address } = saved
@@ -14,6 +19,8 @@ pub fn Details.new(saved: Station) -> Details {
 }
 
 pub data ListedStation { key id: Text, details: Details }
+
+pub ListedStation is fields.Fields
 
 export query list(_: Staff, db: State) -> List<ListedStation> {
   db.stations.all().map(row => ListedStation { id: row.key(), details: Details(row.value()) })
@@ -23,6 +30,16 @@ export mutation add(_: Staff, edit db: State, edit tx: Tx, details: Details) -> 
   id = tx.new_id()
   save(edit db, id, details)
   id
+}
+
+export mutation update(_: Staff, edit db: State, id: Text, change: Edit<Details>) -> Details {
+  save(edit db, id, change.over(Details(db.station(id))))
+  Details(db.station(id))
+}
+
+export mutation remove(_: Staff, edit db: State, id: Text, seen: Seen<Details>) {
+  seen.check_unchanged(Details(db.station(id)))
+  db.stations.remove(id)
 }
 
 pub fn save(edit db: State, id: Str, details: Details) {

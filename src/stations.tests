@@ -1,4 +1,4 @@
-import test_tabs { css }
+import test_tabs { BrowserTab, css, role }
 import server/scenarios { TestClient }
 import ./account { joined, signed_in }
 import ./main { play }
@@ -37,10 +37,54 @@ test "only a coordinator can list stations" {
   })
 }
 
-test "the screen lists the stations" with test_tabs {
+test "a station isn't edited or removed from a screen that's out of date" {
   play(() => {
     boss = signed_in("admin")
-    _ = add_station(boss, "Mill", "North", "Rural")
-    expect boss.open_tab("/stations").texts(css("main li")) == ["Mill: North, Rural"]
+    mill = add_station(boss, "Mill", "North", "Rural")
+    seen = Details { code: "Mill", name: "Mill", district: "North", kind: "Rural" }
+    _ = boss.send(Server.stations.update(mill, Edit.of(seen, Details { ..seen, kind: "Remote" })))
+    renaming = Server.stations.update(mill, Edit.of(seen, Details { ..seen, name: "Old Mill" }))
+    expect boss.send(renaming) fails e and e.code == "changed_elsewhere"
+    expect boss.send(Server.stations.remove(mill, Seen.of(seen))) fails e
+      and e.code == "changed_elsewhere"
+  })
+}
+
+// ## Through the page
+
+// Returns the text of one column of the table, counting from 1.
+pub fn column(tab: BrowserTab, number: Int) -> List<Text> {
+  tab.texts(css("tbody tr > :nth-child({number})"))
+}
+
+test "the coordinator adds several stations, edits one and removes another" with test_tabs {
+  play(() => {
+    tab = signed_in("admin").open_tab("/stations")
+    expect tab.is_visible("No stations have been listed yet.")
+    tab.click("Add stations")
+    tab.type(role(:field, "District"), "North")
+    tab.type(role(:field, "Kind"), "Rural")
+    for (code, name) in [("N-1", "Mill"), ("N-2", "Farm")] {
+      tab.type(role(:field, "Code"), code)
+      tab.type("Name", name)
+      tab.click("Add")
+    }
+
+    tab.click("Done")
+    expect column(tab, 1) == ["Mill", "Farm"] and column(tab, 3) == ["North", "North"]
+
+    tab.click("Edit Farm")
+    tab.type(role(:field, "Code"), "n-1")
+    tab.click("Save")
+    expect tab.is_visible("Mill already has the code N-1.")
+    tab.type(role(:field, "Code"), "N-3")
+    tab.type(role(:field, "Kind"), "Remote")
+    tab.click("Save")
+    expect column(tab, 2) == ["N-1", "N-3"] and column(tab, 4) == ["Rural", "Remote"]
+
+    tab.click("Edit Mill")
+    tab.click("Remove station")
+    tab.click("Remove")
+    expect column(tab, 1) == ["Farm"]
   })
 }

@@ -1,15 +1,78 @@
 // The coordinator's list of polling stations.
-import ../../src/stations
+import icons { Icon }
+import extra/data_table { DataTable, Query }
+import ../../src/stations { ListedStation }
 import ./layout { Shell }
+import ./station_forms { NewStationDialog, StationEditor }
 
-view StationsScreen() at "/stations" in Shell {
+type OpenDialog = adding | editing(id: Text)
+
+view StationsScreen(
+  edit search: Text = "",
+  edit filter: Text = "",
+  edit sort: Text = "",
+  edit page: Int = 1,
+  edit page_size: Int = 25,
+) at "/stations" in Shell {
   live listed = await Server.stations.list()
+  var open: OpenDialog? = none
+
+  live columns = [
+    data_table.column("details.name", "Station", also_shows: ["details.address"]),
+    data_table.column("details.code", "Code"),
+    data_table.column("details.district", "District", filter: true),
+    data_table.column("details.kind", "Kind", filter: true),
+    data_table.actions_column("Edit"),
+  ]
+  live query = Query {
+    search: @search,
+    filter: @filter,
+    sort: @sort,
+    page: @page,
+    page_size: @page_size,
+  }
+
+  live table = data_table.table(
+    @listed,
+    station => station.id,
+    @columns,
+    @query,
+    on.query: (@search, @filter, @sort, @page, @page_size) = value.parts(),
+  )
 
   <title>"Stations"</title>
-  <h1>"Stations"</h1>
-  <ul class="list">
-    for station in @listed {
-      <li>"{station.details.name}: {station.details.district}, {station.details.kind}"</li>
+  <header>
+    <hgroup>
+      <h1>"Stations"</h1>
+      <p>"List every polling station in the region, since the shares are measured against them."</p>
+    </hgroup>
+    <button class="primary" on.click={@open = :adding}>
+      <Icon name={icons.plus}/>"Add stations"
+    </button>
+  </header>
+  <DataTable table={@table} label="Stations" empty="No stations have been listed yet.">
+    view cell(station, field) {
+      match field {
+        "details.name" => <div class="two-lines">
+          {station.details.name}<small>{station.details.address}</small>
+        </div>
+        "actions" => <EditButton station={station} on.click={@open = :editing(station.id)}/>
+        else => "{@table.cell_text(station, field)}"
+      }
     }
-  </ul>
+  </DataTable>
+
+  match @open {
+    some(:adding) => <NewStationDialog listed={@listed} on.close={@open = none}/>
+    some(:editing(id)) => if @listed.first_where(it => it.id == id) is some(station) {
+      <StationEditor station={station} listed={@listed} on.close={@open = none}/>
+    }
+    none => {}
+  }
+}
+
+view EditButton(station: ListedStation, ...button) {
+  <button class="ghost icon small" aria-label="Edit {station.details.name}" ...>
+    <Icon name={icons.pencil}/>
+  </button>
 }
