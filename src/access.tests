@@ -38,7 +38,7 @@ fn set_up_users(name: Str) -> Customer {
   Customer {
     people: [user],
     staff: [copy boss],
-    staff_only: ["/_calls/people/*", "/_calls/stations/*"],
+    staff_only: ["/_calls/people/*", "/_calls/stations/*", "/_calls/teams/*"],
     refused: [(signed_out, "/_calls/account/me")],
     leavers: [(leaver, boss.new_call(Server.people.set_disabled(leaver_id, true)))],
   }

@@ -10,10 +10,14 @@ pub type UserName = state.UserName
 
 pub fn name_of(db: State, user_id: Str) -> Text { db.names.get(user_id) else "" }
 
-pub data Me { name: Text, is_coordinator: Bool }
+pub data Me { name: Text, is_coordinator: Bool, team_id: Text? }
 
 export query me(user: User, db: State) -> Me {
-  Me { name: name_of(db, user.id), is_coordinator: roles.is_coordinator(user.role) }
+  Me {
+    name: name_of(db, user.id),
+    is_coordinator: roles.is_coordinator(user.role),
+    team_id: db.memberships.get(user.id),
+  }
 }
 
 // The page calls this twice: the first call mails a code, and the second brings it. Without that, a

@@ -1,15 +1,17 @@
-import test_tabs { open_tab }
+import test_tabs
 import server/scenarios { TestClient, anonymous, checkpoint }
-import ./account { mailed_code, signed_in }
+import ./account { joined, mailed_code, signed_in }
 import ./main { play }
 import ./people
 import ./reset
 import ./roles { Role }
+import ./stations { add_station, column }
+import ./teams { add_team }
 
 // Returns someone whom the coordinator has invited, and their account's id.
-pub fn invited(name: Str, role: Role = :observer) -> (TestClient, Text) {
+pub fn invited(name: Str, role: Role = :observer, team_id: Text? = none) -> (TestClient, Text) {
   (admin, since) = (signed_in("admin"), checkpoint())
-  admin.send(Server.people.invite(name, "{name}@example.com", role))
+  admin.send(Server.people.invite(name, "{name}@example.com", role, team_id))
   anonymous().send(Server.reset.set_password(mailed_code(name, since), "a-password"))
   (signed_in(name), id_of(admin, name))
 }
@@ -21,8 +23,8 @@ fn id_of(boss: TestClient, name: Str) -> Text {
 
 test "a coordinator invites another, demotes them, and disables them" with scenarios, test_tabs {
   play(() => {
-    (office, since) = (signed_in("admin").open_tab("/account"), checkpoint())
-    office.click("People")
+    (office, since) = (signed_in("admin").open_tab("/people"), checkpoint())
+    office.click("Invite someone")
     office.type("Their name", "ann")
     office.type("Their email", "ann@example.com")
     office.type("Their role", "coordinator")
@@ -31,9 +33,11 @@ test "a coordinator invites another, demotes them, and disables them" with scena
 
     ann = signed_in("ann")
     expect ann.send(Server.people.list()).size == 2
-    office.click("Make ann@example.com observer")
+    office.click("More for ann@example.com")
+    office.click("Make observer")
     expect ann.send(Server.people.list()) fails e and e.kind is :forbidden
-    office.click("Disable ann@example.com")
+    office.click("More for ann@example.com")
+    office.click("Disable account")
     expect ann.send(Server.people.list()) fails e and e.kind is :signed_out
   })
 }
@@ -54,5 +58,23 @@ test "a coordinator can disable another, even the first, but not themselves" wit
     ann.send(Server.people.set_disabled(id_of(ann, "admin"), true))
     expect first.send(Server.people.list()) fails e and e.kind is :signed_out
     expect ann.send(Server.people.set_disabled(ann_id, true)) fails e and e.kind is :forbidden
+  })
+}
+
+test "someone who joins waits for a team, and leaves it if they're disabled"
+    with scenarios, test_tabs {
+  play(() => {
+    (boss, ann) = (signed_in("admin"), joined("ann"))
+    _ = add_station(boss, "Mill", "North", "Rural")
+    alpha = add_team(boss, "Alpha", "North")
+    office = boss.open_tab("/people")
+    expect office.is_visible("Waiting for a team")
+    office.click("Team of ann@example.com")
+    office.click("Alpha (North)")
+    expect column(office, 3) == ["Alpha", "No team"] and not office.is_visible("Waiting for a team")
+    expect ann.send(Server.account.me()).team_id == alpha
+
+    boss.send(Server.people.set_disabled(id_of(boss, "ann"), true))
+    expect boss.send(Server.teams.list())[0].members.is_empty()
   })
 }

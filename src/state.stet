@@ -6,6 +6,7 @@ import server/saved_state
 import server/store
 import ./roles { Role }
 import ./station { Station, StationIndexes }
+import ./team { MembershipIndexes, Team, TeamIndexes }
 
 pub type UserName = Text
   where not it.is_blank() and it.char_count() <= 100, "Enter a name of up to 100 characters."
@@ -14,12 +15,22 @@ pub type State {
   // By user id. Show these to others, and not email addresses.
   pub names: store.Table<Text, UserName> = store.Table(),
   pub stations: store.Table<Text, Station, store.InMemory, StationIndexes> = store.Table(),
+  pub teams: store.Table<Text, Team, store.InMemory, TeamIndexes> = store.Table(),
+  pub memberships: store.Table<Text, Text, store.InMemory, MembershipIndexes> = store.Table(),
 }
 
 pub State is store.Tables
 
 pub fn State.station(self, id: Str) -> Station {
   @stations.get(id) else fail calls.not_found("That station is no longer on the list.")
+}
+
+pub fn State.team(self, id: Str) -> Team {
+  @teams.get(id) else fail calls.not_found("That team has been removed.")
+}
+
+pub fn State.member_ids(self, team_id: Str) -> List<Text> {
+  @memberships.all_with_key(it => it.team, team_id).keys()
 }
 
 pub const database = saved_state.Database<State>.new()
@@ -42,13 +53,15 @@ pub State is saved_state.Stored {
   // This runs after every change, whichever mutation or sign-up made it. If a rule is broken,
   // nothing is saved. Each `proved require` has the prover show that no mutation breaks its rule.
   fn rules(before: State, after: State, edit tx: saved_state.Tx) {
-    State { names, stations } = after
+    State { names, stations, teams, memberships } = after
     is_coordinator = roles.is_coordinator(tx.role)
 
     only_own_name = names.all_changes(before.names, (user_id, _, _) => user_id == tx.user_id)
     tx.guard_rule("only a coordinator can set someone else's name", is_coordinator or only_own_name)
 
     is_plan_unchanged = stations.all_changes(before.stations, (_, _, _) => false)
+      and teams.all_changes(before.teams, (_, _, _) => false)
+      and memberships.all_changes(before.memberships, (_, _, _) => false)
     kept_plan =
       tx.keeps_rule("only a coordinator can change the plan", is_coordinator or is_plan_unchanged)
     proved require kept_plan

@@ -12,6 +12,11 @@ const school = Station {
 fn sample_state() -> State {
   var sample = State {}
   sample.stations.insert("school", school)
+  for (user_id, team_id) in [("ann", "alpha"), ("bo", "bravo")] {
+    sample.teams.insert(team_id, Team { name: team_id, district: "North", phone: "" })
+    sample.memberships.insert(user_id, team_id)
+  }
+
   sample
 }
 
@@ -37,4 +42,8 @@ test "only a coordinator can change the plan" {
   expect broken_rule("boss", db => db.stations.put("school", remote)) is none
   expect broken_rule("ann", db => db.stations.put("school", remote)) == rule
   expect broken_rule("ann", db => db.stations.remove("school")) == rule
+  expect broken_rule("ann", db => db.memberships.put("ann", "bravo")) == rule
+  expect broken_rule("ann", db => {
+    _ = db.teams.update("alpha", team => { team.district = "South" })
+  }) == rule
 }

@@ -51,8 +51,8 @@ pub fn save(edit db: State, id: Str, details: Details) {
   tidied = Station {
     code: unicode.trim(details.code),
     name: unicode.trim(details.name),
-    district: labels.district(db, details.district),
-    kind: labels.kind(db, details.kind),
+    district: labels.known_district(db, details.district) else Text(unicode.trim(details.district)),
+    kind: labels.known_kind(db, details.kind) else Text(unicode.trim(details.kind)),
     address: unicode.trim(details.address),
   }
 

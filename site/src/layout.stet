@@ -43,18 +43,19 @@ pub view Shell(children: view()) in Layout {
 }
 
 view CoordinatorNav() {
-  live section = router.segments().first() else ""
-
   <nav>
-    <a href="/stations" aria-current={if @section == "stations" { "page" }}>
-      <Icon name={icons.map_pin}/>
-      "Stations"
-    </a>
-    <a href="/people" aria-current={if @section == "people" { "page" }}>
-      <Icon name={icons.users}/>
-      "People"
-    </a>
+    <NavLink section="teams" icon={icons.radio}>"Teams"</NavLink>
+    <NavLink section="stations" icon={icons.map_pin}>"Stations"</NavLink>
+    <NavLink section="people" icon={icons.users}>"People"</NavLink>
   </nav>
+}
+
+view NavLink(section: Str, icon: icons.Drawing, children: view()) {
+  live is_current = (router.segments().first() else "") == section
+
+  <a href="/{section}" aria-current={if @is_current { "page" }}>
+    <Icon name={icon}/>children()
+  </a>
 }
 
 // An input and its label. If what's typed is refused, Stet puts the reason after the label, inside

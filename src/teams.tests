@@ -1,0 +1,52 @@
+import test_tabs { css, role }
+import server/scenarios { TestClient }
+import ./account { signed_in }
+import ./main { play }
+import ./people { invited }
+import ./stations { add_station, column }
+
+with scenarios
+
+pub fn add_team(boss: TestClient, name: Str, district: Str) -> Text {
+  boss.send(Server.teams.add(Details { name, district }))
+}
+
+test "a team needs a name of its own, and a district that has been listed" {
+  play(() => {
+    boss = signed_in("admin")
+    _ = add_station(boss, "Mill", "North", "Rural")
+    _ = add_team(boss, "Alpha", "north")
+    expect boss.send(Server.teams.list())[0].details.district == "North"
+    expect add_team(boss, "ALPHA", "North") fails e
+      and e.message == "There's already a team called Alpha."
+    expect add_team(boss, "Bravo", "South") fails e
+      and e.message == "No station is listed in that district."
+  })
+}
+
+test "removing a team leaves its members without one" {
+  play(() => {
+    boss = signed_in("admin")
+    _ = add_station(boss, "Mill", "North", "Rural")
+    alpha = add_team(boss, "Alpha", "North")
+    (ann, ann_id) = invited("ann", team_id: alpha)
+    expect ann.send(Server.account.me()).team_id == alpha
+    boss.send(Server.teams.remove(alpha, Seen.of(Details { name: "Alpha", district: "North" })))
+    expect ann.send(Server.account.me()).team_id is none
+    expect boss.send(Server.people.set_team(ann_id, alpha)) fails e
+      and e.message == "That team has been removed."
+  })
+}
+
+test "the coordinator forms a team" with test_tabs {
+  play(() => {
+    boss = signed_in("admin")
+    _ = add_station(boss, "Mill", "North", "Rural")
+    tab = boss.open_tab("/teams")
+    tab.click("New team")
+    tab.type("Name", "Alpha")
+    tab.type(css("dialog select"), "North")
+    tab.click("Add team")
+    expect tab.texts(css("main li")) == ["Alpha: North"]
+  })
+}
