@@ -2,8 +2,10 @@ import server/access_test { Customer }
 import server/scenarios { anonymous }
 import server/two_worlds
 import ./account { joined, signed_in }
+import ./cast { Observer }
 import ./main { play }
 import ./people { invited }
+import ./stations { add_station }
 
 // This fails if a user can see or change what's another's, or use what's only for
 // coordinators. It finds each export by itself.
@@ -30,13 +32,20 @@ test "only a coordinator can tell what an observer's email address is" with scen
   })
 }
 
-// This is called for each of two users, on one server.
+// This is called for each of two teams, on one server. Each has a district to itself.
 fn set_up_users(name: Str) -> Customer {
-  (user, signed_out, boss) = (joined(name), joined("old-{name}"), signed_in("admin"))
+  (signed_out, boss) = (joined("old-{name}"), signed_in("admin"))
   expect signed_out.post("/_calls/sign_out", "").status() == 204
   (leaver, leaver_id) = invited("left-{name}", :coordinator)
+  (here, next) = (
+    add_station(boss, "{name} mill", name, "Rural"),
+    add_station(boss, "{name} farm", name, "Rural"),
+  )
+  observer = Observer(boss, name, "{name} team", name)
+  observer.check_in(here)
+  observer.claim_next(next)
   Customer {
-    people: [user],
+    people: [observer.client],
     staff: [copy boss],
     staff_only: ["/_calls/people/*", "/_calls/stations/*", "/_calls/teams/*"],
     refused: [(signed_out, "/_calls/account/me")],

@@ -2,8 +2,10 @@
 // see what.
 import calls
 import server/members
+import server/private_rows
 import server/saved_state
 import server/store
+import ./position { Positions }
 import ./roles { Role }
 import ./station { Station, StationIndexes }
 import ./team { MembershipIndexes, Team, TeamIndexes }
@@ -17,6 +19,7 @@ pub type State {
   pub stations: store.Table<Text, Station, store.InMemory, StationIndexes> = store.Table(),
   pub teams: store.Table<Text, Team, store.InMemory, TeamIndexes> = store.Table(),
   pub memberships: store.Table<Text, Text, store.InMemory, MembershipIndexes> = store.Table(),
+  pub positions: Positions = store.Table(),
 }
 
 pub State is store.Tables
@@ -53,7 +56,7 @@ pub State is saved_state.Stored {
   // This runs after every change, whichever mutation or sign-up made it. If a rule is broken,
   // nothing is saved. Each `proved require` has the prover show that no mutation breaks its rule.
   fn rules(before: State, after: State, edit tx: saved_state.Tx) {
-    State { names, stations, teams, memberships } = after
+    State { names, stations, teams, memberships, positions } = after
     is_coordinator = roles.is_coordinator(tx.role)
 
     only_own_name = names.all_changes(before.names, (user_id, _, _) => user_id == tx.user_id)
@@ -65,5 +68,21 @@ pub State is saved_state.Stored {
     kept_plan =
       tx.keeps_rule("only a coordinator can change the plan", is_coordinator or is_plan_unchanged)
     proved require kept_plan
+
+    own_team = before.memberships.get(tx.user_id)
+    only_own_team = positions.all_changes(before.positions, (team_id, _, _) => own_team == team_id)
+    kept_own_team = tx.keeps_rule(
+      "only a team or a coordinator can speak for it",
+      is_coordinator or only_own_team,
+    )
+    proved require kept_own_team
+
+    is_only_claim = positions.all_new_values(
+      before.positions,
+      stored => stored.read(private_rows.read_as(stored.owner))?.next?.station_id,
+      claimed => claimed is not some(station_id) or position.claims_on(positions, station_id) <= 1,
+    )
+    kept_only_claim = tx.keeps_rule("two teams never claim the same station", is_only_claim)
+    proved require kept_only_claim
   }
 }

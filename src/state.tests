@@ -1,6 +1,9 @@
 // These tests break each rule in `State.rules` on purpose. The mutations never do, so nothing else
 // would notice if a rule were weakened or removed.
 
+import server/private_rows { Private }
+import ./position { Position, Stop }
+
 const school = Station {
   code: "N-1",
   name: "School",
@@ -9,6 +12,7 @@ const school = Station {
   address: "",
 }
 
+// Ann is on Alpha, and Bo is on Bravo, which has claimed the school.
 fn sample_state() -> State {
   var sample = State {}
   sample.stations.insert("school", school)
@@ -17,7 +21,13 @@ fn sample_state() -> State {
     sample.memberships.insert(user_id, team_id)
   }
 
+  claim_for(edit sample, "bravo", "school")
   sample
+}
+
+fn claim_for(edit db: State, team_id: Str, station_id: Str) {
+  next = Stop { station_id, since: Moment.epoch() }
+  db.positions.put(team_id, Private(team_id, Position { on_duty_since: Moment.epoch(), next }))
 }
 
 // Returns the rule that this edit of the sample would break. Only "boss" is a coordinator.
@@ -46,4 +56,16 @@ test "only a coordinator can change the plan" {
   expect broken_rule("ann", db => {
     _ = db.teams.update("alpha", team => { team.district = "South" })
   }) == rule
+}
+
+test "only a team or a coordinator can speak for it" {
+  rule = "only a team or a coordinator can speak for it"
+  expect broken_rule(each("bo", "boss"), db => claim_for(edit db, "bravo", "mill")) is none
+  expect broken_rule(each("ann", "mal"), db => claim_for(edit db, "bravo", "mill")) == rule
+  expect broken_rule("ann", db => db.positions.remove("bravo")) == rule
+}
+
+test "two teams never claim the same station" {
+  expect broken_rule(each("ann", "boss"), db => claim_for(edit db, "alpha", "school"))
+    == "two teams never claim the same station"
 }

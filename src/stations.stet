@@ -4,6 +4,7 @@ import fields
 import unicode
 import server/backend { Staff, Tx }
 import ./labels
+import ./position
 import ./state { State }
 import ./station { Address, Code, Name, Station }
 
@@ -33,13 +34,23 @@ export mutation add(_: Staff, edit db: State, edit tx: Tx, details: Details) -> 
 }
 
 export mutation update(_: Staff, edit db: State, id: Text, change: Edit<Details>) -> Details {
-  save(edit db, id, change.over(Details(db.station(id))))
+  saved = db.station(id)
+  details = change.over(Details(saved))
+  if labels.known_district(db, details.district) != saved.district { check_free(db, id) }
+  save(edit db, id, details)
   Details(db.station(id))
 }
 
 export mutation remove(_: Staff, edit db: State, id: Text, seen: Seen<Details>) {
   seen.check_unchanged(Details(db.station(id)))
+  check_free(db, id)
   db.stations.remove(id)
+}
+
+fn check_free(db: State, id: Str) {
+  if position.is_taken(db.positions, id) {
+    fail calls.invalid("A team is at that station or on its way, so it has to stay where it is.")
+  }
 }
 
 pub fn save(edit db: State, id: Str, details: Details) {

@@ -2,8 +2,11 @@
 import calls { Edit, Seen }
 import unicode
 import server/backend { Staff, Tx }
+import server/private_rows { Private }
+import ./access { TeamPass }
 import ./account
 import ./labels
+import ./position { Position }
 import ./state { State }
 import ./station { Label }
 import ./team { Phone, Team }
@@ -31,21 +34,45 @@ pub fn member_names(db: State, team_id: Str) -> List<Text> {
 // The districts that a team can be sent to.
 export query districts(_: Staff, db: State) -> List<Text> { labels.districts(db) }
 
+// A team starts on duty, so that one which is never heard from is noticed too.
 export mutation add(_: Staff, edit db: State, edit tx: Tx, details: Details) -> Text {
   id = tx.new_id()
   save(edit db, id, details)
+  db.positions.put(id, Private(id, Position { on_duty_since: tx.now }))
   id
 }
 
-export mutation update(_: Staff, edit db: State, id: Text, change: Edit<Details>) -> Details {
-  save(edit db, id, change.over(Details(db.team(id))))
+export mutation update(
+  _: Staff,
+  edit db: State,
+  edit tx: Tx,
+  id: Text,
+  change: Edit<Details>,
+) -> Details {
+  pass = access.to_write(db, tx, id)
+  save(edit db, id, change.over(Details(pass.team)))
+  if db.team(id).district != pass.team.district { leave_district(edit db, pass) }
   Details(db.team(id))
 }
 
-export mutation remove(_: Staff, edit db: State, id: Text, seen: Seen<Details>) {
-  seen.check_unchanged(Details(db.team(id)))
+export mutation remove(_: Staff, edit db: State, edit tx: Tx, id: Text, seen: Seen<Details>) {
+  pass = access.to_write(db, tx, id)
+  seen.check_unchanged(Details(pass.team))
+  leave_district(edit db, pass)
   for user_id in db.member_ids(id) { db.memberships.remove(user_id) }
+  db.positions.remove(id)
   db.teams.remove(id)
+}
+
+fn leave_district(edit db: State, pass: TeamPass) {
+  current = pass.position(db)
+  if current.at is some(stop) {
+    fail calls.invalid(
+      "The team is at {db.station(stop.station_id).name}, and has to check out first."
+    )
+  }
+
+  db.positions.put(pass.team_id, Private(pass.team_id, Position { ..current, next: none }))
 }
 
 fn save(edit db: State, id: Str, details: Details) {

@@ -1,0 +1,54 @@
+// Who may see and do what. Exports that take `Staff` are for coordinators. The rest get a team's
+// rows from here, and don't test the user themselves.
+import calls
+import server/backend { Tx, User }
+import server/private_rows { Reader }
+import ./position { Position }
+import ./roles
+import ./state { State }
+import ./team { Team }
+
+// The right to see one team's whereabouts and report for it. Only this module can make one.
+pub check TeamPass {
+  pub readonly team_id: Text,
+  pub readonly team: Team,
+  pub readonly is_member: Bool,  // If not, it's a coordinator's.
+  reader: Reader,
+}
+
+pub fn to_read(db: State, user: User, team_id: Str) -> TeamPass {
+  admit(db, user.id, user.role, team_id)
+}
+
+pub fn to_write(db: State, tx: Tx, team_id: Str) -> TeamPass {
+  admit(db, tx.user_id, tx.role, team_id)
+}
+
+// An outsider gets the same refusal whether or not the team exists.
+fn admit(db: State, user_id: Str, rank: Int, team_id: Str) -> TeamPass {
+  claim succeeds
+    == (db.teams.row(team_id) is not none
+      and (rank >= roles.Role.coordinator.rank() or db.memberships.row(user_id) == team_id))
+  claim if succeeds { result.reader.owner == team_id and result.team_id == team_id }
+
+  is_member = db.memberships.get(user_id) == team_id
+  if not (is_member or roles.is_coordinator(rank)) {
+    fail calls.forbidden("You aren't on that team, so you can't see it or report for it.")
+  }
+
+  TeamPass { team_id, team: db.team(team_id), is_member, reader: private_rows.read_as(team_id) }
+}
+
+pub fn TeamPass.position(self, db: State) -> Position {
+  stored = db.positions.get(@team_id) else panic("every team is given a position")
+  stored.read(@reader) else panic("a position belongs to its team")
+}
+
+// A station outside the team's district is refused before anything about it is looked at, so a
+// team can't probe for who is where.
+pub fn TeamPass.check_in_district(self, db: State, station_id: Str) {
+  station = db.station(station_id)
+  if station.district != @team.district {
+    fail calls.forbidden("That station isn't in {@team.district}, the team's district.")
+  }
+}

@@ -1,0 +1,61 @@
+// The small mission that most scenes start from.
+import server/scenarios { TestClient }
+import ./account { signed_in }
+import ./people { invited }
+import ./stations { add_station }
+import ./teams { add_team }
+import ./whereabouts { Whereabouts }
+import ./moves
+
+// An observer who is signed in, and their team's id.
+pub data Observer { client: TestClient, team: Text }
+
+// | District | Urban          | Rural      | Remote | Teams                     |
+// | North    | School, Hall   | Mill, Farm | Peak   | Alpha (Ann), Bravo (Bo)   |
+// | South    | Library, Depot | Barn       |        | Charlie (Cy)              |
+pub data Cast { boss: TestClient, ann: Observer, bo: Observer, cy: Observer, ids: Map<Text, Text> }
+
+pub fn Cast.new() -> Cast {
+  boss = signed_in("admin")
+  plan = [
+    ("School", "North", "Urban"),
+    ("Hall", "North", "Urban"),
+    ("Mill", "North", "Rural"),
+    ("Farm", "North", "Rural"),
+    ("Peak", "North", "Remote"),
+    ("Library", "South", "Urban"),
+    ("Depot", "South", "Urban"),
+    ("Barn", "South", "Rural"),
+  ]
+
+  var ids = Map<Text, Text>()
+  for (name, district, kind) in plan { ids[name] = add_station(boss, name, district, kind) }
+  ann = Observer(boss, "ann", "Alpha", "North")
+  bo = Observer(boss, "bo", "Bravo", "North")
+  cy = Observer(boss, "cy", "Charlie", "South")
+  Cast { boss, ann, bo, cy, ids }
+}
+
+pub fn Cast.id(self, station: Str) -> Text { @ids.get(station) else panic("no such station") }
+
+// Forms a team with one member.
+pub fn Observer.new(boss: TestClient, name: Str, team_name: Str, district: Str) -> Observer {
+  team = add_team(boss, team_name, district)
+  Observer { client: invited(name, team_id: team).0, team }
+}
+
+pub fn Observer.claim_next(self, station_id: Str) {
+  @client.send(Server.moves.claim_next(@team, station_id))
+}
+
+pub fn Observer.check_in(self, station_id: Str) {
+  @client.send(Server.moves.check_in(@team, station_id))
+}
+
+pub fn Observer.whereabouts(self) -> Whereabouts { @client.send(Server.whereabouts.of_team(@team)) }
+
+// Returns the names of the station that the team is at and of its next one, as in "Mill > -".
+pub fn Observer.route(self) -> Text {
+  now = @whereabouts()
+  "{now.at?.station.name else "-"} > {now.next?.station.name else "-"}"
+}

@@ -1,0 +1,74 @@
+// What a team tells the board as it moves about. A coordinator can do the same for a team that has
+// phoned in. Each call names the station that it's about, so one from a screen that's out of date
+// is refused, and isn't applied to wherever the team is now.
+import calls
+import server/backend { Tx }
+import server/private_rows { Private }
+import ./access { TeamPass }
+import ./position { Position, Stop }
+import ./state { State }
+
+// `replacing` is the claim that the screen showed, so that nobody drops a teammate's unseen.
+export mutation claim_next(
+  edit db: State,
+  edit tx: Tx,
+  team_id: Text,
+  station_id: Text,
+  replacing: Text? = none,
+) {
+  pass = access.to_write(db, tx, team_id)
+  pass.check_in_district(db, station_id)
+  current = pass.position(db)
+  if current.has_claimed(station_id) { return save(edit db, tx, pass, current) }
+  if current.is_at(station_id) { fail calls.invalid("The team is already at that station.") }
+  if current.next is some(claimed) and claimed.station_id != replacing {
+    fail calls.invalid("The team has just claimed {db.station(claimed.station_id).name}.")
+  }
+
+  if position.is_taken(db.positions, station_id) {
+    fail calls.invalid("Another team has just taken that station. Choose a different one.")
+  }
+
+  next = Stop { station_id, since: tx.now }
+  save(edit db, tx, pass, Position { ..current.on_duty(tx.now), next })
+}
+
+export mutation release(edit db: State, edit tx: Tx, team_id: Text, station_id: Text) {
+  pass = access.to_write(db, tx, team_id)
+  save(edit db, tx, pass, pass.position(db).releasing(station_id))
+}
+
+// Another team's claim doesn't stop this, since the board has to show where people really are.
+export mutation check_in(edit db: State, edit tx: Tx, team_id: Text, station_id: Text) {
+  pass = access.to_write(db, tx, team_id)
+  pass.check_in_district(db, station_id)
+  current = pass.position(db)
+  if current.is_at(station_id) { return save(edit db, tx, pass, current) }
+  if current.at is some(stop) {
+    fail calls.invalid("The team is still at {db.station(stop.station_id).name}. Check out first.")
+  }
+
+  at = Stop { station_id, since: tx.now }
+  save(edit db, tx, pass, Position { ..current.on_duty(tx.now).releasing(station_id), at })
+}
+
+// For a check-in at the wrong station. It leaves no report.
+export mutation undo_check_in(edit db: State, edit tx: Tx, team_id: Text, station_id: Text) {
+  pass = access.to_write(db, tx, team_id)
+  current = pass.position(db)
+  _ = arrival(current, station_id)
+  save(edit db, tx, pass, Position { ..current, at: none })
+}
+
+// Returns when the team checked in at this station, and refuses if it isn't there.
+pub fn arrival(current: Position, station_id: Str) -> Moment {
+  if current.at is some(stop) and stop.station_id == station_id { return stop.since }
+  fail calls.invalid("The team isn't checked in there. A teammate may have checked out already.")
+}
+
+// Only what a team's own members do counts as word from them. Otherwise a coordinator who tidied up
+// after a silent team would hide its silence.
+pub fn save(edit db: State, tx: Tx, pass: TeamPass, take moved: Position) {
+  if pass.is_member { moved.last_heard = tx.now }
+  db.positions.put(pass.team_id, Private(pass.team_id, moved))
+}

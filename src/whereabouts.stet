@@ -1,0 +1,29 @@
+// Where a team is, as it's shown to that team and to coordinators.
+import server/backend { User }
+import ./access { TeamPass }
+import ./position { Stop }
+import ./state { State }
+import ./stations { Details }
+
+pub data ShownStop { station_id: Text, station: Details, since: Moment }
+
+pub data Whereabouts { is_on_duty: Bool, last_heard: Moment?, at: ShownStop?, next: ShownStop? }
+
+pub fn Whereabouts.new(db: State, pass: TeamPass) -> Whereabouts {
+  current = pass.position(db)
+  Whereabouts {
+    is_on_duty: current.on_duty_since is not none,
+    last_heard: current.last_heard,
+    at: current.at.map(stop => shown(db, stop)),
+    next: current.next.map(stop => shown(db, stop)),
+  }
+}
+
+fn shown(db: State, stop: Stop) -> ShownStop {
+  Stop { station_id, since } = stop
+  ShownStop { station_id, station: Details(db.station(station_id)), since }
+}
+
+export query of_team(user: User, db: State, team_id: Text) -> Whereabouts {
+  Whereabouts(db, access.to_read(db, user, team_id))
+}
