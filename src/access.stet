@@ -1,9 +1,10 @@
 // Who may see and do what. Exports that take `Staff` are for coordinators. The rest get a team's
 // rows from here, and don't test the user themselves.
 import calls
-import server/backend { Tx, User }
+import server/backend { Staff, Tx, User }
 import server/private_rows { Reader }
 import ./position { Position }
+import ./report { Report }
 import ./roles
 import ./state { State }
 import ./team { Team }
@@ -24,6 +25,10 @@ pub fn to_write(db: State, tx: Tx, team_id: Str) -> TeamPass {
   admit(db, tx.user_id, tx.role, team_id)
 }
 
+pub fn every_team(db: State, staff: Staff) -> List<TeamPass> {
+  db.teams.all().keys().map(team_id => admit(db, staff.id, staff.role, team_id))
+}
+
 // An outsider gets the same refusal whether or not the team exists.
 fn admit(db: State, user_id: Str, rank: Int, team_id: Str) -> TeamPass {
   claim succeeds
@@ -42,6 +47,19 @@ fn admit(db: State, user_id: Str, rank: Int, team_id: Str) -> TeamPass {
 pub fn TeamPass.position(self, db: State) -> Position {
   stored = db.positions.get(@team_id) else panic("every team is given a position")
   stored.read(@reader) else panic("a position belongs to its team")
+}
+
+pub fn TeamPass.report(self, db: State, number: Int) -> Report? {
+  stored = try db.reports.get((@team_id, number))
+  stored.read(@reader)
+}
+
+// The team's reports with their numbers, oldest first.
+pub fn TeamPass.reports(self, db: State) -> List<(Int, Report)> {
+  db.reports.all().under(@team_id).map(row => {
+    stored = row.value()
+    (row.key().1, copy (stored.read(@reader) else panic("a report belongs to its team")))
+  })
 }
 
 // A station outside the team's district is refused before anything about it is looked at, so a

@@ -42,12 +42,15 @@ fn set_up_users(name: Str) -> Customer {
     add_station(boss, "{name} farm", name, "Rural"),
   )
   observer = Observer(boss, name, "{name} team", name)
+  observer.observe(next)
   observer.check_in(here)
   observer.claim_next(next)
   Customer {
     people: [observer.client],
     staff: [copy boss],
-    staff_only: ["/_calls/people/*", "/_calls/stations/*", "/_calls/teams/*"],
+    staff_only: [
+      "/_calls/people/*", "/_calls/stations/*", "/_calls/teams/*", "/_calls/reports/log",
+    ],
     refused: [(signed_out, "/_calls/account/me")],
     leavers: [(leaver, boss.new_call(Server.people.set_disabled(leaver_id, true)))],
   }

@@ -1,7 +1,9 @@
 // The small mission that most scenes start from.
 import server/scenarios { TestClient }
+import ../share/refusal { Reason }
 import ./account { signed_in }
 import ./people { invited }
+import ./reports
 import ./stations { add_station }
 import ./teams { add_team }
 import ./whereabouts { Whereabouts }
@@ -50,6 +52,15 @@ pub fn Observer.claim_next(self, station_id: Str) {
 
 pub fn Observer.check_in(self, station_id: Str) {
   @client.send(Server.moves.check_in(@team, station_id))
+}
+
+pub fn Observer.observe(self, station_id: Str) {
+  @check_in(station_id)
+  @client.send(Server.reports.check_out(@team, station_id))
+}
+
+pub fn Observer.refused_at(self, station_id: Str, reason: Reason = :turned_away) {
+  @client.send(Server.reports.report_refusal(@team, station_id, false, reason))
 }
 
 pub fn Observer.whereabouts(self) -> Whereabouts { @client.send(Server.whereabouts.of_team(@team)) }

@@ -5,6 +5,7 @@ import ./account
 import ./account_mail
 import ./moves
 import ./people
+import ./reports
 import ./reset
 import ./state { database }
 import ./stations
@@ -22,6 +23,7 @@ pub fn add(edit router: backend.Router) {
   account.add_routes(edit router)
   moves.add_routes(edit router)
   people.add_routes(edit router)
+  reports.add_routes(edit router)
   reset.add_routes(edit router)
   stations.add_routes(edit router)
   teams.add_routes(edit router)

@@ -5,7 +5,8 @@ import server/members
 import server/private_rows
 import server/saved_state
 import server/store
-import ./position { Positions }
+import ./position { Positions, Stop }
+import ./report { Report, Reports }
 import ./roles { Role }
 import ./station { Station, StationIndexes }
 import ./team { MembershipIndexes, Team, TeamIndexes }
@@ -20,6 +21,7 @@ pub type State {
   pub teams: store.Table<Text, Team, store.InMemory, TeamIndexes> = store.Table(),
   pub memberships: store.Table<Text, Text, store.InMemory, MembershipIndexes> = store.Table(),
   pub positions: Positions = store.Table(),
+  pub reports: Reports = store.Table(),
 }
 
 pub State is store.Tables
@@ -56,7 +58,7 @@ pub State is saved_state.Stored {
   // This runs after every change, whichever mutation or sign-up made it. If a rule is broken,
   // nothing is saved. Each `proved require` has the prover show that no mutation breaks its rule.
   fn rules(before: State, after: State, edit tx: saved_state.Tx) {
-    State { names, stations, teams, memberships, positions } = after
+    State { names, stations, teams, memberships, positions, reports } = after
     is_coordinator = roles.is_coordinator(tx.role)
 
     only_own_name = names.all_changes(before.names, (user_id, _, _) => user_id == tx.user_id)
@@ -71,6 +73,7 @@ pub State is saved_state.Stored {
 
     own_team = before.memberships.get(tx.user_id)
     only_own_team = positions.all_changes(before.positions, (team_id, _, _) => own_team == team_id)
+      and reports.all_changes(before.reports, (key, _, _) => own_team == key.0)
     kept_own_team = tx.keeps_rule(
       "only a team or a coordinator can speak for it",
       is_coordinator or only_own_team,
@@ -84,5 +87,34 @@ pub State is saved_state.Stored {
     )
     kept_only_claim = tx.keeps_rule("two teams never claim the same station", is_only_claim)
     proved require kept_only_claim
+
+    follows_check_in = reports.all_changes(before.reports, (key, old_row, new_row) => {
+      (none, some(added)) = (old_row, new_row) else return true
+      made = added.read(private_rows.read_as(key.0)) else return false
+      :completed(since) = made.outcome else return true
+      stored = before.positions.get(key.0) else return false
+      stored.read(private_rows.read_as(key.0))?.at == Stop { station_id: made.station_id, since }
+    })
+
+    kept_check_ins = tx.keeps_rule("a completed visit needs a check-in there", follows_check_in)
+    proved require kept_check_ins
+
+    only_withdrawn = reports.all_changes(before.reports, (key, old_row, new_row) => {
+      reader = private_rows.read_as(key.0)
+      old_stored = old_row else return true
+      new_stored = new_row else return false
+      (some(was), some(now)) = (old_stored.read(reader), new_stored.read(reader)) else return false
+      was.withdrawn_by is none and now == Report { ..was, withdrawn_by: tx.user_id }
+    })
+
+    kept_reports = tx.keeps_rule("a report can only be withdrawn", only_withdrawn)
+    proved require kept_reports
+
+    none_in_use = stations.all_changes(before.stations, (id, _, station) => {
+      station is not none or not (report.mentions(reports, id) or position.is_taken(positions, id))
+    })
+
+    kept_stations = tx.keeps_rule("a station that's in use isn't removed", none_in_use)
+    proved require kept_stations
   }
 }

@@ -2,7 +2,8 @@
 // would notice if a rule were weakened or removed.
 
 import server/private_rows { Private }
-import ./position { Position, Stop }
+import ./position { Position }
+import ./report { Outcome }
 
 const school = Station {
   code: "N-1",
@@ -12,7 +13,8 @@ const school = Station {
   address: "",
 }
 
-// Ann is on Alpha, and Bo is on Bravo, which has claimed the school.
+// Ann is on Alpha, which was turned away from the hall and is now at the mill. Bo is on Bravo,
+// which has claimed the school.
 fn sample_state() -> State {
   var sample = State {}
   sample.stations.insert("school", school)
@@ -21,8 +23,20 @@ fn sample_state() -> State {
     sample.memberships.insert(user_id, team_id)
   }
 
+  for id in ["hall", "mill", "farm"] { sample.stations.insert(id, Station { ..school, code: id }) }
+  at = Stop { station_id: "mill", since: Moment.epoch() }
+  sample.positions.put("alpha", Private("alpha", Position { on_duty_since: Moment.epoch(), at }))
+  put_report(edit sample, ("alpha", 1), report_on("hall", :refused(:turned_away)))
   claim_for(edit sample, "bravo", "school")
   sample
+}
+
+fn report_on(station_id: Str, outcome: Outcome) -> Report {
+  Report { station_id, outcome, at: Moment.epoch(), note: "", author_id: "ann" }
+}
+
+fn put_report(edit db: State, key: (Text, Int), made: Report) {
+  db.reports.put(key, Private(key.0, made))
 }
 
 fn claim_for(edit db: State, team_id: Str, station_id: Str) {
@@ -63,9 +77,40 @@ test "only a team or a coordinator can speak for it" {
   expect broken_rule(each("bo", "boss"), db => claim_for(edit db, "bravo", "mill")) is none
   expect broken_rule(each("ann", "mal"), db => claim_for(edit db, "bravo", "mill")) == rule
   expect broken_rule("ann", db => db.positions.remove("bravo")) == rule
+  expect broken_rule(
+    "bo",
+    db => put_report(edit db, ("alpha", 2), report_on("mill", :refused(:closed))),
+  ) == rule
 }
 
 test "two teams never claim the same station" {
   expect broken_rule(each("ann", "boss"), db => claim_for(edit db, "alpha", "school"))
     == "two teams never claim the same station"
+}
+
+const completed = Outcome.completed(Moment.epoch())
+
+test "a completed visit needs a check-in there" {
+  rule = "a completed visit needs a check-in there"
+  expect broken_rule("ann", db => put_report(edit db, ("alpha", 2), report_on("mill", completed)))
+    is none
+  expect broken_rule("ann", db => put_report(edit db, ("alpha", 2), report_on("hall", completed)))
+    == rule
+  expect broken_rule("bo", db => put_report(edit db, ("bravo", 1), report_on("school", completed)))
+    == rule
+}
+
+test "a report can only be withdrawn" {
+  rule = "a report can only be withdrawn"
+  withdrawn = Report { ..report_on("hall", :refused(:turned_away)), withdrawn_by: "ann" }
+  expect broken_rule("ann", db => put_report(edit db, ("alpha", 1), withdrawn)) is none
+  expect broken_rule("boss", db => put_report(edit db, ("alpha", 1), report_on("hall", completed)))
+    == rule
+  expect broken_rule("boss", db => db.reports.remove(("alpha", 1))) == rule
+}
+
+test "a station that's in use isn't removed" {
+  expect broken_rule("boss", db => db.stations.remove("farm")) is none
+  expect broken_rule("boss", db => db.stations.remove(each("school", "hall", "mill")))
+    == "a station that's in use isn't removed"
 }

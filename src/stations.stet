@@ -5,10 +5,12 @@ import unicode
 import server/backend { Staff, Tx }
 import ./labels
 import ./position
+import ./report
 import ./state { State }
 import ./station { Address, Code, Name, Station }
 
 pub type Label = station.Label
+pub type Progress = report.Progress
 
 pub data Details { code: Code, name: Name, district: Label, kind: Label, address: Address = "" }
 
@@ -19,12 +21,16 @@ pub fn Details.new(saved: Station) -> Details {
   Details { code, name, district, kind, address }
 }
 
-pub data ListedStation { key id: Text, details: Details }
+pub data ListedStation { key id: Text, details: Details, progress: Progress }
 
 pub ListedStation is fields.Fields
 
 export query list(_: Staff, db: State) -> List<ListedStation> {
-  db.stations.all().map(row => ListedStation { id: row.key(), details: Details(row.value()) })
+  db.stations.all().map(row => ListedStation {
+    id: row.key(),
+    details: Details(row.value()),
+    progress: report.progress(db.reports, row.key()),
+  })
 }
 
 export mutation add(_: Staff, edit db: State, edit tx: Tx, details: Details) -> Text {
@@ -44,6 +50,10 @@ export mutation update(_: Staff, edit db: State, id: Text, change: Edit<Details>
 export mutation remove(_: Staff, edit db: State, id: Text, seen: Seen<Details>) {
   seen.check_unchanged(Details(db.station(id)))
   check_free(db, id)
+  if report.mentions(db.reports, id) {
+    fail calls.invalid("A team has reported on that station, so it has to stay on the list.")
+  }
+
   db.stations.remove(id)
 }
 

@@ -58,6 +58,10 @@ export mutation update(
 export mutation remove(_: Staff, edit db: State, edit tx: Tx, id: Text, seen: Seen<Details>) {
   pass = access.to_write(db, tx, id)
   seen.check_unchanged(Details(pass.team))
+  if db.reports.count_under(id) > 0 {
+    fail calls.invalid("That team has made reports, so it can't be removed. Sign it off instead.")
+  }
+
   leave_district(edit db, pass)
   for user_id in db.member_ids(id) { db.memberships.remove(user_id) }
   db.positions.remove(id)

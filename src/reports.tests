@@ -1,0 +1,112 @@
+import calls { Seen }
+import server/scenarios { kill, start, wait }
+import ./cast { Cast }
+import ./main { play }
+import ./stations
+import ./teams
+
+with scenarios
+
+const not_there = "The team isn't checked in there. A teammate may have checked out already."
+
+// Returns each station's progress, for those that have any.
+fn progress_made(cast: Cast) -> List<Text> {
+  listed = cast.boss.send(Server.stations.list()).filter(it => it.progress is not :unvisited)
+  listed.map(it => "{it.details.name} {it.progress.name}")
+}
+
+test "a station is observed once a team checks out, and not before" {
+  play(() => {
+    cast = Cast()
+    (ann, mill) = (cast.ann, cast.id("Mill"))
+    checking_out = Server.reports.check_out(ann.team, mill, "Long queue")
+    expect ann.client.send(checking_out) fails e and e.message == not_there
+    ann.check_in(mill)
+    expect progress_made(cast).is_empty()
+    wait(40m)
+    ann.client.send(checking_out)
+    expect progress_made(cast) == ["Mill observed"] and ann.route() == "- > -"
+
+    [entry] = ann.client.send(Server.reports.of_team(ann.team)) else panic("there should be one")
+    expect entry.outcome is :completed(arrived) and 40m <= entry.at - arrived < 41m
+    expect entry.note == "Long queue" and entry.author == "ann"
+    expect ann.client.send(checking_out) fails e and e.message == not_there
+  })
+}
+
+test "a refused entry isn't observed, and frees the station, whether or not they checked in" {
+  play(() => {
+    cast = Cast()
+    (ann, mill) = (cast.ann, cast.id("Mill"))
+    ann.claim_next(mill)
+    if each(true, false) { ann.check_in(mill) }
+    ann.refused_at(mill)
+    expect ann.client.send(Server.reports.check_out(ann.team, mill)) fails e
+      and e.message == not_there
+    expect progress_made(cast) == ["Mill refused"] and ann.route() == "- > -"
+    cast.bo.claim_next(mill)
+  })
+}
+
+test "a refusal neither blocks a later visit nor undoes an earlier one" {
+  play(() => {
+    cast = Cast()
+    cast.ann.refused_at(cast.id("Mill"), :unsafe)
+    expect progress_made(cast) == ["Mill unsafe"]
+    cast.bo.observe(cast.id("Mill"))
+    cast.ann.refused_at(cast.id("Mill"))
+    expect progress_made(cast) == ["Mill observed"]
+  })
+}
+
+test "someone who reports a refusal is told if a teammate has just checked out" {
+  play(() => {
+    cast = Cast()
+    cast.ann.observe(cast.id("Mill"))
+    late = Server.reports.report_refusal(cast.ann.team, cast.id("Mill"), true, :turned_away)
+    expect cast.ann.client.send(late) fails e and e.message == not_there
+  })
+}
+
+test "a withdrawn report stays in the log, and a station stays observed while another stands" {
+  play(() => {
+    cast = Cast()
+    (ann, bo) = (cast.ann, cast.bo)
+    ann.observe(cast.id("Mill"))
+    wait(1m)
+    bo.observe(cast.id("Mill"))
+    expect bo.client.send(Server.reports.withdraw(ann.team, 1)) fails e and e.kind is :forbidden
+    ann.client.send(Server.reports.withdraw(ann.team, 1))
+    expect progress_made(cast) == ["Mill observed"]
+    cast.boss.send(Server.reports.withdraw(bo.team, 1))
+    expect progress_made(cast).is_empty()
+    log = cast.boss.send(Server.reports.log()).map(it => "{it.team}: {it.withdrawn_by else ""}")
+    expect log == ["Bravo: Coordinator", "Alpha: ann"]
+  })
+}
+
+test "a refusal is saved once, even if it's sent again after the server is killed" {
+  play(() => {
+    cast = Cast()
+    same_call = cast.ann.client.with_header("idempotency-key", "k1")
+    refusal = Server.reports.report_refusal(cast.ann.team, cast.id("Mill"), false, :closed)
+    same_call.send(refusal)
+    kill()
+    start([])
+    same_call.send(refusal)
+    expect cast.boss.send(Server.reports.log()).size == 1
+  })
+}
+
+test "a station or a team that's in the log can't be removed" {
+  play(() => {
+    cast = Cast()
+    cast.ann.refused_at(cast.id("Mill"))
+    mill = stations.Details { code: "Mill", name: "Mill", district: "North", kind: "Rural" }
+    expect cast.boss.send(Server.stations.remove(cast.id("Mill"), Seen.of(mill))) fails e
+      and e.message == "A team has reported on that station, so it has to stay on the list."
+    alpha = teams.Details { name: "Alpha", district: "North" }
+    expect cast.boss.send(Server.teams.remove(cast.ann.team, Seen.of(alpha))) fails e
+      and e.message == "That team has made reports, so it can't be removed. Sign it off instead."
+  })
+}
