@@ -9,6 +9,13 @@ import ./roles
 import ./state { State }
 import ./team { Team }
 
+// Anyone can join, so having an account isn't enough to see anything of the mission.
+pub fn check_on_mission(db: State, user: User) {
+  if not (roles.is_coordinator(user.role) or db.memberships.has(user.id)) {
+    fail calls.forbidden("The coordinator hasn't put you on a team yet.")
+  }
+}
+
 // The right to see one team's whereabouts and report for it. Only this module can make one.
 pub check TeamPass {
   pub readonly team_id: Text,

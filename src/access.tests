@@ -14,6 +14,7 @@ test "each route keeps users apart" with scenarios {
   access_test.run(play, set_up_users, [
     :shared("/_calls/account/join"),
     :shared("/_calls/reset/*"),
+    :shared_reply("/_calls/coverage/region"),
   ])
 }
 
@@ -50,6 +51,7 @@ fn set_up_users(name: Str) -> Customer {
     staff: [copy boss],
     staff_only: [
       "/_calls/people/*", "/_calls/stations/*", "/_calls/teams/*", "/_calls/reports/log",
+      "/_calls/coverage/districts",
     ],
     refused: [(signed_out, "/_calls/account/me")],
     leavers: [(leaver, boss.new_call(Server.people.set_disabled(leaver_id, true)))],

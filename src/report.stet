@@ -1,6 +1,7 @@
 // How a visit ended, as it's saved, and what that means for its station.
 import server/private_rows { Private }
 import server/store
+import ../share/mix { Progress }
 import ../share/refusal { Reason }
 
 pub type Note = Text where it.char_count() <= 1_000, "Keep the note to 1,000 characters."
@@ -44,9 +45,6 @@ pub type Reports = store.Table<(Text, Int), Private<Report>, store.InMemory, Rep
 pub fn mentions(reports: Reports, station_id: Str) -> Bool {
   reports.count_by(it => it.mentioned, station_id) > 0
 }
-
-// How far the mission has got with a station. Only `observed` counts toward coverage.
-pub type Progress = unvisited | refused | unsafe | observed
 
 pub fn progress(reports: Reports, station_id: Str) -> Progress {
   // A station is observed just when a completed visit to it stands. So no number of refused entries

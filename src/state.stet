@@ -1,6 +1,7 @@
 // What the server saves, and the rules that every change has to follow. access.stet says who may
 // see what.
 import calls
+import unicode
 import server/members
 import server/private_rows
 import server/saved_state
@@ -32,6 +33,14 @@ pub fn State.station(self, id: Str) -> Station {
 
 pub fn State.team(self, id: Str) -> Team {
   @teams.get(id) else fail calls.not_found("That team has been removed.")
+}
+
+pub fn State.stations_in(self, district: Str) -> List<(Text, Station)> {
+  @stations.all_with_key(it => it.district, unicode.name_key(district)).to_list()
+}
+
+pub fn State.team_ids_in(self, district: Str) -> List<Text> {
+  @teams.all_with_key(it => it.district, unicode.name_key(district)).keys()
 }
 
 pub fn State.member_ids(self, team_id: Str) -> List<Text> {

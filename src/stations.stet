@@ -3,6 +3,7 @@ import calls { Edit, Seen }
 import fields
 import unicode
 import server/backend { Staff, Tx }
+import ../share/mix { Progress }
 import ./labels
 import ./position
 import ./report
@@ -10,7 +11,6 @@ import ./state { State }
 import ./station { Address, Code, Name, Station }
 
 pub type Label = station.Label
-pub type Progress = report.Progress
 
 pub data Details { code: Code, name: Name, district: Label, kind: Label, address: Address = "" }
 
