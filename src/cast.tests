@@ -8,6 +8,7 @@ import ./stations { add_station }
 import ./teams { add_team }
 import ./whereabouts { Whereabouts }
 import ./moves
+import ./field
 
 // An observer who is signed in, and their team's id.
 pub data Observer { client: TestClient, team: Text }
@@ -63,7 +64,9 @@ pub fn Observer.refused_at(self, station_id: Str, reason: Reason = :turned_away)
   @client.send(Server.reports.report_refusal(@team, station_id, false, reason))
 }
 
-pub fn Observer.whereabouts(self) -> Whereabouts { @client.send(Server.whereabouts.of_team(@team)) }
+pub fn Observer.whereabouts(self) -> Whereabouts {
+  @client.send(Server.field.briefing(@team)).whereabouts
+}
 
 // Returns the names of the station that the team is at and of its next one, as in "Mill > -".
 pub fn Observer.route(self) -> Text {

@@ -6,7 +6,7 @@ import ./cast { Cast, Observer }
 import ./main { play }
 import ./stations
 import ./teams
-import ./whereabouts
+import ./field
 
 with scenarios
 
@@ -96,14 +96,14 @@ test "only a team's members and the coordinator can see it or move it" {
     cast = Cast()
     (team, mill) = (cast.ann.team, cast.id("Mill"))
     cast.boss.send(Server.moves.claim_next(team, mill))
-    expect cast.boss.send(Server.whereabouts.of_team(team)).next?.station_id == mill
+    expect cast.boss.send(Server.field.briefing(team)).whereabouts.next?.station_id == mill
     for outsider in [copy cast.bo.client, joined("mal")] {
-      expect outsider.send(Server.whereabouts.of_team(team)) fails e and e.kind is :forbidden
+      expect outsider.send(Server.field.briefing(team)) fails e and e.kind is :forbidden
       expect outsider.send(Server.moves.release(team, mill)) fails e and e.kind is :forbidden
       expect outsider.send(Server.moves.check_in(team, mill)) fails e and e.kind is :forbidden
     }
 
-    expect anonymous().send(Server.whereabouts.of_team(team)) fails e and e.kind is :signed_out
+    expect anonymous().send(Server.field.briefing(team)) fails e and e.kind is :signed_out
   })
 }
 

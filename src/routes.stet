@@ -4,6 +4,7 @@ import server/http
 import ./account
 import ./account_mail
 import ./coverage
+import ./field
 import ./moves
 import ./people
 import ./reports
@@ -11,7 +12,6 @@ import ./reset
 import ./state { database }
 import ./stations
 import ./teams
-import ./whereabouts
 
 pub fn config() -> http.Config {
   http.Config {
@@ -23,13 +23,13 @@ pub fn config() -> http.Config {
 pub fn add(edit router: backend.Router) {
   account.add_routes(edit router)
   coverage.add_routes(edit router)
+  field.add_routes(edit router)
   moves.add_routes(edit router)
   people.add_routes(edit router)
   reports.add_routes(edit router)
   reset.add_routes(edit router)
   stations.add_routes(edit router)
   teams.add_routes(edit router)
-  whereabouts.add_routes(edit router)
   backend.add_sign_out(edit router, database)
   router.background(() => account_mail.send_codes(database))
   router.background(() => account_mail.send_links(database))

@@ -1,5 +1,4 @@
 // Where a team is, as it's shown to that team and to coordinators.
-import server/backend { User }
 import ./access { TeamPass }
 import ./position { Stop }
 import ./state { State }
@@ -22,8 +21,4 @@ pub fn Whereabouts.new(db: State, pass: TeamPass) -> Whereabouts {
 fn shown(db: State, stop: Stop) -> ShownStop {
   Stop { station_id, since } = stop
   ShownStop { station_id, station: Details(db.station(station_id)), since }
-}
-
-export query of_team(user: User, db: State, team_id: Text) -> Whereabouts {
-  Whereabouts(db, access.to_read(db, user, team_id))
 }

@@ -1,0 +1,75 @@
+// What a team needs in the field: where it is, and where it's needed next.
+import fields
+import server/backend { User }
+import ../share/mix { Mix, Progress }
+import ./access { TeamPass }
+import ./coverage
+import ./position { Position }
+import ./report
+import ./state { State }
+import ./stations { Details }
+import ./steering { Candidate }
+import ./teams
+import ./whereabouts { Whereabouts }
+
+// `taken` is all that a team is told about the others. It doesn't say which team, or whether that
+// has arrived.
+pub type Hold = free | our_next | our_visit | taken
+
+pub data DistrictStation { key id: Text, details: Details, progress: Progress, hold: Hold }
+
+pub DistrictStation is fields.Fields
+
+// `stations` are those in the team's district, with the most needed first.
+pub data Briefing {
+  team: teams.Details,
+  members: List<Text>,
+  is_member: Bool,
+  whereabouts: Whereabouts,
+  region: Mix,
+  suggested_id: Text?,
+  stations: List<DistrictStation>,
+}
+
+export query briefing(user: User, db: State, team_id: Text) -> Briefing {
+  pass = access.to_read(db, user, team_id)
+  region = coverage.region_mix(db)
+  in_district = candidates(db, pass, region)
+  current = pass.position(db)
+  by_need = in_district.sorted_by(it => (it.progress is :observed, not it.is_open(), it.order()))
+  Briefing {
+    team: teams.Details(pass.team),
+    members: teams.member_names(db, team_id),
+    is_member: pass.is_member,
+    whereabouts: Whereabouts(db, pass),
+    region,
+    suggested_id: steering.best(in_district)?.station_id,
+    stations: by_need.map(candidate => shown(db, current, candidate)),
+  }
+}
+
+fn candidates(db: State, pass: TeamPass, region: Mix) -> List<Candidate> {
+  refusals =
+    pass.reports(db).filter(((_, it)) => it.outcome is :refused(_) and it.withdrawn_by is none)
+  refused_us = Set.of(refusals.map(((_, it)) => it.station_id))
+  db.stations_in(pass.team.district).map(((id, station)) => Candidate {
+    station_id: id,
+    progress: report.progress(db.reports, id),
+    is_taken: position.is_taken(db.positions, id),
+    refused_us: refused_us.has(id),
+    shortfall: mix.shortfall(region.tally(station.kind), region.total),
+  })
+}
+
+fn shown(db: State, current: Position, candidate: Candidate) -> DistrictStation {
+  id = candidate.station_id
+  hold = hold_of(current.is_at(id), current.has_claimed(id), candidate.is_taken)
+  DistrictStation { id, details: Details(db.station(id)), progress: candidate.progress, hold }
+}
+
+table hold_of(is_here: Bool, is_next: Bool, is_taken: Bool) -> Hold {
+  true | _    | _     => :our_visit
+  _    | true | _     => :our_next
+  _    | _    | true  => :taken
+  _    | _    | false => :free
+}

@@ -1,0 +1,40 @@
+// Which station a team should go to next.
+import ../share/mix { Progress }
+
+// One of the stations in a team's district. `shortfall` is its kind's, over the whole region.
+pub data Candidate {
+  station_id: Text,
+  progress: Progress,
+  is_taken: Bool,
+  refused_us: Bool,
+  shortfall: i128,
+}
+
+pub fn Candidate.is_open(self) -> Bool { not @is_taken and @progress is :unvisited | :refused }
+
+// The lowest comes first. A station that has refused this team comes last, or they'd be sent
+// straight back. Otherwise the most underseen kind leads, and within it the untried stations do.
+pub fn Candidate.order(self) -> (Bool, i128, Bool) {
+  (@refused_us, -@shortfall, @progress is :refused)
+}
+
+// Of stations that tie, this gives the one that was listed first.
+pub fn best(candidates: [Candidate]) -> Candidate? {
+  // There's a suggestion whenever a station is open, and none of those is of a kind that's further
+  // behind, unless it has refused this team.
+  claim (result is none) == (every other in candidates { not other.is_open() })
+  claim if result is some(chosen) {
+    candidates.has(chosen) and every other in candidates {
+      if other.is_open() and not other.refused_us {
+        not chosen.refused_us and chosen.shortfall >= other.shortfall
+      }
+    }
+  }
+
+  // No team is sent on a wasted journey, or into a danger that has been reported.
+  claim if result is some(chosen) {
+    not chosen.is_taken and chosen.progress is not :observed and chosen.progress is not :unsafe
+  }
+
+  candidates.filter(it => it.is_open()).min_by(it => it.order())
+}
