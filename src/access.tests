@@ -15,6 +15,7 @@ test "each route keeps users apart" with scenarios {
     :shared("/_calls/account/join"),
     :shared("/_calls/reset/*"),
     :shared_reply("/_calls/coverage/region"),
+    :shared_reply("/_calls/setup/current"),
   ])
 }
 
@@ -51,7 +52,8 @@ fn set_up_users(name: Str) -> Customer {
     staff: [copy boss],
     staff_only: [
       "/_calls/people/*", "/_calls/stations/*", "/_calls/teams/*", "/_calls/reports/log",
-      "/_calls/coverage/districts",
+      "/_calls/coverage/districts", "/_calls/setup/update", "/_calls/watch/board",
+      "/_calls/watch/start_all",
     ],
     refused: [(signed_out, "/_calls/account/me")],
     leavers: [(leaver, boss.new_call(Server.people.set_disabled(leaver_id, true)))],

@@ -44,10 +44,7 @@ export mutation check_in(edit db: State, edit tx: Tx, team_id: Text, station_id:
   pass.check_in_district(db, station_id)
   current = pass.position(db)
   if current.is_at(station_id) { return save(edit db, tx, pass, current) }
-  if current.at is some(stop) {
-    fail calls.invalid("The team is still at {db.station(stop.station_id).name}. Check out first.")
-  }
-
+  check_not_at_station(db, current)
   at = Stop { station_id, since: tx.now }
   save(edit db, tx, pass, Position { ..current.on_duty(tx.now).releasing(station_id), at })
 }
@@ -60,6 +57,12 @@ export mutation undo_check_in(edit db: State, edit tx: Tx, team_id: Text, statio
   save(edit db, tx, pass, Position { ..current, at: none })
 }
 
+pub fn check_not_at_station(db: State, current: Position) {
+  if current.at is some(stop) {
+    fail calls.invalid("The team is still at {db.station(stop.station_id).name}. Check out first.")
+  }
+}
+
 // Returns when the team checked in at this station, and refuses if it isn't there.
 pub fn arrival(current: Position, station_id: Str) -> Moment {
   if current.at is some(stop) and stop.station_id == station_id { return stop.since }
@@ -68,7 +71,7 @@ pub fn arrival(current: Position, station_id: Str) -> Moment {
 
 // Only what a team's own members do counts as word from them. Otherwise a coordinator who tidied up
 // after a silent team would hide its silence.
-pub fn save(edit db: State, tx: Tx, pass: TeamPass, take moved: Position) {
-  if pass.is_member { moved.last_heard = tx.now }
-  db.positions.put(pass.team_id, Private(pass.team_id, moved))
+pub fn save(edit db: State, tx: Tx, pass: TeamPass, moved: Position) {
+  saved = if pass.is_member { moved.heard(tx.now) } else { moved }
+  db.positions.put(pass.team_id, Private(pass.team_id, saved))
 }

@@ -4,20 +4,45 @@ import server/store
 
 pub data Stop { station_id: Text, since: Moment }
 
-// A team may claim its next station while it's still at another. Only a team that's on duty is
-// watched for silence, so one that's off duty can have neither.
+// `quiet_since` is when the team was last heard from or went on duty, and is none while it's off
+// duty. Nobody watches for an off-duty team's silence, so it can't be at a station or on its way to
+// one. A team may claim its next station while it's still at another.
 pub data Position {
-  on_duty_since: Moment?,
+  quiet_since: Moment?,
   last_heard: Moment? = none,
   at: Stop? = none,
   next: Stop? = none,
-} where on_duty_since is not none or (at is none and next is none)
+} where quiet_since is not none or (at is none and next is none)
 
 pub fn Position.is_at(self, station_id: Str) -> Bool { @at?.station_id == station_id }
 pub fn Position.has_claimed(self, station_id: Str) -> Bool { @next?.station_id == station_id }
 
 pub fn Position.on_duty(self, now: Moment) -> Position {
-  Position { ..self, on_duty_since: @on_duty_since else now }
+  Position { ..self, quiet_since: @quiet_since else now }
+}
+
+pub fn Position.heard(self, now: Moment) -> Position {
+  Position { ..self, last_heard: now, quiet_since: @quiet_since.map(_ => now) }
+}
+
+// Returns how long the team has been silent, if that's longer than the limit.
+pub fn Position.silence(self, limit: Duration, now: Moment) -> Duration? {
+  claim match @quiet_since {
+    none => result is none
+    some(since) => if since <= now {
+      result == (if now - since > limit { some(now - since) } else { none })
+    }
+  }
+
+  // Whatever time was saved, a team that's out somewhere can't go unnoticed for longer than that.
+  claim if result is none and (@at is not none or @next is not none) {
+    @quiet_since is some(since) and now - since <= limit and since - now <= limit
+  }
+
+  // A time that's still to come was saved while the clock was wrong, so it's no reassurance.
+  since = try @quiet_since
+  length = max(now - since, since - now)
+  if length > limit { length } else { none }
 }
 
 // Gives up the claim on this station, if there is one.
@@ -38,6 +63,12 @@ pub PositionIndexes is store.Indexes<Text, Private<Position>> {
 
 // By team id, which is also each row's owner.
 pub type Positions = store.Table<Text, Private<Position>, store.InMemory, PositionIndexes>
+
+// The id of the station that this team has claimed.
+pub spec fn claim_by(positions: Positions, team_id: Str) -> Text? {
+  stored = try positions.row(team_id)
+  stored.read(private_rows.read_as(stored.owner))?.next?.station_id
+}
 
 pub fn claims_on(positions: Positions, station_id: Str) -> Int {
   positions.count_by(it => it.claimed, station_id)

@@ -9,9 +9,11 @@ import ./moves
 import ./people
 import ./reports
 import ./reset
+import ./setup
 import ./state { database }
 import ./stations
 import ./teams
+import ./watch
 
 pub fn config() -> http.Config {
   http.Config {
@@ -28,8 +30,10 @@ pub fn add(edit router: backend.Router) {
   people.add_routes(edit router)
   reports.add_routes(edit router)
   reset.add_routes(edit router)
+  setup.add_routes(edit router)
   stations.add_routes(edit router)
   teams.add_routes(edit router)
+  watch.add_routes(edit router)
   backend.add_sign_out(edit router, database)
   router.background(() => account_mail.send_codes(database))
   router.background(() => account_mail.send_links(database))

@@ -6,6 +6,7 @@ import server/members
 import server/private_rows
 import server/saved_state
 import server/store
+import ./mission { Mission }
 import ./position { Positions, Stop }
 import ./report { Report, Reports }
 import ./roles { Role }
@@ -16,6 +17,8 @@ pub type UserName = Text
   where not it.is_blank() and it.char_count() <= 100, "Enter a name of up to 100 characters."
 
 pub type State {
+  pub mission: Mission = Mission {},
+
   // By user id. Show these to others, and not email addresses.
   pub names: store.Table<Text, UserName> = store.Table(),
   pub stations: store.Table<Text, Station, store.InMemory, StationIndexes> = store.Table(),
@@ -67,13 +70,14 @@ pub State is saved_state.Stored {
   // This runs after every change, whichever mutation or sign-up made it. If a rule is broken,
   // nothing is saved. Each `proved require` has the prover show that no mutation breaks its rule.
   fn rules(before: State, after: State, edit tx: saved_state.Tx) {
-    State { names, stations, teams, memberships, positions, reports } = after
+    State { mission, names, stations, teams, memberships, positions, reports } = after
     is_coordinator = roles.is_coordinator(tx.role)
 
     only_own_name = names.all_changes(before.names, (user_id, _, _) => user_id == tx.user_id)
     tx.guard_rule("only a coordinator can set someone else's name", is_coordinator or only_own_name)
 
-    is_plan_unchanged = stations.all_changes(before.stations, (_, _, _) => false)
+    is_plan_unchanged = mission == before.mission
+      and stations.all_changes(before.stations, (_, _, _) => false)
       and teams.all_changes(before.teams, (_, _, _) => false)
       and memberships.all_changes(before.memberships, (_, _, _) => false)
     kept_plan =

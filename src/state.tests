@@ -25,7 +25,7 @@ fn sample_state() -> State {
 
   for id in ["hall", "mill", "farm"] { sample.stations.insert(id, Station { ..school, code: id }) }
   at = Stop { station_id: "mill", since: Moment.epoch() }
-  sample.positions.put("alpha", Private("alpha", Position { on_duty_since: Moment.epoch(), at }))
+  sample.positions.put("alpha", Private("alpha", Position { quiet_since: Moment.epoch(), at }))
   put_report(edit sample, ("alpha", 1), report_on("hall", :refused(:turned_away)))
   claim_for(edit sample, "bravo", "school")
   sample
@@ -41,7 +41,7 @@ fn put_report(edit db: State, key: (Text, Int), made: Report) {
 
 fn claim_for(edit db: State, team_id: Str, station_id: Str) {
   next = Stop { station_id, since: Moment.epoch() }
-  db.positions.put(team_id, Private(team_id, Position { on_duty_since: Moment.epoch(), next }))
+  db.positions.put(team_id, Private(team_id, Position { quiet_since: Moment.epoch(), next }))
 }
 
 // Returns the rule that this edit of the sample would break. Only "boss" is a coordinator.
@@ -67,6 +67,7 @@ test "only a coordinator can change the plan" {
   expect broken_rule("ann", db => db.stations.put("school", remote)) == rule
   expect broken_rule("ann", db => db.stations.remove("school")) == rule
   expect broken_rule("ann", db => db.memberships.put("ann", "bravo")) == rule
+  expect broken_rule("ann", db => { db.mission.silence_minutes = 600 }) == rule
   expect broken_rule("ann", db => {
     _ = db.teams.update("alpha", team => { team.district = "South" })
   }) == rule

@@ -6,6 +6,7 @@ import server/private_rows { Private }
 import ./access { TeamPass }
 import ./account
 import ./labels
+import ./moves
 import ./position { Position }
 import ./state { State }
 import ./station { Label }
@@ -38,7 +39,7 @@ export query districts(_: Staff, db: State) -> List<Text> { labels.districts(db)
 export mutation add(_: Staff, edit db: State, edit tx: Tx, details: Details) -> Text {
   id = tx.new_id()
   save(edit db, id, details)
-  db.positions.put(id, Private(id, Position { on_duty_since: tx.now }))
+  db.positions.put(id, Private(id, Position { quiet_since: tx.now }))
   id
 }
 
@@ -70,12 +71,7 @@ export mutation remove(_: Staff, edit db: State, edit tx: Tx, id: Text, seen: Se
 
 fn leave_district(edit db: State, pass: TeamPass) {
   current = pass.position(db)
-  if current.at is some(stop) {
-    fail calls.invalid(
-      "The team is at {db.station(stop.station_id).name}, and has to check out first."
-    )
-  }
-
+  moves.check_not_at_station(db, current)
   db.positions.put(pass.team_id, Private(pass.team_id, Position { ..current, next: none }))
 }
 

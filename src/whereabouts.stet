@@ -6,12 +6,13 @@ import ./stations { Details }
 
 pub data ShownStop { station_id: Text, station: Details, since: Moment }
 
-pub data Whereabouts { is_on_duty: Bool, last_heard: Moment?, at: ShownStop?, next: ShownStop? }
+// `due` is when the team has to be in touch by, and is none while it's off duty.
+pub data Whereabouts { due: Moment?, last_heard: Moment?, at: ShownStop?, next: ShownStop? }
 
 pub fn Whereabouts.new(db: State, pass: TeamPass) -> Whereabouts {
   current = pass.position(db)
   Whereabouts {
-    is_on_duty: current.on_duty_since is not none,
+    due: current.quiet_since.map(since => since + db.mission.silence_limit()),
     last_heard: current.last_heard,
     at: current.at.map(stop => shown(db, stop)),
     next: current.next.map(stop => shown(db, stop)),

@@ -1,0 +1,66 @@
+// Keeping watch over the teams: who is on duty, and who has been silent too long.
+import server/backend { Now, Staff, Tx }
+import ./access { TeamPass }
+import ./moves
+import ./position { Position }
+import ./state { State }
+import ./teams
+import ./whereabouts { Whereabouts }
+
+// A team says that all is well, or a coordinator records that they've spoken to it.
+export mutation all_well(edit db: State, edit tx: Tx, team_id: Text) {
+  pass = access.to_write(db, tx, team_id)
+  moves.save(edit db, tx, pass, pass.position(db).heard(tx.now))
+}
+
+export mutation start_duty(edit db: State, edit tx: Tx, team_id: Text) {
+  pass = access.to_write(db, tx, team_id)
+  moves.save(edit db, tx, pass, pass.position(db).on_duty(tx.now))
+}
+
+// For the morning of the vote, so that a team that never sets out is noticed.
+export mutation start_all(_: Staff, edit db: State, edit tx: Tx) {
+  for team_id in db.teams.all().keys() {
+    invariant every id: Text {
+      position.claim_by(db.positions, id) == position.claim_by(old db.positions, id)
+    }
+
+    pass = access.to_write(db, tx, team_id)
+    current = pass.position(db)
+    if current.quiet_since is none { moves.save(edit db, tx, pass, current.on_duty(tx.now)) }
+  }
+}
+
+// This gives up the team's claim, if it has one.
+export mutation sign_off(edit db: State, edit tx: Tx, team_id: Text) {
+  pass = access.to_write(db, tx, team_id)
+  current = pass.position(db)
+  moves.check_not_at_station(db, current)
+  moves.save(edit db, tx, pass, Position { quiet_since: none, last_heard: current.last_heard })
+}
+
+// `silent_minutes` is none unless the team has been silent too long.
+pub data WatchedTeam {
+  key id: Text,
+  details: teams.Details,
+  members: List<Text>,
+  whereabouts: Whereabouts,
+  silent_minutes: Int?,
+}
+
+// Every team, with those that have been silent longest first.
+export query board(staff: Staff, db: State, now: Now) -> List<WatchedTeam> {
+  all = access.every_team(db, staff).map(pass => watched(db, pass, now))
+  all.sorted_by(team => -(team.silent_minutes else 0))
+}
+
+fn watched(db: State, pass: TeamPass, now: Moment) -> WatchedTeam {
+  silence = pass.position(db).silence(db.mission.silence_limit(), now)
+  WatchedTeam {
+    id: pass.team_id,
+    details: teams.Details(pass.team),
+    members: teams.member_names(db, pass.team_id),
+    whereabouts: Whereabouts(db, pass),
+    silent_minutes: silence.map(length => length.ms() / 60_000),
+  }
+}

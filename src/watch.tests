@@ -1,0 +1,101 @@
+import calls { Edit }
+import server/scenarios { kill, start, wait }
+import ./cast { Cast }
+import ./main { play }
+import ./setup { Settings }
+import ./reports
+
+with scenarios
+
+fn silent(cast: Cast) -> List<Text> {
+  cast.boss.send(Server.watch.board()).filter_map(team => {
+    team.silent_minutes.map(minutes => "{team.details.name} {minutes}")
+  })
+}
+
+test "teams are listed as silent after 90 minutes, the longest first, even if they never set out" {
+  play(() => {
+    cast = Cast()
+    wait(10m)
+    cast.bo.claim_next(cast.id("Mill"))
+    wait(10m)
+    cast.ann.check_in(cast.id("Farm"))
+    wait(69m)
+    expect silent(cast).is_empty()
+    wait(2m)
+    expect silent(cast) == ["Charlie 91"]
+
+    kill()
+    start([])
+    wait(20m)
+    expect silent(cast) == ["Charlie 111", "Bravo 101", "Alpha 91"]
+    cast.bo.client.send(Server.watch.all_well(cast.bo.team))
+    cast.ann.refused_at(cast.id("Farm"))
+    expect silent(cast) == ["Charlie 111"]
+  })
+}
+
+test "a coordinator only ends a team's silence by saying that they've reached it" {
+  play(() => {
+    cast = Cast()
+    (boss, team, mill) = (cast.boss, cast.ann.team, cast.id("Mill"))
+    cast.ann.claim_next(cast.id("Farm"))
+    wait(2h)
+    boss.send(Server.moves.release(team, cast.id("Farm")))
+    boss.send(Server.moves.check_in(team, mill))
+    boss.send(Server.reports.check_out(team, mill))
+    boss.send(Server.watch.start_duty(team))
+    boss.send(Server.watch.start_all())
+    expect silent(cast).has("Alpha 120")
+    boss.send(Server.watch.all_well(team))
+    expect silent(cast) == ["Bravo 120", "Charlie 120"]
+  })
+}
+
+test "a team that has signed off isn't watched until it's back on duty" {
+  play(() => {
+    cast = Cast()
+    cast.ann.claim_next(cast.id("Mill"))
+    for it in [copy cast.ann, copy cast.bo, copy cast.cy] {
+      it.client.send(Server.watch.sign_off(it.team))
+    }
+
+    wait(10h)
+    expect silent(cast).is_empty()
+
+    // Signing off gave up the claim, and claiming puts a team back on duty.
+    cast.bo.claim_next(cast.id("Mill"))
+    wait(1h)
+    cast.boss.send(Server.watch.start_all())
+    wait(31m)
+    expect silent(cast) == ["Bravo 91"]
+    wait(1h)
+    expect silent(cast) == ["Bravo 151", "Alpha 91", "Charlie 91"]
+  })
+}
+
+test "a team can't be signed off while it's at a station, or by another team" {
+  play(() => {
+    cast = Cast()
+    cast.ann.check_in(cast.id("Mill"))
+    expect cast.boss.send(Server.watch.sign_off(cast.ann.team)) fails e
+      and e.message == "The team is still at Mill. Check out first."
+    expect cast.ann.client.send(Server.watch.sign_off(cast.bo.team)) fails e
+      and e.kind is :forbidden
+    expect cast.ann.client.send(Server.watch.all_well(cast.bo.team)) fails e
+      and e.kind is :forbidden
+    expect cast.ann.client.send(Server.watch.board()) fails e and e.kind is :forbidden
+  })
+}
+
+test "only a coordinator can change the limit, which applies at once" {
+  play(() => {
+    cast = Cast()
+    wait(31m)
+    seen = cast.ann.client.send(Server.setup.current())
+    shortening = Server.setup.update(Edit.of(seen, Settings { ..seen, silence_minutes: 30 }))
+    expect cast.ann.client.send(shortening) fails e and e.kind is :forbidden
+    _ = cast.boss.send(shortening)
+    expect silent(cast).size == 3
+  })
+}
