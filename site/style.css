@@ -1,8 +1,22 @@
 @import "stet/look";
 
-/* The build works out the page's colors from this one. */
+/* Election monitors have to look neutral, so the page is ink blue, and amber marks only the gaps. */
 @palette { color: #1d4e89 }
 
+:root {
+  --font-heading: "Iowan Old Style", Charter, "Bitstream Charter", Georgia, serif;
+  --radius: 8px;
+  --seen: light-dark(#1d4e89, #7fb0ee);
+  --unseen: light-dark(#aab5c4, #56637a);
+  --gap-color: light-dark(#d98200, #f2b04a);
+  --refused: light-dark(#c2362f, #f2837c);
+}
+
+/* The frame */
+.shell > main.flow { max-width: 76rem }
+.account-link { margin-inline-start: auto; text-decoration: none }
+
+/* Signing in */
 .sign-in { width: 100%; max-width: 24rem; margin-inline: auto }
 .signed-out { visibility: hidden }
 .sign-in-again { width: 26rem; border: 0; background: none; box-shadow: none }
@@ -19,3 +33,7 @@ footer > .apart { margin-inline-end: auto }
 /* A name, with a detail under it */
 .two-lines { display: grid; line-height: 1.3 }
 .two-lines small { color: var(--muted-foreground); font-weight: 400 }
+
+.steps { display: grid; gap: .75rem; margin: 0 }
+.steps .badge { margin-inline-start: .5rem }
+.steps small { display: block; color: var(--muted-foreground) }

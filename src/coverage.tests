@@ -1,8 +1,10 @@
-import server/scenarios
+import test_tabs { css }
+import server/scenarios { becomes_true }
 import ../share/mix { Tally }
-import ./account { joined }
+import ./account { joined, signed_in }
 import ./cast { Cast }
 import ./main { play }
+import ./watch
 
 with scenarios
 
@@ -35,5 +37,64 @@ test "someone with no team sees no coverage, and a team doesn't see each distric
     cast = Cast()
     expect joined("mal").send(Server.coverage.region()) fails e and e.kind is :forbidden
     expect cast.ann.client.send(Server.coverage.districts()) fails e and e.kind is :forbidden
+  })
+}
+
+// ## Through the page
+
+// Three of the eight stations are observed, two of them urban, and the school twice.
+fn morning() -> Cast {
+  cast = Cast()
+  for name in ["School", "Hall"] { cast.ann.observe(cast.id(name)) }
+  cast.bo.observe(cast.id("School"))
+  cast.cy.observe(cast.id("Barn"))
+  cast.ann.refused_at(cast.id("Peak"))
+  cast.bo.check_in(cast.id("Mill"))
+  cast.cy.client.send(Server.watch.sign_off(cast.cy.team))
+  cast
+}
+
+test "the overview has each kind's two shares, and draws them to one scale" with test_tabs {
+  play(() => {
+    tab = morning().boss.open_tab("/")
+    expect tab.texts(css(".mix h3")) == ["Urban", "Rural", "Remote"]
+    expect tab.texts(css(".mix small")) == ["2 of 4 observed", "1 of 3 observed", "0 of 1 observed"]
+    expect tab.texts(css(".of-all .bar-figure")) == ["50%", "38%", "13%"]
+    expect tab.texts(css(".of-observed .bar-figure")) == ["67%", "33%", "0%"]
+    expect tab.texts(css(".mix .badge")) == ["17 points over", "5 points under", "None observed"]
+    expect tab.texts(css(".mix .underseen h3")) == ["Rural", "Remote"]
+    for (bar, width) in [("1) .of-observed", 100), ("1) .of-all", 74), ("2) .of-observed", 49)] {
+      style = tab.attribute(css(".mix li:nth-child({bar} .bar"), "style") else ""
+      expect style.contains(" {width}%") or style.contains(":{width}%")
+    }
+  })
+}
+
+test "the overview's figures and districts follow what the teams do" with test_tabs {
+  play(() => {
+    cast = morning()
+    tab = cast.boss.open_tab("/")
+    expect tab.texts(css(".stats dd")) == [
+      "3", "38% of 8", "Remote", "None observed", "1", "Still not observed", "2 of 3",
+      "1 at a station",
+    ]
+    expect tab.texts(css(".district p")) == ["2 of 5 observed", "1 of 3 observed"]
+    expect tab.texts(css(".district small")) == ["2 teams", "1 team"]
+    expect tab.texts(css(".district .count")) == ["2/2", "0/2", "0/1", "0/2", "1/1"]
+    squares = ["i", "i.observed", "i.refused"].map(it => tab.count(css("[aria-label=North] {it}")))
+    expect squares == [5, 2, 1]
+
+    cast.ann.observe(cast.id("Peak"))
+    expect becomes_true(
+      3s,
+      () => tab.texts(css(".stats dd"))[..5] == ["4", "50% of 8", "Rural", "13 points under", "0"],
+    )
+  })
+}
+
+test "a new mission is shown its first steps, and a newcomer is told to wait" with test_tabs {
+  play(() => {
+    expect signed_in("admin").open_tab("/").is_visible("Set up the mission")
+    expect joined("di").open_tab("/").has_text(css("main"), "hasn't put you on a team yet")
   })
 }

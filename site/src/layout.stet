@@ -44,6 +44,7 @@ pub view Shell(children: view()) in Layout {
 
 view CoordinatorNav() {
   <nav>
+    <NavLink section="" icon={icons.chart_bar}>"Overview"</NavLink>
     <NavLink section="teams" icon={icons.radio}>"Teams"</NavLink>
     <NavLink section="stations" icon={icons.map_pin}>"Stations"</NavLink>
     <NavLink section="people" icon={icons.users}>"People"</NavLink>
