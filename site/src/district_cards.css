@@ -1,5 +1,6 @@
-.districts { display: grid; grid-template-columns: repeat(auto-fill, minmax(min(17rem, 100%), 1fr)); gap: 1rem }
+.districts { display: grid; grid-template-columns: repeat(auto-fill, minmax(min(21rem, 100%), 1fr)); gap: 1rem }
 .district { display: grid; gap: .5rem; align-content: start }
+.district > * { margin: 0 }
 .district header { display: flex; align-items: baseline; justify-content: space-between; gap: .5rem }
 .district h3 { margin: 0; font-size: 1.0625rem }
 .district h3 a { color: inherit; text-decoration: none }
@@ -7,9 +8,9 @@
 .district p { margin: -.5rem 0 .25rem }
 .district p, .district small, .count, .legend { color: var(--muted-foreground); font-size: .8125rem }
 
-.kind { display: grid; grid-template-columns: 4.25rem 1fr auto; gap: .5rem; font-size: .8125rem; line-height: 1rem }
+.kind { display: grid; grid-template-columns: 4.25rem 1fr minmax(2.25rem, auto); gap: .5rem; font-size: .8125rem; line-height: 1rem }
 .kind > :first-child { overflow-wrap: anywhere }
-.count { font-variant-numeric: tabular-nums }
+.count { text-align: end; font-variant-numeric: tabular-nums }
 
 /* The three differ in shape as well as color. */
 i { display: block; width: .75rem; height: .75rem; border-radius: 2px; print-color-adjust: exact }
