@@ -1,7 +1,7 @@
 // What a team needs in the field: where it is, and where it's needed next.
 import fields
 import server/backend { User }
-import ../share/mix { Mix, Progress }
+import ../share/mix { Progress }
 import ./access { TeamPass }
 import ./coverage
 import ./position { Position }
@@ -22,33 +22,41 @@ pub DistrictStation is fields.Fields
 
 // `stations` are those in the team's district, with the most needed first.
 pub data Briefing {
+  team_id: Text,
   team: teams.Details,
   members: List<Text>,
   is_member: Bool,
   whereabouts: Whereabouts,
-  region: Mix,
   suggested_id: Text?,
   stations: List<DistrictStation>,
 }
 
 export query briefing(user: User, db: State, team_id: Text) -> Briefing {
-  pass = access.to_read(db, user, team_id)
-  region = coverage.region_mix(db)
-  in_district = candidates(db, pass, region)
+  Briefing(db, access.to_read(db, user, team_id))
+}
+
+// Gives none to someone who isn't on a team.
+export query own_briefing(user: User, db: State) -> Briefing? {
+  Briefing(db, access.to_read(db, user, try db.memberships.get(user.id)))
+}
+
+fn Briefing.new(db: State, pass: TeamPass) -> Briefing {
+  in_district = candidates(db, pass)
   current = pass.position(db)
   by_need = in_district.sorted_by(it => (it.progress is :observed, not it.is_open(), it.order()))
   Briefing {
+    team_id: pass.team_id,
     team: teams.Details(pass.team),
-    members: teams.member_names(db, team_id),
+    members: teams.member_names(db, pass.team_id),
     is_member: pass.is_member,
     whereabouts: Whereabouts(db, pass),
-    region,
     suggested_id: steering.best(in_district)?.station_id,
     stations: by_need.map(candidate => shown(db, current, candidate)),
   }
 }
 
-fn candidates(db: State, pass: TeamPass, region: Mix) -> List<Candidate> {
+fn candidates(db: State, pass: TeamPass) -> List<Candidate> {
+  region = coverage.region_mix(db)
   refusals =
     pass.reports(db).filter(((_, it)) => it.outcome is :refused(_) and it.withdrawn_by is none)
   refused_us = Set.of(refusals.map(((_, it)) => it.station_id))

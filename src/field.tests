@@ -1,4 +1,5 @@
-import server/scenarios
+import test_tabs { css, role }
+import server/scenarios { becomes_true, wait }
 import ./cast { Cast, Observer }
 import ./main { play }
 import ./moves
@@ -57,5 +58,117 @@ test "after a refusal another team is sent there, unless it was unsafe" {
     }
 
     expect suggestion(cast.ann) == "Peak"
+  })
+}
+
+// ## Through the page
+
+test "a team claims its suggestion, checks in and out, and is steered to another kind"
+    with test_tabs {
+  play(() => {
+    cast = Cast()
+    tab = cast.ann.client.open_tab("/")
+    expect tab.texts(css(".suggestion h2")) == ["School"]
+    expect tab.is_visible(
+      "Urban stations are 50% of the region, and no station has been observed yet."
+    )
+    tab.click("Claim this station")
+    expect tab.texts(css(".next h2")) == ["School"] and tab.count(css(".suggestion")) == 0
+    tab.click("Check in")
+    expect tab.texts(css(".visit h2")) == ["School"]
+    expect tab.texts(css(".of-observed .bar-figure")) == ["0%", "0%", "0%"]
+
+    tab.type("Notes for the coordinator (optional)", "Opened late")
+    tab.click("Check out")
+    expect tab.is_visible("School counts as observed.")
+    expect tab.texts(css(".of-observed .bar-figure")) == ["100%", "0%", "0%"]
+    expect tab.texts(css(".suggestion h2")) == ["Mill"]
+    expect tab.is_visible("Rural stations are 38% of the region, but none has been observed.")
+    expect cast.boss.send(Server.reports.log())[0].note == "Opened late"
+  })
+}
+
+test "the reason for a suggestion doesn't call a kind underseen unless it is" with test_tabs {
+  play(() => {
+    cast = Cast()
+    for name in ["Mill", "Peak", "School"] { cast.ann.observe(cast.id(name)) }
+    tab = cast.cy.client.open_tab("/")
+    expect tab.texts(css(".why"))
+      == ["Urban stations are 50% of the region, but only 33% of those observed."]
+    cast.ann.observe(cast.id("Farm"))
+    for name in ["Library", "Depot"] { cast.cy.refused_at(cast.id(name), :unsafe) }
+    tab.reload()
+    expect tab.has_text(
+      css(".why"),
+      "are 38% of the region and 50% of those observed. They aren't underseen",
+    )
+    cast.cy.observe(cast.id("Barn"))
+    expect becomes_true(3s, () => tab.has_text(css("main"), "no station left to suggest in South"))
+  })
+}
+
+test "a team that can't get in has to say why, and the station stays unobserved" with test_tabs {
+  play(() => {
+    cast = Cast()
+    if each(true, false) {
+      cast.ann.check_in(cast.id("Peak"))
+    } else {
+      cast.ann.claim_next(cast.id("Peak"))
+    }
+
+    tab = cast.ann.client.open_tab("/")
+    tab.click(role(:button, "Couldn't get in"))
+    tab.click("Send report")
+    expect cast.boss.send(Server.reports.log()).is_empty() and tab.count(css(".field-error")) == 1
+    tab.click("Station closed")
+    tab.click("Send report")
+    expect cast.boss.send(Server.reports.log())[0].outcome == :refused(:closed)
+    expect tab.texts(css(".stop h2")) == ["School"] and tab.is_visible("0 of 1 observed")
+  })
+}
+
+test "of two teams shown the same suggestion, the slower is told and given another" with test_tabs {
+  play(() => {
+    cast = Cast()
+    (ann, bo) = (cast.ann.client.open_tab("/"), cast.bo.client.open_tab("/"))
+    bo.set_network(:late_request(1s))
+    bo.click("Claim this station")
+    ann.click("Claim this station")
+    expect becomes_true(
+      5s,
+      () => bo.has_text(css("body"), "Another team has just taken that station."),
+    )
+    expect ann.texts(css(".next h2")) == ["School"] and bo.texts(css(".stop h2")) == ["Hall"]
+  })
+}
+
+test "a check-out is saved once, whatever the network does" with test_tabs {
+  play(() => {
+    cast = Cast()
+    cast.ann.check_in(cast.id("Mill"))
+    tab = cast.ann.client.open_tab("/")
+    tab.set_network(each(:lost_request(1), :lost_reply(1), :repeat(5s)))
+    tab.click("Check out")
+    wait(45s)
+    expect cast.boss.send(Server.reports.log()).size == 1
+    expect tab.count(css(".visit")) == 0 and not tab.has_text(css("body"), "isn't checked in")
+  })
+}
+
+test "a team is reminded when word from it is overdue, and can sign off" with test_tabs {
+  play(() => {
+    cast = Cast()
+    wait(89m)
+    tab = cast.ann.client.open_tab("/")
+    expect tab.has_text(css(".duty"), "Next word due by 10:30")
+    wait(2m)
+    expect tab.is_visible("Overdue")
+    tab.click("We're OK")
+    expect tab.has_text(css(".duty"), "Next word due by 12:01")
+    tab.click("Sign off")
+    tab.click("Go off duty")
+    expect tab.is_visible("Off duty") and cast.ann.whereabouts().due is none
+    tab.click("Go on duty")
+    expect tab.is_visible("On duty")
   })
 }
