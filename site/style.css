@@ -37,3 +37,10 @@ footer > .apart { margin-inline-end: auto }
 .steps { display: grid; gap: .75rem; margin: 0 }
 .steps .badge { margin-inline-start: .5rem }
 .steps small { display: block; color: var(--muted-foreground) }
+
+/* Tables */
+.row-actions { display: flex; align-items: center; justify-content: end; gap: .25rem }
+.withdrawn { text-decoration: line-through; color: var(--muted-foreground) }
+
+/* A team's cards only take the focus so that they scroll into view. */
+#stops { outline: none; scroll-margin-top: 5rem }

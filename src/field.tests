@@ -4,6 +4,7 @@ import ./cast { Cast, Observer }
 import ./main { play }
 import ./moves
 import ./reports
+import ./stations { column }
 
 with scenarios
 
@@ -170,5 +171,49 @@ test "a team is reminded when word from it is overdue, and can sign off" with te
     expect tab.is_visible("Off duty") and cast.ann.whereabouts().due is none
     tab.click("Go on duty")
     expect tab.is_visible("On duty")
+  })
+}
+
+test "a team's list has just its district, the most needed first, and names no other team"
+    with test_tabs {
+  play(() => {
+    cast = Cast()
+    cast.bo.observe(cast.id("School"))
+    cast.bo.refused_at(cast.id("Peak"), :unsafe)
+    cast.bo.claim_next(cast.id("Mill"))
+    tab = cast.ann.client.open_tab("/")
+    expect tab.texts(css("tbody small")).map(it => Text(it.trim()))
+      == ["Farm", "Hall", "Mill", "Peak", "School"]
+    expect column(tab, 3) == ["Unvisited", "Unvisited", "Unvisited", "Reported unsafe", "Observed"]
+    expect column(tab, 4) == ["Claim", "Claim", "Taken", "Claim", "Claim"]
+    expect not tab.received_text().contains("Bravo")
+      and not tab.received_text().contains(cast.bo.team)
+  })
+}
+
+test "a team can choose another station, and is warned if it's unsafe or taken" with test_tabs {
+  play(() => {
+    cast = Cast()
+    cast.bo.refused_at(cast.id("Peak"), :unsafe)
+    cast.bo.claim_next(cast.id("Mill"))
+    tab = cast.ann.client.open_tab("/")
+    tab.click("Claim Farm")
+    expect cast.ann.route() == "- > Farm"
+    tab.click("Claim Peak")
+    tab.click("Claim anyway")
+    expect cast.ann.route() == "- > Peak" and tab.has_text(css(".next"), "reported unsafe")
+    tab.click("More for Mill")
+    tab.click("Check in here")
+    tab.click("Check in anyway")
+    expect cast.ann.route() == "Mill > Peak"
+    tab.click("Wrong station")
+    tab.click("Undo check-in")
+    tab.click("Give it up")
+    tab.click("More for Hall")
+    tab.click("Couldn't get in…")
+    tab.click("Turned away")
+    tab.click("Send report")
+    expect cast.ann.route() == "- > -"
+      and cast.boss.send(Server.reports.log())[0].station.name == "Hall"
   })
 }

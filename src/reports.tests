@@ -1,8 +1,9 @@
 import calls { Seen }
+import test_tabs { css }
 import server/scenarios { kill, start, wait }
 import ./cast { Cast }
 import ./main { play }
-import ./stations
+import ./stations { column }
 import ./teams
 
 with scenarios
@@ -108,5 +109,37 @@ test "a station or a team that's in the log can't be removed" {
     alpha = teams.Details { name: "Alpha", district: "North" }
     expect cast.boss.send(Server.teams.remove(cast.ann.team, Seen.of(alpha))) fails e
       and e.message == "That team has made reports, so it can't be removed. Sign it off instead."
+  })
+}
+
+// ## Through the page
+
+test "a team sees and withdraws its own reports, and the coordinator sees everyone's"
+    with test_tabs {
+  play(() => {
+    cast = Cast()
+    cast.ann.check_in(cast.id("Mill"))
+    wait(25m)
+    cast.ann.client.send(Server.reports.check_out(cast.ann.team, cast.id("Mill"), "Calm"))
+    cast.bo.refused_at(cast.id("Peak"), :out_of_reach)
+    cast.ann.observe(cast.id("Hall"))
+
+    tab = cast.ann.client.open_tab("/")
+    tab.click("Team's reports")
+    expect tab.texts(css("tbody tr > :first-child small")) == ["Urban · Hall", "Rural · Mill"]
+    tab.click("Withdraw Alpha's report on Hall")
+    tab.click("Withdraw report")
+    expect tab.texts(css(".mix small")) == ["0 of 4 observed", "1 of 3 observed", "0 of 1 observed"]
+
+    office = cast.boss.open_tab("/reports")
+    expect office.texts(css("tbody a")) == ["Alpha", "Bravo", "Alpha"]
+    expect office.texts(css("tbody .status")) == ["Withdrawn", "Couldn't get in", "Observed"]
+    expect office.texts(css("tbody .status + small"))
+      == ["Stayed 0 min. Withdrawn by ann", "Couldn't get there", "Stayed 25 min"]
+    expect column(office, 5) == ["", "", "Calm"]
+
+    office.visit("/stations?filter=progress:observed,progress:refused")
+    expect column(office, 2) == ["Mill", "Peak"]
+      and column(office, 5) == ["Observed", "Entry refused"]
   })
 }

@@ -6,6 +6,7 @@ import ./layout { Doorway }
 import ./account_screen
 import ./home_screen
 import ./people_screen
+import ./reports_screen
 import ./reset_screens
 import ./sign_in { SignInForm }
 import ./stations_screen

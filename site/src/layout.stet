@@ -47,6 +47,7 @@ view CoordinatorNav() {
     <NavLink section="" icon={icons.chart_bar}>"Overview"</NavLink>
     <NavLink section="teams" icon={icons.radio}>"Teams"</NavLink>
     <NavLink section="stations" icon={icons.map_pin}>"Stations"</NavLink>
+    <NavLink section="reports" icon={icons.clipboard_list}>"Reports"</NavLink>
     <NavLink section="people" icon={icons.users}>"People"</NavLink>
   </nav>
 }

@@ -3,6 +3,7 @@ import icons { Icon }
 import extra/data_table { DataTable, Query }
 import ../../src/stations { ListedStation }
 import ./layout { Shell }
+import ./progress_badge { ProgressBadge, progress_column }
 import ./station_forms { NewStationDialog, StationEditor }
 
 type OpenDialog = adding | editing(id: Text)
@@ -22,6 +23,7 @@ view StationsScreen(
     data_table.column("details.code", "Code"),
     data_table.column("details.district", "District", filter: true),
     data_table.column("details.kind", "Kind", filter: true),
+    progress_column(),
     data_table.actions_column("Edit"),
   ]
   live query = Query {
@@ -56,6 +58,7 @@ view StationsScreen(
         "details.name" => <div class="two-lines">
           {station.details.name}<small>{station.details.address}</small>
         </div>
+        "progress" => <ProgressBadge progress={station.progress}/>
         "actions" => <EditButton station={station} on.click={@open = :editing(station.id)}/>
         else => "{@table.cell_text(station, field)}"
       }
