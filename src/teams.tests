@@ -38,7 +38,7 @@ test "removing a team leaves its members without one" {
   })
 }
 
-test "the coordinator forms a team" with test_tabs {
+test "the coordinator forms a team, edits it and removes it" with test_tabs {
   play(() => {
     boss = signed_in("admin")
     _ = add_station(boss, "Mill", "North", "Rural")
@@ -47,6 +47,17 @@ test "the coordinator forms a team" with test_tabs {
     tab.type("Name", "Alpha")
     tab.type(css("dialog select"), "North")
     tab.click("Add team")
-    expect tab.texts(css("main li")) == ["Alpha: North"]
+    expect column(tab, 2) == ["North"] and column(tab, 3) == ["Not heard from yet"]
+
+    tab.click("Alpha")
+    tab.click(role(:button, "Edit team"))
+    tab.type("Phone, for when they go silent", "+371 20 555 011")
+    tab.click("Save")
+    expect tab.attribute("+371 20 555 011", "href") == "tel:+37120555011"
+
+    tab.click(role(:button, "Edit team"))
+    tab.click("Remove team")
+    tab.click("Remove")
+    expect tab.address() == "/teams" and tab.is_visible("No teams have been formed yet.")
   })
 }

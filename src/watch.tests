@@ -1,8 +1,10 @@
 import calls { Edit }
-import server/scenarios { kill, start, wait }
+import test_tabs { css }
+import server/scenarios { becomes_true, kill, start, wait }
 import ./cast { Cast }
 import ./main { play }
 import ./setup { Settings }
+import ./stations { column }
 import ./reports
 
 with scenarios
@@ -97,5 +99,60 @@ test "only a coordinator can change the limit, which applies at once" {
     expect cast.ann.client.send(shortening) fails e and e.kind is :forbidden
     _ = cast.boss.send(shortening)
     expect silent(cast).size == 3
+  })
+}
+
+// ## Through the page
+
+test "an open board shows a team going silent, until the coordinator reaches it" with test_tabs {
+  play(() => {
+    cast = Cast()
+    cast.ann.check_in(cast.id("Mill"))
+    wait(89m)
+    for it in [copy cast.bo, copy cast.cy] { it.client.send(Server.watch.all_well(it.team)) }
+    tab = cast.boss.open_tab(each("/", "/teams"))
+    expect tab.count(css(".silent")) == 0
+    is_hidden = each(false, true)
+    if is_hidden { tab.hide() }
+    wait(150s)
+    expect tab.title().starts_with("(1 silent)")
+    if is_hidden { tab.show() }
+    expect tab.texts(css(".silent h2")) == ["1 team has been silent too long"]
+    expect tab.texts(css(".silent li p")) == ["Alpha, silent for 1h 31m"]
+    expect tab.texts(css(".silent li small")) == ["North · At Mill"]
+    expect tab.has_text(css("nav .badge"), "1")
+    wait(1s)
+    tab.click("We reached Alpha")
+    expect tab.count(css(".silent, nav .badge")) == 0
+  })
+}
+
+test "the coordinator sees where every team is, and an observer is turned away" with test_tabs {
+  play(() => {
+    cast = Cast()
+    cast.ann.check_in(cast.id("Mill"))
+    cast.ann.claim_next(cast.id("Farm"))
+    cast.bo.claim_next(cast.id("Peak"))
+    cast.boss.send(Server.watch.sign_off(cast.cy.team))
+    wait(10m)
+    tab = cast.boss.open_tab("/teams")
+    expect tab.texts(css("tbody .status")) == ["At Mill", "Heading to Peak", "Off duty"]
+    expect tab.texts(css("tbody .status + small"))[0].ends_with(", then Farm")
+    expect column(tab, 4) == ["10 minutes ago", "10 minutes ago", "Never"]
+    tab.click("Put all on duty")
+    tab.click("Put on duty")
+    expect tab.texts(css("tbody .status"))[2] == "Not heard from yet"
+
+    tab.click("Alpha")
+    tab.click("Check out")
+    expect cast.boss.send(Server.reports.log())[0].author == "Coordinator"
+
+    spy = cast.cy.client.open_tab("/")
+    for path in ["/teams", "/teams/{cast.bo.team}", "/reports", "/stations", "/people"] {
+      spy.visit(path)
+      expect spy.is_visible("Back to the board")
+    }
+
+    expect not spy.received_text().contains("Peak")
   })
 }

@@ -10,6 +10,7 @@ import ./reports_screen
 import ./reset_screens
 import ./sign_in { SignInForm }
 import ./stations_screen
+import ./team_screen
 import ./teams_screen
 
 // The page's settings, which an ordinary app leaves as they are.

@@ -2,10 +2,13 @@
 import avatar { Avatar }
 import icons { Icon }
 import router
+import tab
 import widgets/dialog
 import widgets/toasts
 import ../../src/account
+import ../../src/watch
 import ./sign_in { SignInAgain }
+import ./silent_teams { silent_count }
 
 // Goes around every screen.
 pub view Layout(children: view()) {
@@ -43,9 +46,27 @@ pub view Shell(children: view()) in Layout {
 }
 
 view CoordinatorNav() {
+  live board = Server.watch.board()
+  live silent = silent_count(@board else [])
+
+  // A hidden tab stops following changes, but a coordinator still needs the warning in its title.
+  task keep_watch {
+    run while not tab.visible
+
+    loop {
+      await sleep(30s)
+      Server.refresh()
+    }
+  }
+
   <nav>
     <NavLink section="" icon={icons.chart_bar}>"Overview"</NavLink>
-    <NavLink section="teams" icon={icons.radio}>"Teams"</NavLink>
+    <NavLink section="teams" icon={icons.radio}>
+      "Teams"
+      if @silent > 0 {
+        <span class="badge danger">{@silent}<span class="sr-only">" silent"</span></span>
+      }
+    </NavLink>
     <NavLink section="stations" icon={icons.map_pin}>"Stations"</NavLink>
     <NavLink section="reports" icon={icons.clipboard_list}>"Reports"</NavLink>
     <NavLink section="people" icon={icons.users}>"People"</NavLink>

@@ -6,6 +6,7 @@ import ../../src/setup
 import ../../src/watch { WatchedTeam }
 import ./district_cards { DistrictCards }
 import ./mix_chart { MixChart, percent_text, standing_text }
+import ./silent_teams { SilentTeams, with_warning }
 
 pub view Overview() {
   live mission = Server.setup.current()
@@ -13,7 +14,7 @@ pub view Overview() {
   live districts = Server.coverage.districts()
   live board = Server.watch.board()
 
-  <title>"Overview"</title>
+  <title>{with_warning("Overview", @board else [])}</title>
 
   (some(settings), some(shares), some(all_districts), some(teams)) =
     (@mission, @region, @districts, @board) else return
@@ -24,6 +25,7 @@ pub view Overview() {
       <p>"Do the stations that we've seen look like the region as a whole?"</p>
     </hgroup>
   </header>
+  <SilentTeams teams={teams}/>
   if shares.kinds.is_empty() or teams.is_empty() {
     <FirstSteps has_stations={not shares.kinds.is_empty()}/>
   }

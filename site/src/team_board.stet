@@ -25,6 +25,11 @@ pub view TeamBoard(briefing: Briefing, children: view()) {
     <hgroup><h1>{briefing.team.name}</h1><p>"{briefing.team.district} · {@members}"</p></hgroup>
     children()
   </header>
+  if not briefing.is_member {
+    <p class="muted">
+      "You can record what this team phones in. That doesn't count as word from them until you press “We reached them”."
+    </p>
+  }
   <div class="columns">
     <div class="stack" id="stops" tabindex="-1">
       <DutyBar briefing={briefing}/>

@@ -1,17 +1,34 @@
-// The coordinator's list of teams.
+// Every team's whereabouts, which only coordinators see.
+import fields
 import icons { Icon }
+import locale
+import extra/data_table { DataTable }
+import widgets/dialog
+import widgets/relative_time { RelativeTime }
 import ../../src/teams
+import ../../src/watch { WatchedTeam }
 import ./layout { Shell }
+import ./silent_teams { SilentTeams, place_text, with_warning }
 import ./team_forms { NewTeamDialog }
 
 view TeamsScreen() at "/teams" in Shell {
-  live listed = await Server.teams.list()
+  live board = await Server.watch.board()
   live districts = await Server.teams.districts()
   var is_adding = false
 
-  <title>"Teams"</title>
+  fn start_all() {
+    detail = "Any that you don't hear from in time will be flagged as silent."
+    if await dialog.confirm("Put every team on duty?", detail: detail, accept: "Put on duty") {
+      await Server.watch.start_all()
+    }
+  }
+
+  <title>{with_warning("Teams", @board)}</title>
   <header>
-    <h1>"Teams"</h1>
+    <hgroup><h1>"Teams"</h1><p>"Only coordinators can see where every team is."</p></hgroup>
+    if @board.any(team => team.whereabouts.due is none) {
+      <button on.click={await start_all()}>"Put all on duty"</button>
+    }
     <button class="primary" disabled={@districts.is_empty()} on.click={@is_adding = true}>
       <Icon name={icons.plus}/>
       "New team"
@@ -19,13 +36,82 @@ view TeamsScreen() at "/teams" in Shell {
   </header>
   if @districts.is_empty() {
     <p class="alert">
-      "Each team works in a district, so " <a href="/stations">"list some stations"</a> " first."
+      <span>
+        "Each team works in a district, so " <a href="/stations">"list some stations"</a> " first."
+      </span>
     </p>
   }
-  <ul class="list">
-    for team in @listed { <li>"{team.details.name}: {team.details.district}"</li> }
-  </ul>
+  <SilentTeams teams={@board}/>
+  <TeamTable board={@board}/>
   if @is_adding {
     <NewTeamDialog districts={@districts} on.close={@is_adding = false}/>
   }
+}
+
+// A team, flattened so that the table can sort, search and filter it.
+data Row {
+  id: Text,
+  name: Text,
+  members: Text,
+  district: Text,
+  place: Text,
+  place_detail: Text,
+  last_heard: Moment?,
+  is_on_duty: Bool,
+  is_at_station: Bool,
+  is_silent: Bool,
+}
+
+Row is fields.Fields
+
+fn Row.new(team: WatchedTeam) -> Row {
+  now = team.whereabouts
+  Row {
+    id: team.id,
+    name: team.details.name,
+    members: if team.members.is_empty() { "No members yet" } else { team.members.join(", ") },
+    district: team.details.district,
+    place: place_text(now),
+    place_detail: match (now.at, now.next) {
+      (some(at), some(next)) => "Since {locale.moment_time(at.since)}, then {next.station.name}"
+      (some(stop), none) | (none, some(stop)) => "Since {locale.moment_time(stop.since)}"
+      (none, none) => ""
+    },
+    last_heard: now.last_heard,
+    is_on_duty: now.due is not none,
+    is_at_station: now.at is not none,
+    is_silent: team.silent_minutes is not none,
+  }
+}
+
+view TeamTable(board: List<WatchedTeam>) {
+  live columns = [
+    data_table.column("name", "Team", also_shows: ["members"]),
+    data_table.column("district", "District", filter: true),
+    data_table.column("place", "Whereabouts", also_shows: ["place_detail"]),
+    data_table.column("last_heard", "Last heard"),
+  ]
+  live rows = board.map(team => Row(team))
+  live table = data_table.table(@rows, row => row.id, @columns, default_sort: "name")
+
+  <DataTable table={@table} label="Teams" empty="No teams have been formed yet.">
+    view cell(row, field) {
+      match field {
+        "name" => <div class="two-lines">
+          <a class="row-link" href="/teams/{row.id}">{row.name}</a><small>{row.members}</small>
+        </div>
+        "place" => <div class="two-lines">
+          <span class="status" class.primary={row.is_at_station} class.muted={not row.is_on_duty}>
+            {row.place}
+          </span>
+          <small>{row.place_detail}</small>
+        </div>
+        "last_heard" => <span class="row">
+          if row.last_heard is some(at) { <RelativeTime at={at} is_past={true}/> } else { "Never" }
+          if row.is_silent { <span class="badge danger">"Silent"</span> }
+        </span>
+        else => "{@table.cell_text(row, field)}"
+      }
+    }
+  </DataTable>
 }

@@ -1,0 +1,65 @@
+// The warning about teams that have been silent too long.
+import icons { Icon }
+import locale
+import widgets/toasts
+import ../../src/watch { WatchedTeam }
+import ../../src/whereabouts { Whereabouts }
+import ./call_link { CallLink }
+
+pub fn silent_count(teams: [WatchedTeam]) -> Size {
+  teams.count(team => team.silent_minutes is not none)
+}
+
+// Puts the number of silent teams in a tab's title, where it's seen from other tabs too.
+pub fn with_warning(title: Str, teams: [WatchedTeam]) -> Text {
+  count = silent_count(teams)
+  if count > 0 { "({count} silent) {title}" } else { title }
+}
+
+pub fn place_text(whereabouts: Whereabouts) -> Text {
+  if whereabouts.at is some(stop) { return "At {stop.station.name}" }
+  if whereabouts.next is some(stop) { return "Heading to {stop.station.name}" }
+  if whereabouts.due is none { return "Off duty" }
+  if whereabouts.last_heard is none { "Not heard from yet" } else { "Between stations" }
+}
+
+pub view SilentTeams(teams: List<WatchedTeam>) {
+  live count = silent_count(teams)
+
+  if @count > 0 {
+    <div class="silent">
+      <h2 role="alert">
+        <Icon name={icons.triangle_alert}/>
+        "{@count.with_noun("team has", "teams have")} been silent too long"
+      </h2>
+      <ul class="list">
+        for team in teams {
+          minutes = team.silent_minutes else continue
+          <SilentTeam team={team} minutes={minutes}/>
+        }
+      </ul>
+    </div>
+  }
+}
+
+view SilentTeam(team: WatchedTeam, minutes: Int) {
+  live name = team.details.name
+
+  <li>
+    <div>
+      <p><a href="/teams/{team.id}">{@name}</a>", silent for {locale.duration(1m * minutes)}"</p>
+      <small>"{team.details.district} · {place_text(team.whereabouts)}"</small>
+    </div>
+    <CallLink phone={team.details.phone}>{team.details.phone}</CallLink>
+    <button
+      aria-label="We reached {@name}"
+      on.click={
+        done = "{@name} is marked as heard from."
+        await Server.watch.all_well(team.id)
+        toasts.show(done, kind: :success)
+      }
+    >
+      "We reached them"
+    </button>
+  </li>
+}
