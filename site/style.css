@@ -14,9 +14,13 @@
 
 /* The frame */
 .shell > main.flow { max-width: 76rem }
+.shell nav .badge.danger { padding-inline: .4rem; border-radius: 1rem; background: var(--refused); color: var(--background) }
 .account-link { margin-inline-start: auto; text-decoration: none }
 
 /* Signing in */
+.welcome { display: grid; justify-items: center; gap: .75rem; margin-block: 2rem 1rem; text-align: center }
+.welcome > svg { width: 3rem; height: 3rem; color: var(--seen) }
+.welcome > * { margin: 0 }
 .sign-in { width: 100%; max-width: 24rem; margin-inline: auto }
 .signed-out { visibility: hidden }
 .sign-in-again { width: 26rem; border: 0; background: none; box-shadow: none }
@@ -26,6 +30,7 @@
 fieldset[name=code] { display: contents }
 
 /* Forms */
+.short-form { max-width: 32rem }
 .field-pair { display: grid; grid-template-columns: 1fr 1fr; gap: 1rem }
 .field-pair.short-first { grid-template-columns: 7rem 1fr }
 footer > .apart { margin-inline-end: auto }
@@ -33,6 +38,8 @@ footer > .apart { margin-inline-end: auto }
 /* A name, with a detail under it */
 .two-lines { display: grid; line-height: 1.3 }
 .two-lines small { color: var(--muted-foreground); font-weight: 400 }
+.two-lines .status { white-space: normal }
+.two-lines .row-link { font-weight: 600 }
 
 .steps { display: grid; gap: .75rem; margin: 0 }
 .steps .badge { margin-inline-start: .5rem }

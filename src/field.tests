@@ -161,11 +161,11 @@ test "a team is reminded when word from it is overdue, and can sign off" with te
     cast = Cast()
     wait(89m)
     tab = cast.ann.client.open_tab("/")
-    expect tab.has_text(css(".duty"), "Next word due by 10:30")
+    expect tab.has_text(css(".duty"), "Word due by 10:30")
     wait(2m)
     expect tab.is_visible("Overdue")
     tab.click("We're OK")
-    expect tab.has_text(css(".duty"), "Next word due by 12:01")
+    expect tab.has_text(css(".duty"), "Word due by 12:01")
     tab.click("Sign off")
     tab.click("Go off duty")
     expect tab.is_visible("Off duty") and cast.ann.whereabouts().due is none
@@ -182,8 +182,7 @@ test "a team's list has just its district, the most needed first, and names no o
     cast.bo.refused_at(cast.id("Peak"), :unsafe)
     cast.bo.claim_next(cast.id("Mill"))
     tab = cast.ann.client.open_tab("/")
-    expect tab.texts(css("tbody small")).map(it => Text(it.trim()))
-      == ["Farm", "Hall", "Mill", "Peak", "School"]
+    expect tab.texts(css("tbody small")) == ["Farm", "Hall", "Mill", "Peak", "School"]
     expect column(tab, 3) == ["Unvisited", "Unvisited", "Unvisited", "Reported unsafe", "Observed"]
     expect column(tab, 4) == ["Claim", "Claim", "Taken", "Claim", "Claim"]
     expect not tab.received_text().contains("Bravo")
@@ -208,7 +207,7 @@ test "a team can choose another station, and is warned if it's unsafe or taken" 
     expect cast.ann.route() == "Mill > Peak"
     tab.click("Wrong station")
     tab.click("Undo check-in")
-    tab.click("Give it up")
+    tab.click("Give up the claim")
     tab.click("More for Hall")
     tab.click("Couldn't get in…")
     tab.click("Turned away")

@@ -146,6 +146,9 @@ test "the coordinator sees where every team is, and an observer is turned away" 
     tab.click("Alpha")
     tab.click("Check out")
     expect cast.boss.send(Server.reports.log())[0].author == "Coordinator"
+    tab.click("Give up the claim")
+    tab.visit("/teams")
+    expect tab.texts(css("tbody .status"))[0] == "Last at Mill"
 
     spy = cast.cy.client.open_tab("/")
     for path in ["/teams", "/teams/{cast.bo.team}", "/reports", "/stations", "/people"] {

@@ -7,15 +7,24 @@ import ./stations { Details }
 pub data ShownStop { station_id: Text, station: Details, since: Moment }
 
 // `due` is when the team has to be in touch by, and is none while it's off duty.
-pub data Whereabouts { due: Moment?, last_heard: Moment?, at: ShownStop?, next: ShownStop? }
+// `last_reported` names the station of its latest report, which is where a search would start.
+pub data Whereabouts {
+  due: Moment?,
+  last_heard: Moment?,
+  at: ShownStop?,
+  next: ShownStop?,
+  last_reported: Text?,
+}
 
 pub fn Whereabouts.new(db: State, pass: TeamPass) -> Whereabouts {
   current = pass.position(db)
+  latest = pass.reports(db).last_where(((_, it)) => it.withdrawn_by is none)
   Whereabouts {
     due: current.quiet_since.map(since => since + db.mission.silence_limit()),
     last_heard: current.last_heard,
     at: current.at.map(stop => shown(db, stop)),
     next: current.next.map(stop => shown(db, stop)),
+    last_reported: latest.map(((_, it)) => db.station(it.station_id).name),
   }
 }
 

@@ -7,12 +7,14 @@ view AccountScreen() at "/account" in Shell {
   var is_changed = false
 
   <title>"Your account"</title>
+  <nav><a href="/">"Back to the board"</a></nav>
   <header>
     <hgroup><h1>"Your account"</h1><p>{@me.name}</p></hgroup>
     <button on.click={Server.sign_out("/")}>"Sign out"</button>
   </header>
+  <h2>"Password"</h2>
   <form
-    class="card"
+    class="card short-form"
     on.submit={
       @is_changed = false
       await Server.account.change_password(form)

@@ -1,15 +1,17 @@
 // Every station in a team's district, for when the suggestion doesn't suit.
 import icons { Icon }
-import extra/data_table { DataTable }
+import extra/data_table { DataTable, Query }
 import widgets/dialog
 import widgets/menus
 import ../../src/field { Briefing, DistrictStation, Hold }
 import ../../src/moves
 import ./progress_badge { ProgressBadge, progress_column }
 import ./refusal_dialog { RefusalDialog }
+import ./wording { dotted }
 
 pub view DistrictTable(briefing: Briefing) {
   var refusing: DistrictStation? = none
+  var query = Query { page_size: 10 }
 
   live columns = [
     data_table.column("details.name", "Station", also_shows: ["details.code", "details.address"]),
@@ -17,7 +19,13 @@ pub view DistrictTable(briefing: Briefing) {
     progress_column(),
     data_table.actions_column("Go there", width: 170),
   ]
-  live table = data_table.table(briefing.stations, station => station.id, @columns)
+  live table = data_table.table(
+    briefing.stations,
+    station => station.id,
+    @columns,
+    @query,
+    on.query: @query = value,
+  )
 
   <DataTable
     table={@table}
@@ -27,7 +35,8 @@ pub view DistrictTable(briefing: Briefing) {
     view cell(station, field) {
       match field {
         "details.name" => <div class="two-lines">
-          {station.details.name}<small>"{station.details.code} {station.details.address}"</small>
+          {station.details.name}
+          <small>{dotted([copy station.details.code, copy station.details.address])}</small>
         </div>
         "progress" => <ProgressBadge progress={station.progress}/>
         "actions" => <Choices

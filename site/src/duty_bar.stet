@@ -31,7 +31,7 @@ pub view DutyBar(briefing: Briefing) {
           <small>"Word was due by {locale.moment_time(due)}"</small>
         } else {
           <strong>"On duty"</strong>
-          <small>"Next word due by {locale.moment_time(due)}"</small>
+          <small>"Word due by {locale.moment_time(due)}"</small>
         }
       </p>
       <button

@@ -1,24 +1,6 @@
 // Each kind's share of the observed stations, drawn against its share of all stations.
 import ../../share/mix { KindTally, Mix, Standing, Tally }
-
-// A share that isn't quite none or all is never shown as if it were.
-pub fn percent_text(part: Size, whole: Size) -> Text {
-  match mix.percent(part, whole) {
-    0 if part > 0 => "<1%"
-    100 if part < whole => ">99%"
-    rounded => "{rounded}%"
-  }
-}
-
-pub fn standing_text(standing: Standing) -> Text {
-  match standing {
-    :too_early => "No visits yet"
-    :unseen => "None observed"
-    :under(points) => "{points.with_noun("point", "points")} under"
-    :even => "In proportion"
-    :over(points) => "{points.with_noun("point", "points")} over"
-  }
-}
+import ./wording { percent_text, standing_text }
 
 pub view MixChart(region: Mix) {
   // The longest bar fills the width, so that small gaps are as easy to see as they can be.

@@ -5,8 +5,9 @@ import ../../src/coverage
 import ../../src/setup
 import ../../src/watch { WatchedTeam }
 import ./district_cards { DistrictCards }
-import ./mix_chart { MixChart, percent_text, standing_text }
+import ./mix_chart { MixChart }
 import ./silent_teams { SilentTeams, with_warning }
+import ./wording { percent_text, standing_text }
 
 pub view Overview() {
   live mission = Server.setup.current()

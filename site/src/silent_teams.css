@@ -1,4 +1,5 @@
 .silent {
+  margin-bottom: 1.75rem;
   padding: 1rem 1.25rem .25rem;
   border: 1px solid color-mix(in srgb, var(--refused) 40%, var(--background));
   border-radius: calc(var(--radius) * 1.5);

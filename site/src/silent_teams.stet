@@ -3,8 +3,8 @@ import icons { Icon }
 import locale
 import widgets/toasts
 import ../../src/watch { WatchedTeam }
-import ../../src/whereabouts { Whereabouts }
 import ./call_link { CallLink }
+import ./wording { place_text }
 
 pub fn silent_count(teams: [WatchedTeam]) -> Size {
   teams.count(team => team.silent_minutes is not none)
@@ -14,13 +14,6 @@ pub fn silent_count(teams: [WatchedTeam]) -> Size {
 pub fn with_warning(title: Str, teams: [WatchedTeam]) -> Text {
   count = silent_count(teams)
   if count > 0 { "({count} silent) {title}" } else { title }
-}
-
-pub fn place_text(whereabouts: Whereabouts) -> Text {
-  if whereabouts.at is some(stop) { return "At {stop.station.name}" }
-  if whereabouts.next is some(stop) { return "Heading to {stop.station.name}" }
-  if whereabouts.due is none { return "Off duty" }
-  if whereabouts.last_heard is none { "Not heard from yet" } else { "Between stations" }
 }
 
 pub view SilentTeams(teams: List<WatchedTeam>) {

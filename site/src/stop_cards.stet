@@ -9,8 +9,8 @@ import ../../src/moves
 import ../../src/reports
 import ../../src/stations { Details }
 import ../../src/whereabouts { ShownStop }
-import ./mix_chart { percent_text }
 import ./refusal_dialog { RefusalDialog }
+import ./wording { dotted, percent_text }
 
 pub view StopCards(briefing: Briefing, region: Mix?) {
   live suggested = briefing.stations.first_where(it => it.id == briefing.suggested_id)
@@ -86,8 +86,11 @@ view ClaimCard(briefing: Briefing, stop: ShownStop) {
         </button>
         <button on.click={@is_refusing = true}>"Couldn't get in"</button>
       }
-      <button class="ghost" on.click={await Server.moves.release(@team_id, stop.station_id)}>
-        "Give it up"
+      <button
+        class.ghost={briefing.whereabouts.at is none}
+        on.click={await Server.moves.release(@team_id, stop.station_id)}
+      >
+        "Give up the claim"
       </button>
     </div>
     if @is_refusing {
@@ -134,13 +137,7 @@ fn why(region: Mix, kind: Str) -> Text {
 view StationHeading(station: Details) {
   <hgroup>
     <h2>{station.name}</h2>
-    <p>
-      {
-        [copy station.kind, copy station.code, copy station.address]
-          .filter(it => not it.is_empty())
-          .join(" · ")
-      }
-    </p>
+    <p>{dotted([copy station.kind, copy station.code, copy station.address])}</p>
   </hgroup>
 }
 

@@ -8,21 +8,20 @@ import ./duty_bar { DutyBar }
 import ./mix_chart { MixChart }
 import ./report_table { ReportTable }
 import ./stop_cards { StopCards }
+import ./wording { members_text }
 
 type Tab = stations | reports
 
 // `children` are the buttons beside the team's name.
 pub view TeamBoard(briefing: Briefing, children: view()) {
   live region = Server.coverage.region()
-  live members = if briefing.members.is_empty() {
-    "No members yet"
-  } else {
-    briefing.members.join(", ")
-  }
 
   <title>{briefing.team.name}</title>
   <header>
-    <hgroup><h1>{briefing.team.name}</h1><p>"{briefing.team.district} · {@members}"</p></hgroup>
+    <hgroup>
+      <h1>{briefing.team.name}</h1>
+      <p>"{briefing.team.district} · {members_text(briefing.members)}"</p>
+    </hgroup>
     children()
   </header>
   if not briefing.is_member {

@@ -8,8 +8,9 @@ import widgets/relative_time { RelativeTime }
 import ../../src/teams
 import ../../src/watch { WatchedTeam }
 import ./layout { Shell }
-import ./silent_teams { SilentTeams, place_text, with_warning }
+import ./silent_teams { SilentTeams, with_warning }
 import ./team_forms { NewTeamDialog }
+import ./wording { members_text, place_text }
 
 view TeamsScreen() at "/teams" in Shell {
   live board = await Server.watch.board()
@@ -69,7 +70,7 @@ fn Row.new(team: WatchedTeam) -> Row {
   Row {
     id: team.id,
     name: team.details.name,
-    members: if team.members.is_empty() { "No members yet" } else { team.members.join(", ") },
+    members: members_text(team.members),
     district: team.details.district,
     place: place_text(now),
     place_detail: match (now.at, now.next) {
@@ -87,7 +88,7 @@ fn Row.new(team: WatchedTeam) -> Row {
 view TeamTable(board: List<WatchedTeam>) {
   live columns = [
     data_table.column("name", "Team", also_shows: ["members"]),
-    data_table.column("district", "District", filter: true),
+    data_table.column("district", "District", filter: true, cell_class: "card-top"),
     data_table.column("place", "Whereabouts", also_shows: ["place_detail"]),
     data_table.column("last_heard", "Last heard"),
   ]
