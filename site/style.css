@@ -33,6 +33,8 @@ fieldset[name=code] { display: contents }
 .short-form { max-width: 32rem }
 .field-pair { display: grid; grid-template-columns: 1fr 1fr; gap: 1rem }
 .field-pair.short-first { grid-template-columns: 7rem 1fr }
+dialog.roomy { width: 42rem }
+textarea.sheet { width: 100%; min-height: 10rem; max-height: 16rem; font-family: ui-monospace, monospace; white-space: pre }
 footer > .apart { margin-inline-end: auto }
 
 /* A name, with a detail under it */

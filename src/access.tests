@@ -51,9 +51,9 @@ fn set_up_users(name: Str) -> Customer {
     people: [observer.client],
     staff: [copy boss],
     staff_only: [
-      "/_calls/people/*", "/_calls/stations/*", "/_calls/teams/*", "/_calls/reports/log",
-      "/_calls/coverage/districts", "/_calls/setup/update", "/_calls/watch/board",
-      "/_calls/watch/start_all",
+      "/_calls/people/*", "/_calls/stations/*", "/_calls/importing/*", "/_calls/teams/*",
+      "/_calls/reports/log", "/_calls/coverage/districts", "/_calls/setup/update",
+      "/_calls/watch/board", "/_calls/watch/start_all",
     ],
     refused: [(signed_out, "/_calls/account/me")],
     leavers: [(leaver, boss.new_call(Server.people.set_disabled(leaver_id, true)))],

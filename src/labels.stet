@@ -1,9 +1,14 @@
 // Districts and kinds are typed freely. A name that's already in use keeps the spelling that it
 // has, so that a stray capital or space can't split one kind in two.
+import calls
 import unicode
 import extra/text_order
 import ./state { State }
 import ./station { Label }
+
+// Each kind is a row in every team's chart. More than this usually means that a sheet's columns
+// were mixed up.
+const max_kinds = 20
 
 // A team keeps its district in use, even if all of the stations there have been removed.
 pub fn known_district(db: State, typed: Str) -> Label? {
@@ -19,10 +24,25 @@ pub fn known_kind(db: State, typed: Str) -> Label? {
 
 // Every district, in alphabetical order.
 pub fn districts(db: State) -> List<Text> {
-  var names = Set<Text>()
-  for row in db.stations.all() { _ = names.add(row.value().district) }
-  for row in db.teams.all() { _ = names.add(row.value().district) }
-  var sorted = names.into_list()
-  text_order.sort_by(edit sorted, name => name)
-  sorted
+  of_stations = db.stations.all().map(row => row.value().district)
+  of_teams = db.teams.all().map(row => row.value().district)
+  var names = Set.of(of_stations + of_teams).into_list()
+  text_order.sort_by(edit names, name => name)
+  names
+}
+
+pub fn kinds(db: State) -> List<Text> {
+  Set.of(db.stations.all().map(row => row.value().kind)).into_list()
+}
+
+pub fn check_room_for_kinds(db: State, added: Int) {
+  if kinds(db).size + added > max_kinds {
+    fail calls.invalid("A mission can have up to {max_kinds} kinds of station.")
+  }
+}
+
+// Keeps the first spelling of each name.
+pub fn distinct(names: [Text]) -> List<Text> {
+  var seen = Set<Text>()
+  names.filter(name => seen.add(unicode.name_key(name)))
 }

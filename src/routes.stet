@@ -5,6 +5,7 @@ import ./account
 import ./account_mail
 import ./coverage
 import ./field
+import ./importing
 import ./moves
 import ./people
 import ./reports
@@ -26,6 +27,7 @@ pub fn add(edit router: backend.Router) {
   account.add_routes(edit router)
   coverage.add_routes(edit router)
   field.add_routes(edit router)
+  importing.add_routes(edit router)
   moves.add_routes(edit router)
   people.add_routes(edit router)
   reports.add_routes(edit router)

@@ -69,11 +69,13 @@ pub fn save(edit db: State, id: Str, details: Details) {
     fail calls.invalid("{other.name} already has the code {other.code}.", field: "code")
   }
 
+  known_kind = labels.known_kind(db, details.kind)
+  if known_kind is none { labels.check_room_for_kinds(db, 1) }
   tidied = Station {
     code: unicode.trim(details.code),
     name: unicode.trim(details.name),
     district: labels.known_district(db, details.district) else Text(unicode.trim(details.district)),
-    kind: labels.known_kind(db, details.kind) else Text(unicode.trim(details.kind)),
+    kind: known_kind else Text(unicode.trim(details.kind)),
     address: unicode.trim(details.address),
   }
 

@@ -2,11 +2,12 @@
 import icons { Icon }
 import extra/data_table { DataTable, Query }
 import ../../src/stations { ListedStation }
+import ./import_dialog { ImportDialog }
 import ./layout { Shell }
 import ./progress_badge { ProgressBadge, progress_column }
 import ./station_forms { NewStationDialog, StationEditor }
 
-type OpenDialog = adding | editing(id: Text)
+type OpenDialog = adding | importing | editing(id: Text)
 
 view StationsScreen(
   edit search: Text = "",
@@ -48,6 +49,7 @@ view StationsScreen(
       <h1>"Stations"</h1>
       <p>"List every polling station in the region, since the shares are measured against them."</p>
     </hgroup>
+    <button on.click={@open = :importing}><Icon name={icons.upload}/>"Import"</button>
     <button class="primary" on.click={@open = :adding}>
       <Icon name={icons.plus}/>"Add stations"
     </button>
@@ -67,6 +69,7 @@ view StationsScreen(
 
   match @open {
     some(:adding) => <NewStationDialog listed={@listed} on.close={@open = none}/>
+    some(:importing) => <ImportDialog on.close={@open = none}/>
     some(:editing(id)) => if @listed.first_where(it => it.id == id) is some(station) {
       <StationEditor station={station} listed={@listed} on.close={@open = none}/>
     }

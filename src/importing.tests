@@ -1,0 +1,70 @@
+import test_tabs { css }
+import server/scenarios
+import ./account { signed_in }
+import ./main { play }
+import ./stations { add_station, column }
+
+with scenarios
+
+const header = "code,name,district,kind\n"
+
+fn problem(sheet: Str) -> Text {
+  _ = read_rows(sheet) catch e { return e.message }
+  ""
+}
+
+test "columns may come in any order, between commas, semicolons or tabs" {
+  sheet =
+    "\u{feff}Kind|Voters| Name |CODE|District\r\nRural|80|\"Mill, upper\"|N-1|North\r\n||||\r\n"
+  expect read_rows(sheet.replace("|", each(",", ";", "\t")))
+    == [Details { code: "N-1", name: "Mill, upper", district: "North", kind: "Rural" }]
+}
+
+test "a mistake is reported with its line" {
+  expect problem("") == "The first line has to name the columns, and “code” isn't there."
+  expect problem("code,name,kind\n1,Mill,Rural")
+    == "The first line has to name the columns, and “district” isn't there."
+  expect problem("{header}1,Mill,North,Rural\n2,Farm,North, ")
+    == "Line 3 needs a kind of up to 40 characters."
+  expect problem("{header}a,Mill,North,Rural\nA,Farm,North,Rural") == "Line 3 repeats the code A."
+  expect problem("{header}1,Mill,North,Rural,more").starts_with("Line 2 can't be read")
+}
+
+test "any text is read or refused" (text: Text) { _ = problem(each(text, header + text)) }
+
+test "a sheet with too many kinds adds nothing" {
+  play(() => {
+    boss = signed_in("admin")
+    sheet = header + List.filled_by(21, n => "{n},Mill,North,Kind {n}\n").join("")
+    message = "A mission can have up to 20 kinds of station."
+    expect boss.send(Server.importing.preview(sheet)) fails e and e.message == message
+    expect boss.send(Server.importing.add_all(sheet)) fails e and e.message == message
+    expect boss.send(Server.stations.list()).is_empty()
+  })
+}
+
+test "the coordinator checks a file, and adds the stations that are new" with test_tabs {
+  play(() => {
+    boss = signed_in("admin")
+    _ = add_station(boss, "Mill", "North", "Rural")
+    tab = boss.open_tab("/stations")
+    tab.click("Import")
+    tab.type("Rows to import", "1,Mill")
+    tab.click("Check")
+    expect tab.has_text(css("dialog"), "The first line has to name the columns")
+
+    sheet =
+      "{header}mill,Other,South,Urban\n2,Farm,north,rural\n3,Peak,East,Remote\n4,Pass,EAST,Remote"
+    tab.add_file("stations.csv", "text/csv", sheet.bytes)
+    tab.drop_files("Rows to import", ["stations.csv"])
+    tab.click("Check")
+    expect tab.texts(css("dialog li")) == [
+      "New districts: East",
+      "New kinds: Remote",
+      "1 row is skipped, since its code is already listed",
+    ]
+    tab.click("Add 3 stations")
+    expect column(tab, 1) == ["Mill", "Farm", "Peak", "Pass"]
+    expect column(tab, 3) == ["North", "North", "East", "East"]
+  })
+}
