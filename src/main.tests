@@ -1,6 +1,7 @@
 // Scenes run the real main on a simulated network, disk and clock.
+import test_tabs { css }
 import server/scenarios
-import ./account { joined }  // so that stet eval has it
+import ./account { signed_in }
 
 // Starts the server and runs a scene.
 pub fn play(scene: fn()) {
@@ -13,4 +14,14 @@ pub fn play(scene: fn()) {
   ]
 
   scenarios.run(main, settings: settings, scene)
+}
+
+test "each of the coordinator's links opens its screen" with scenarios, test_tabs {
+  play(() => {
+    tab = signed_in("admin").open_tab("/account")
+    for name in ["Teams", "Stations", "Reports", "People", "Overview"] {
+      tab.click(css("header nav a", text: name))
+      expect tab.title() == name and tab.texts(css("header nav [aria-current]")) == [name]
+    }
+  })
 }

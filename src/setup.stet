@@ -1,11 +1,13 @@
-// The coordinator's settings for the mission.
+// The coordinator's settings for the mission, and the names of its districts and kinds.
 import calls { Edit }
+import unicode
 import server/backend { Staff, User }
 import ./access
+import ./labels
 import ./mission { Minutes, Mission }
 import ./state { State }
-import ./station { Label }
-import ./team { Phone }
+import ./station { Label, Station }
+import ./team { Phone, Team }
 
 pub data Settings { name: Label, phone: Phone, silence_minutes: Minutes }
 
@@ -22,4 +24,58 @@ export mutation update(_: Staff, edit db: State, change: Edit<Settings>) -> Sett
   Settings { name, phone, silence_minutes } = change.over(Settings(db.mission))
   db.mission = Mission { name, phone, silence_minutes }
   Settings(db.mission)
+}
+
+pub data Names { districts: List<Text>, kinds: List<Text> }
+
+export query names(_: Staff, db: State) -> Names {
+  Names { districts: labels.districts(db), kinds: labels.kinds(db) }
+}
+
+pub type Grouping = district | kind
+
+// A merge can't be undone, so it has to be asked for.
+export mutation rename(
+  _: Staff,
+  edit db: State,
+  grouping: Grouping,
+  name: Text,
+  new_name: Label,
+  may_merge: Bool,
+) {
+  if known(db, grouping, name) != name {
+    fail calls.not_found("{name} has been renamed or removed.")
+  }
+
+  var chosen = Label(Text(unicode.trim(new_name)))
+  if known(db, grouping, new_name) is some(other) and other != name {
+    if not may_merge {
+      fail calls.invalid("There's already a {grouping.name} called {other}.", field: "new_name")
+    }
+
+    chosen = other
+  }
+
+  match grouping {
+    :district => rename_district(edit db, name, chosen)
+    :kind => rename_kind(edit db, name, chosen)
+  }
+}
+
+fn known(db: State, grouping: Grouping, typed: Str) -> Label? {
+  match grouping {
+    :district => labels.known_district(db, typed)
+    :kind => labels.known_kind(db, typed)
+  }
+}
+
+fn rename_district(edit db: State, name: Str, district: Label) {
+  for (id, station) in db.stations_in(name) { db.stations.put(id, Station { ..station, district }) }
+  for id in db.team_ids_in(name) { db.teams.put(id, Team { ..db.team(id), district }) }
+}
+
+fn rename_kind(edit db: State, name: Str, kind: Label) {
+  for (id, station) in db.stations.all_with_key(it => it.kind, unicode.name_key(name)).to_list() {
+    db.stations.put(id, Station { ..station, kind })
+  }
 }

@@ -9,6 +9,7 @@ import ./home_screen
 import ./people_screen
 import ./reports_screen
 import ./reset_screens
+import ./settings_screen
 import ./sign_in { SignInForm }
 import ./stations_screen
 import ./team_screen
