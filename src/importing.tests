@@ -68,3 +68,23 @@ test "the coordinator checks a file, and adds the stations that are new" with te
     expect column(tab, 3) == ["North", "North", "East", "East"]
   })
 }
+
+test "the downloaded list is read back as it was" with test_tabs {
+  play(() => {
+    boss = signed_in("admin")
+    awkward = Details {
+      code: "007",
+      name: "=Mill, \"upper\"",
+      district: "Nörth",
+      kind: "Rural",
+      address: "2 Lane",
+    }
+
+    _ = boss.send(Server.stations.add(awkward))
+    tab = boss.open_tab("/stations")
+    tab.click("Download")
+    sheet = tab.downloads()[0].text()
+    expect sheet.contains("'=Mill") and sheet.ends_with(",\"Unvisited\"\r\n")
+    expect read_rows(sheet) == [awkward]
+  })
+}

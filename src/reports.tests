@@ -1,4 +1,5 @@
 import calls { Seen }
+import csv
 import test_tabs { css }
 import server/scenarios { kill, start, wait }
 import ./cast { Cast }
@@ -137,6 +138,15 @@ test "a team sees and withdraws its own reports, and the coordinator sees everyo
     expect office.texts(css("tbody .status + small"))
       == ["Stayed 0 min. Withdrawn by ann", "Couldn't get there", "Stayed 25 min"]
     expect column(office, 5) == ["", "", "Calm"]
+
+    office.click("Download")
+    rows = csv.rows(office.downloads()[0].text(), ',')
+    expect rows.map(row => "{row[1]}|{row[4]}|{row[5]}|{row[9]}|{row[10]}") == [
+      "name|team|outcome|withdrawn by|notes",
+      "Hall|Alpha|Withdrawn|ann|",
+      "Peak|Bravo|Couldn't get there||",
+      "Mill|Alpha|Observed||Calm",
+    ]
 
     office.visit("/stations?filter=progress:observed,progress:refused")
     expect column(office, 2) == ["Mill", "Peak"]

@@ -2,6 +2,7 @@
 import icons { Icon }
 import extra/data_table { DataTable, Query }
 import ../../src/stations { ListedStation }
+import ./downloads { DownloadButton, download_stations }
 import ./import_dialog { ImportDialog }
 import ./layout { Shell }
 import ./progress_badge { ProgressBadge, progress_column }
@@ -49,6 +50,9 @@ view StationsScreen(
       <h1>"Stations"</h1>
       <p>"List every polling station in the region, since the shares are measured against them."</p>
     </hgroup>
+    if not @listed.is_empty() {
+      <DownloadButton class="ghost wide-only" on.click={download_stations(@listed)}/>
+    }
     <button on.click={@open = :importing}><Icon name={icons.upload}/>"Import"</button>
     <button class="primary" on.click={@open = :adding}>
       <Icon name={icons.plus}/>"Add stations"
