@@ -1,15 +1,22 @@
+import calls { Seen }
+import test_tabs { css }
 import server/access_test { Customer }
-import server/scenarios { anonymous }
-import server/two_worlds
+import server/request_search
+import server/scenarios { TestClient, becomes_true }
 import ./account { joined, signed_in }
-import ./cast { Observer }
+import ./cast { Cast, Observer }
 import ./main { play }
-import ./people { invited }
+import ./people { id_of, invited }
 import ./stations { add_station }
+import ./teams
+import ./field
+import ./reports
+import ./setup
+import ./importing
 
-// This fails if a user can see or change what's another's, or use what's only for
-// coordinators. It finds each export by itself.
-test "each route keeps users apart" with scenarios {
+// This fails if a team can see or change what's another's, or use what's only for coordinators. It
+// finds each export by itself.
+test "each route keeps teams apart" with scenarios {
   set_time_limit(5m)
   access_test.run(play, set_up_users, [
     :shared("/_calls/account/join"),
@@ -19,18 +26,24 @@ test "each route keeps users apart" with scenarios {
   ])
 }
 
-// The test above lets a `:shared` route send anything. This one plays a scene twice, changing only
-// a secret, and fails if any route then sends an outsider something different.
-test "only a coordinator can tell what an observer's email address is" with scenarios {
+test "no request breaks a rule or gets a 500" (seed: request_search.Seed) with scenarios {
   set_time_limit(5m)
-  two_worlds.run(play, worlds => {
-    (admin, (bo, _)) = (signed_in("admin"), invited("bo"))
-    _ = worlds.secretly_either(
-      owner: admin,
-      outsiders: [bo, anonymous()],
-      () => admin.post_call(Server.people.invite("Ann", "ann@example.com", :observer)),
-      () => admin.post_call(Server.people.invite("Ann", "amy@example.com", :observer)),
-    )
+  request_search.run(play, seed, set_up_users, requests: 300)
+}
+
+test "someone who is moved to another team, or off theirs, can no longer see it"
+    with scenarios, test_tabs {
+  play(() => {
+    cast = Cast()
+    (di, di_id) = invited("di", team_id: cast.ann.team)
+    cast.ann.check_in(cast.id("Mill"))
+    tab = di.open_tab("/")
+    expect tab.is_visible("Alpha") and tab.is_visible("Check out")
+    cast.boss.send(Server.people.set_team(di_id, each(some(cast.cy.team), none)))
+    expect becomes_true(3s, () => not tab.has_text(css("body"), "Mill"))
+    expect di.send(Server.field.briefing(cast.ann.team)) fails e and e.kind is :forbidden
+    expect di.send(Server.reports.check_out(cast.ann.team, cast.id("Mill"))) fails e
+      and e.kind is :forbidden
   })
 }
 
@@ -44,9 +57,11 @@ fn set_up_users(name: Str) -> Customer {
     add_station(boss, "{name} farm", name, "Rural"),
   )
   observer = Observer(boss, name, "{name} team", name)
+  observer.refused_at(here)
   observer.observe(next)
   observer.check_in(here)
   observer.claim_next(next)
+  do_office_work(boss, name)
   Customer {
     people: [observer.client],
     staff: [copy boss],
@@ -59,4 +74,22 @@ fn set_up_users(name: Str) -> Customer {
     refused: [(signed_out, "/_calls/account/me")],
     leavers: [(leaver, boss.new_call(Server.people.set_disabled(leaver_id, true)))],
   }
+}
+
+// The tests learn from these the requests that they couldn't make up.
+fn do_office_work(boss: TestClient, name: Str) {
+  boss.send(Server.setup.rename(:kind, "Rural", "Rural", false))
+  _ = boss.send(Server.importing.add_all("code,name,district,kind\n{name} 1,Hut,{name},Remote"))
+
+  shed = stations.Details { code: "{name} shed", name: "Shed", district: name, kind: "Rural" }
+  boss.send(Server.stations.remove(boss.send(Server.stations.add(shed)), Seen.of(shed)))
+  spare = teams.Details { name: "{name} spare", district: name }
+  boss.send(Server.teams.remove(boss.send(Server.teams.add(spare)), Seen.of(spare)))
+
+  boss.send(Server.people.invite(name, "spare-{name}@example.com", :observer))
+  spare_id = id_of(boss, "spare-{name}")
+  boss.send(Server.people.set_role(spare_id, :coordinator))
+  boss.send(Server.people.set_role(spare_id, :observer))
+  for is_disabled in [true, false] { boss.send(Server.people.set_disabled(spare_id, is_disabled)) }
+  boss.send(Server.people.withdraw(spare_id))
 }
