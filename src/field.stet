@@ -1,5 +1,6 @@
 // What a team needs in the field: where it is, and where it's needed next.
 import fields
+import unicode
 import server/backend { User }
 import ../share/mix { Progress }
 import ./access { TeamPass }
@@ -41,6 +42,14 @@ export query own_briefing(user: User, db: State) -> Briefing? {
 }
 
 fn Briefing.new(db: State, pass: TeamPass) -> Briefing {
+  // The station that a team is sent is in its district, and is neither observed nor taken.
+  claim if succeeds and result.suggested_id is some(id) {
+    db.stations.row(id) is some(station)
+      and unicode.name_key(station.district) == unicode.name_key(pass.team.district)
+      and report.progress(db.reports, id) is :unvisited | :refused
+      and not position.is_taken(db.positions, id)
+  }
+
   in_district = candidates(db, pass)
   current = pass.position(db)
   by_need = in_district.sorted_by(it => (it.progress is :observed, not it.is_open(), it.order()))

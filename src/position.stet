@@ -64,17 +64,38 @@ pub PositionIndexes is store.Indexes<Text, Private<Position>> {
 // By team id, which is also each row's owner.
 pub type Positions = store.Table<Text, Private<Position>, store.InMemory, PositionIndexes>
 
+pub fn claims_on(positions: Positions, station_id: Str) -> Int {
+  // The store's rule rests on this count, so this says what it means.
+  claim every one: Text {
+    every other: Text {
+      if one != other
+          and claim_by(positions, one) == station_id
+          and claim_by(positions, other) == station_id {
+        result >= 2
+      }
+    }
+  }
+
+  positions.count_by(it => it.claimed, station_id)
+}
+
+// Whether any team has claimed the station or is there.
+pub fn is_taken(positions: Positions, station_id: Str) -> Bool {
+  claim result == (any team_id: Text {
+    claim_by(positions, team_id) == station_id or visit_by(positions, team_id) == station_id
+  })
+
+  claims_on(positions, station_id) > 0 or positions.count_by(it => it.occupied, station_id) > 0
+}
+
 // The id of the station that this team has claimed.
 pub spec fn claim_by(positions: Positions, team_id: Str) -> Text? {
   stored = try positions.row(team_id)
   stored.read(private_rows.read_as(stored.owner))?.next?.station_id
 }
 
-pub fn claims_on(positions: Positions, station_id: Str) -> Int {
-  positions.count_by(it => it.claimed, station_id)
-}
-
-// Whether any team has claimed the station or is there.
-pub fn is_taken(positions: Positions, station_id: Str) -> Bool {
-  claims_on(positions, station_id) > 0 or positions.count_by(it => it.occupied, station_id) > 0
+// The id of the station that this team is at.
+spec fn visit_by(positions: Positions, team_id: Str) -> Text? {
+  stored = try positions.row(team_id)
+  stored.read(private_rows.read_as(stored.owner))?.at?.station_id
 }

@@ -39,6 +39,11 @@ pub fn State.team(self, id: Str) -> Team {
 }
 
 pub fn State.stations_in(self, district: Str) -> List<(Text, Station)> {
+  claim every (id, station) in result {
+    @stations.row(id) == station
+      and unicode.name_key(station.district) == unicode.name_key(district)
+  }
+
   @stations.all_with_key(it => it.district, unicode.name_key(district)).to_list()
 }
 
