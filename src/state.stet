@@ -3,11 +3,11 @@
 import calls
 import unicode
 import server/members
-import server/private_rows
+import server/private_rows { Private, Reader }
 import server/saved_state
 import server/store
 import ./mission { Mission }
-import ./position { Positions, Stop }
+import ./position { Position, Positions, Stop }
 import ./report { Report, Reports }
 import ./roles { Role }
 import ./station { Station, StationIndexes }
@@ -81,6 +81,7 @@ pub State is saved_state.Stored {
     only_own_name = names.all_changes(before.names, (user_id, _, _) => user_id == tx.user_id)
     tx.guard_rule("only a coordinator can set someone else's name", is_coordinator or only_own_name)
 
+    // The plan is all that coordinators set up.
     is_plan_unchanged = mission == before.mission
       and stations.all_changes(before.stations, (_, _, _) => false)
       and teams.all_changes(before.teams, (_, _, _) => false)
@@ -106,23 +107,17 @@ pub State is saved_state.Stored {
     kept_only_claim = tx.keeps_rule("two teams never claim the same station", is_only_claim)
     proved require kept_only_claim
 
-    follows_check_in = reports.all_changes(before.reports, (key, old_row, new_row) => {
+    after_check_ins = reports.all_changes(before.reports, (key, old_row, new_row) => {
       (none, some(added)) = (old_row, new_row) else return true
-      made = added.read(private_rows.read_as(key.0)) else return false
-      :completed(since) = made.outcome else return true
-      stored = before.positions.get(key.0) else return false
-      stored.read(private_rows.read_as(key.0))?.at == Stop { station_id: made.station_id, since }
+      follows_check_in(added, before.positions.get(key.0), private_rows.read_as(key.0))
     })
 
-    kept_check_ins = tx.keeps_rule("a completed visit needs a check-in there", follows_check_in)
+    kept_check_ins = tx.keeps_rule("a completed visit needs a check-in there", after_check_ins)
     proved require kept_check_ins
 
     only_withdrawn = reports.all_changes(before.reports, (key, old_row, new_row) => {
-      reader = private_rows.read_as(key.0)
-      old_stored = old_row else return true
-      new_stored = new_row else return false
-      (some(was), some(now)) = (old_stored.read(reader), new_stored.read(reader)) else return false
-      was.withdrawn_by is none and now == Report { ..was, withdrawn_by: tx.user_id }
+      was = old_row else return true
+      new_row is some(now) and is_withdrawal(was, now, tx.user_id, private_rows.read_as(key.0))
     })
 
     kept_reports = tx.keeps_rule("a report can only be withdrawn", only_withdrawn)
@@ -135,4 +130,25 @@ pub State is saved_state.Stored {
     kept_stations = tx.keeps_rule("a station that's in use isn't removed", none_in_use)
     proved require kept_stations
   }
+}
+
+fn follows_check_in(
+  added: Private<Report>,
+  whereabouts: Private<Position>?,
+  reader: Reader,
+) -> Bool {
+  made = added.read(reader) else return false
+  :completed(since) = made.outcome else return true
+  stored = whereabouts else return false
+  stored.read(reader)?.at == Stop { station_id: made.station_id, since }
+}
+
+fn is_withdrawal(
+  old_row: Private<Report>,
+  new_row: Private<Report>,
+  user_id: Str,
+  reader: Reader,
+) -> Bool {
+  (some(was), some(now)) = (old_row.read(reader), new_row.read(reader)) else return false
+  was.withdrawn_by is none and now == Report { ..was, withdrawn_by: user_id }
 }

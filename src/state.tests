@@ -1,8 +1,6 @@
 // These tests break each rule in `State.rules` on purpose. The mutations never do, so nothing else
 // would notice if a rule were weakened or removed.
 
-import server/private_rows { Private }
-import ./position { Position }
 import ./report { Outcome }
 
 const school = Station {

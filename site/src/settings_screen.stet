@@ -67,11 +67,11 @@ view RenameDialog(grouping: Grouping, name: Text, on.close) {
     <h2>"Rename {name}"</h2>
     <form
       on.submit={
+        // allow(unchecked-edit): The call has the old name, and is refused if that has changed.
         await Server.setup.rename(grouping, name, form)
         await on.close()
       }
     >
-      // allow(unchecked-edit): The call has the old name, and is refused if that has changed.
       <Field label="New name" name="new_name" value={name} required autofocus/>
       <label>
         <input type="checkbox" name="may_merge"/>
