@@ -1,0 +1,110 @@
+#!/usr/bin/env python3
+"""Runs the built server with the largest import, and a hundred teams that report at once."""
+import json
+import os
+import subprocess
+import time
+import urllib.error
+import urllib.request
+import uuid
+from concurrent.futures import ThreadPoolExecutor
+
+URL = os.environ["URL"]
+STATIONS, DISTRICTS, TEAMS = 5000, 25, 100
+KINDS = ["Urban"] * 5 + ["Rural"] * 3 + ["Remote"] * 2
+ADMIN = {"ADMIN_EMAIL": "admin@example.com", "ADMIN_PASSWORD": "a-long-test-password"}
+
+browser = urllib.request.build_opener(
+    urllib.request.ProxyHandler({}), urllib.request.HTTPCookieProcessor()
+)
+
+
+def call(export, **arguments):
+    headers = {"Content-Type": "application/json", "Origin": URL}
+    headers["Idempotency-Key"] = str(uuid.uuid4())
+    request = urllib.request.Request(
+        f"{URL}/_calls/{export}", json.dumps(arguments).encode(), headers
+    )
+    with browser.open(request, timeout=60) as reply:
+        return json.loads(reply.read() or "null")
+
+
+def start(settings):
+    server = subprocess.Popen(
+        [os.environ["PROGRAM"]], env=os.environ | settings, stderr=subprocess.DEVNULL
+    )
+    for _ in range(300):
+        try:
+            browser.open(f"{URL}/healthz").close()
+            return server
+        except OSError:
+            time.sleep(0.1)
+    stop(server)
+    raise SystemExit("the server didn't start")
+
+
+def stop(server):
+    server.terminate()
+    server.wait()
+
+
+def timed(label, work):
+    began = time.monotonic()
+    result = work()
+    print(f"{label}: {time.monotonic() - began:.3f} s")
+    return result
+
+
+def sheet():
+    rows = [
+        f"S-{n},Primary School number {n},District {n % DISTRICTS},"
+        f"{KINDS[n // DISTRICTS % len(KINDS)]},{n} Long Road by the old market square"
+        for n in range(STATIONS)
+    ]
+    return "\n".join(["code,name,district,kind,address"] + rows)
+
+
+def visit_suggestion(team_id):
+    """Claims the suggested station, asking again if another team got there first, and visits it."""
+    while True:
+        stop = {"team_id": team_id}
+        stop["station_id"] = call("field/briefing", team_id=team_id)["suggested_id"]
+        try:
+            call("moves/claim_next", **stop)
+            break
+        except urllib.error.HTTPError as refusal:
+            assert b"Another team has just taken" in refusal.read(), refusal
+    call("moves/check_in", **stop)
+    call("reports/check_out", **stop)
+
+
+def run_mission():
+    call("account/sign_in", email=ADMIN["ADMIN_EMAIL"], password=ADMIN["ADMIN_PASSWORD"])
+    assert timed("import", lambda: call("importing/add_all", sheet=sheet())) == STATIONS
+    teams = [
+        call("teams/add", details={"name": f"Team {n}", "district": f"District {n % DISTRICTS}"})
+        for n in range(TEAMS)
+    ]
+    with ThreadPoolExecutor(8) as pool:
+        for _ in range(3):
+            timed("a round of visits", lambda: list(pool.map(visit_suggestion, teams)))
+
+    timed("briefing", lambda: call("field/briefing", team_id=teams[0]))
+    timed("board", lambda: call("watch/board"))
+    assert len(timed("log", lambda: call("reports/log"))) == 3 * TEAMS
+
+    # Teams that follow their suggestions end up with a sample that's shaped like the region.
+    region = call("coverage/region")
+    print(region)
+    for row in region["kinds"]:
+        of_observed = row["tally"]["observed"] / region["total"]["observed"]
+        assert abs(of_observed - row["tally"]["stations"] / STATIONS) < 0.05, region
+
+
+# The server has to start with no settings and no data.
+stop(start({}))
+server = start(ADMIN)
+try:
+    run_mission()
+finally:
+    stop(server)
