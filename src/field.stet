@@ -17,7 +17,14 @@ import ./whereabouts { Whereabouts }
 // has arrived.
 pub type Hold = free | our_next | our_visit | taken
 
-pub data DistrictStation { key id: Text, details: Details, progress: Progress, hold: Hold }
+// A station that has been observed may since have been reported unsafe, so that's given apart.
+pub data DistrictStation {
+  key id: Text,
+  details: Details,
+  progress: Progress,
+  is_unsafe: Bool,
+  hold: Hold,
+}
 
 pub DistrictStation is fields.Fields
 
@@ -42,11 +49,12 @@ export query own_briefing(user: User, db: State) -> Briefing? {
 }
 
 fn Briefing.new(db: State, pass: TeamPass) -> Briefing {
-  // The station that a team is sent is in its district, and is neither observed nor taken.
+  // The station that a team is sent is in its district, and isn't observed, unsafe or taken.
   claim if succeeds and result.suggested_id is some(id) {
     db.stations.row(id) is some(station)
       and unicode.name_key(station.district) == unicode.name_key(pass.team.district)
-      and report.progress(db.reports, id) is :unvisited | :refused
+      and report.progress(db.reports, id) is not :observed
+      and not report.is_unsafe(db.reports, id)
       and not position.is_taken(db.positions, id)
   }
 
@@ -81,7 +89,13 @@ fn candidates(db: State, pass: TeamPass) -> List<Candidate> {
 fn shown(db: State, current: Position, candidate: Candidate) -> DistrictStation {
   id = candidate.station_id
   hold = hold_of(current.is_at(id), current.has_claimed(id), candidate.is_taken)
-  DistrictStation { id, details: Details(db.station(id)), progress: candidate.progress, hold }
+  DistrictStation {
+    id,
+    details: Details(db.station(id)),
+    progress: candidate.progress,
+    is_unsafe: report.is_unsafe(db.reports, id),
+    hold,
+  }
 }
 
 table hold_of(is_here: Bool, is_next: Bool, is_taken: Bool) -> Hold {

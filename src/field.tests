@@ -193,6 +193,7 @@ test "a team's list has just its district, the most needed first, and names no o
 test "a team can choose another station, and is warned if it's unsafe or taken" with test_tabs {
   play(() => {
     cast = Cast()
+    if each(false, true) { cast.bo.observe(cast.id("Peak")) }
     cast.bo.refused_at(cast.id("Peak"), :unsafe)
     cast.bo.claim_next(cast.id("Mill"))
     tab = cast.ann.client.open_tab("/")

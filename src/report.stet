@@ -46,6 +46,13 @@ pub fn mentions(reports: Reports, station_id: Str) -> Bool {
   reports.count_by(it => it.mentioned, station_id) > 0
 }
 
+pub fn is_unsafe(reports: Reports, station_id: Str) -> Bool {
+  claim result
+    == (any key: (Text, Int) { standing_outcome(reports, key, station_id) is some(:refused(:unsafe)) })
+
+  reports.count_by(it => it.unsafe, station_id) > 0
+}
+
 pub fn progress(reports: Reports, station_id: Str) -> Progress {
   // A station is observed just when a completed visit to it stands. So no number of refused entries
   // makes it so, and a second visit changes nothing.
@@ -54,7 +61,7 @@ pub fn progress(reports: Reports, station_id: Str) -> Progress {
   })
 
   if reports.count_by(it => it.completed, station_id) > 0 { return :observed }
-  if reports.count_by(it => it.unsafe, station_id) > 0 { return :unsafe }
+  if is_unsafe(reports, station_id) { return :unsafe }
   if reports.count_by(it => it.refused, station_id) > 0 { :refused } else { :unvisited }
 }
 

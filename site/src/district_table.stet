@@ -63,7 +63,7 @@ view Choices(briefing: Briefing, station: DistrictStation, on.refusal) {
 
   fn claim_it() {
     replacing = copy briefing.whereabouts.next?.station_id
-    if station.progress is :unsafe {
+    if station.is_unsafe {
       detail = "Talk to the coordinator before going."
       if not await dialog.confirm(
         "{@name} was reported unsafe",

@@ -3,7 +3,7 @@ import icons { Icon }
 import locale
 import widgets/dialog
 import widgets/toasts
-import ../../share/mix { Mix, Progress, Standing }
+import ../../share/mix { Mix, Standing }
 import ../../src/field { Briefing, DistrictStation }
 import ../../src/moves
 import ../../src/reports
@@ -72,13 +72,13 @@ view VisitCard(team_id: Text, stop: ShownStop) {
 
 view ClaimCard(briefing: Briefing, stop: ShownStop) {
   live team_id = briefing.team_id
-  live progress = briefing.stations.first_where(it => it.id == stop.station_id)?.progress
+  live listed = briefing.stations.first_where(it => it.id == stop.station_id)
   var is_refusing = false
 
   <article class="card stop next">
     <p class="eyebrow"><Icon name={icons.navigation}/>"Claimed as next station"</p>
     <StationHeading station={stop.station}/>
-    if @progress is some(known) { <Caution progress={known}/> }
+    if @listed is some(station) { <Caution station={station}/> }
     <div class="actions">
       if briefing.whereabouts.at is none {
         <button class="primary" on.click={await Server.moves.check_in(@team_id, stop.station_id)}>
@@ -109,7 +109,7 @@ view SuggestionCard(briefing: Briefing, station: DistrictStation, region: Mix?) 
     <p class="eyebrow"><Icon name={icons.compass}/>"Suggested next"</p>
     <StationHeading station={station.details}/>
     if region is some(shares) { <p class="why">{why(shares, station.details.kind)}</p> }
-    <Caution progress={station.progress}/>
+    <Caution station={station}/>
     <div class="actions">
       <button
         class.primary={briefing.whereabouts.at is none}
@@ -141,15 +141,12 @@ view StationHeading(station: Details) {
   </hgroup>
 }
 
-view Caution(progress: Progress) {
-  match progress {
-    :unvisited => {}
-    :refused => <p class="alert warning">"A team couldn't get in here earlier."</p>
-    :unsafe => <p class="alert danger">
-      "This station was reported unsafe. Talk to the coordinator before going."
-    </p>
-    :observed => <p class="alert">
-      "This station has been observed, so another visit won't add to coverage."
-    </p>
+view Caution(station: DistrictStation) {
+  if station.is_unsafe {
+    <p class="alert danger">"This station was reported unsafe. Talk to the coordinator before going."</p>
+  } else if station.progress is :refused {
+    <p class="alert warning">"A team couldn't get in here earlier."</p>
+  } else if station.progress is :observed {
+    <p class="alert">"This station has been observed, so another visit won't add to coverage."</p>
   }
 }
