@@ -146,7 +146,7 @@ test "the coordinator sees where every team is, and an observer is turned away" 
     tab.click("Alpha")
     tab.click("Check out")
     expect cast.boss.send(Server.reports.log())[0].author == "Coordinator"
-    tab.click("Give up the claim")
+    cast.ann.refused_at(cast.id("Farm"), :out_of_reach)
     tab.visit("/teams")
     expect tab.texts(css("tbody .status"))[0] == "Last at Mill"
 

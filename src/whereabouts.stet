@@ -7,7 +7,7 @@ import ./stations { Details }
 pub data ShownStop { station_id: Text, station: Details, since: Moment }
 
 // `due` is when the team has to be in touch by, and is none while it's off duty.
-// `last_reported` names the station of its latest report, which is where a search would start.
+// `last_reported` names the last station that it reached, which is where a search would start.
 pub data Whereabouts {
   due: Moment?,
   last_heard: Moment?,
@@ -18,7 +18,7 @@ pub data Whereabouts {
 
 pub fn Whereabouts.new(db: State, pass: TeamPass) -> Whereabouts {
   current = pass.position(db)
-  latest = pass.reports(db).last_where(((_, it)) => it.withdrawn_by is none)
+  latest = pass.reports(db).last_where(((_, it)) => it.withdrawn_by is none and it.outcome != :refused(:out_of_reach))
   Whereabouts {
     due: current.quiet_since.map(since => since + db.mission.silence_limit()),
     last_heard: current.last_heard,
