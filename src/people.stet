@@ -74,7 +74,9 @@ Invitation is backend.Change {
     member = password_reset.invite(edit tx, @email, members.as_staff(staff), database)
     members.set_role(edit tx, member.id, @role.rank(), members.as_staff(staff), database)
     db.names.put(member.id, @name)
-    place(edit db, member.id, @team_id)
+
+    // Sending an invitation again leaves them on their team, unless another is chosen.
+    if @team_id is not none { place(edit db, member.id, @team_id) }
   }
 }
 

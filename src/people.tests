@@ -1,5 +1,5 @@
 import test_tabs
-import server/scenarios { TestClient, anonymous, checkpoint }
+import server/scenarios { TestClient, anonymous, checkpoint, wait }
 import ./account { joined, mailed_code, signed_in }
 import ./main { play }
 import ./people
@@ -76,5 +76,19 @@ test "someone who joins waits for a team, and leaves it if they're disabled"
 
     boss.send(Server.people.set_disabled(id_of(boss, "ann"), true))
     expect boss.send(Server.teams.list())[0].members.is_empty()
+  })
+}
+
+test "inviting someone again leaves them on their team" with scenarios {
+  play(() => {
+    boss = signed_in("admin")
+    _ = add_station(boss, "Mill", "North", "Rural")
+    alpha = add_team(boss, "Alpha", "North")
+    for team_id in [some(alpha), none] {
+      boss.send(Server.people.invite("ann", "ann@example.com", :observer, team_id))
+      wait(1h)
+    }
+
+    expect boss.send(Server.teams.list())[0].members == ["ann"]
   })
 }
