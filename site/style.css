@@ -18,10 +18,11 @@
 .account-link { margin-inline-start: auto; text-decoration: none }
 
 /* Signing in */
-.welcome { display: grid; justify-items: center; gap: .75rem; margin-block: 2rem 1rem; text-align: center }
+.welcome { display: grid; justify-items: center; gap: .75rem; padding-block: 2.5rem 1rem; text-align: center }
 .welcome > svg { width: 3rem; height: 3rem; color: var(--seen) }
 .welcome > * { margin: 0 }
 .sign-in { width: 100%; max-width: 24rem; margin-inline: auto }
+.sign-in button { width: 100% }
 .signed-out { visibility: hidden }
 .sign-in-again { width: 26rem; border: 0; background: none; box-shadow: none }
 .sign-in-again[open] { display: grid; gap: 1rem }

@@ -2,6 +2,8 @@
 import test_tabs { css }
 import server/scenarios
 import ./account { signed_in }
+import ./cast { Cast }
+import ./stations
 
 // Starts the server and runs a scene.
 pub fn play(scene: fn()) {
@@ -22,6 +24,30 @@ test "each of the coordinator's links opens its screen" with scenarios, test_tab
     for name in ["Teams", "Stations", "Reports", "People", "Overview"] {
       tab.click(css("header nav a", text: name))
       expect tab.title() == name and tab.texts(css("header nav [aria-current]")) == [name]
+    }
+  })
+}
+
+test "every screen fits a small phone, even with long names" with scenarios, test_tabs {
+  set_time_limit(2m)
+  play(() => {
+    cast = Cast()
+    id = cast.boss.send(Server.stations.add(stations.Details {
+      code: "N-1234567890-1234567",
+      name: "Grundschulgemeinschaftsmehrzweckhalle of the Upper Valley Farmers' Cooperative",
+      district: "North",
+      kind: "Hospitals, prisons and care homes",
+    }))
+
+    cast.ann.observe(id)
+    cast.ann.check_in(id)
+    (office, phone) = (cast.boss.open_tab("/"), cast.ann.client.open_tab("/"))
+    phone.resize(340, 700)
+    expect not phone.overflows_horizontally(css("html"))
+    office.resize(340, 700)
+    for path in ["/", "/teams", "/stations", "/reports", "/people", "/settings", "/account"] {
+      office.visit(path)
+      expect not office.overflows_horizontally(css("html"))
     }
   })
 }

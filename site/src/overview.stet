@@ -25,7 +25,7 @@ pub view Overview() {
       <h1>{settings.name}</h1>
       <p>"Do the stations that we've seen look like the region as a whole?"</p>
     </hgroup>
-    <a class="button ghost" href="/settings"><Icon name={icons.settings}/>"Settings"</a>
+    <a class="button" href="/settings"><Icon name={icons.settings}/>"Settings"</a>
   </header>
   <SilentTeams teams={teams}/>
   if shares.kinds.is_empty() or teams.is_empty() {
