@@ -1,9 +1,10 @@
 # Notes
 
 ## Open questions
-- **How much may a team learn about the others?** Two teams can't claim one station, so a team has to be told that a station is taken. It's told that only for its own district, and never by whom, since when, or whether they've arrived. In a district with just two teams, that still shows each where the other is working.
+- **How much may a team learn about the others?** Two teams can't claim one station, so a team has to be told that a station is taken. It's told that, and which stations have been observed or have refused a team, only for its own district, and never by whom, since when, or whether they've arrived. In a district with just two teams, that still shows each where the other is working.
 - **Does a claim keep other teams out?** We decided that it doesn't. A team that's standing at a station can check in or report a refusal there even if another has claimed it, since the coordinator needs to know where people really are.
 - **What's a kind's "share of completed visits"?** Since a station counts once, we take it as that kind's share of the stations that have been observed, over the whole region.
+- **Is a station that refused a team still "unvisited"?** We suggest it again, since it's still a gap in coverage, unless it was reported unsafe.
 - **How long is too long to be silent?** It's 90 minutes until the coordinator changes it.
 
 ## Rules that always hold
@@ -27,3 +28,27 @@ Steering:
 Safety:
 - A team that's on duty, and hasn't been heard from for longer than the limit, is always shown to the coordinator as silent.
 - A team that has claimed a station or is at one is always on duty.
+
+## Other rules that people will notice
+Suggestions:
+- The kind that's furthest behind its share of the region comes first. Before any visit, that's the commonest kind. Claims and visits that are under way don't count yet.
+- Within a kind, untried stations come before those where a team couldn't get in, and then they go in the order that they were listed.
+- A station that refused a team is suggested to that team only when nothing else is open. One that was reported unsafe is never suggested until that report is withdrawn, and a team that chooses it is warned.
+- A team may ignore its suggestion and choose any station in its district, even an observed one, but none outside it.
+
+Claims and visits:
+- A team has at most one claim and one check-in, and can claim its next station before it checks out. A station that another team is at can't be claimed.
+- A claim doesn't expire. It ends when the team checks in or is refused there, gives it up, claims another, signs off or changes district. A coordinator can release it too.
+- A refusal can be reported with or without a check-in, and doesn't undo an earlier completed visit. A check-in can be undone, and then leaves no report.
+- Times are the server's, from when each press arrived.
+
+Silence:
+- A new team starts on duty, so one that's never heard from is flagged too. Claiming, checking in or reporting a refusal puts a team back on duty. It can't sign off while it's at a station.
+- A member's claims, check-ins, check-outs, refusals and "We're OK" all count as word from the team. What a coordinator records for it doesn't, except "We reached them".
+
+Stations, teams and people:
+- Station codes and team names are unique. Those, districts and kinds ignore case, and a district or a kind keeps its first spelling until it's renamed in Settings. There can be up to 20 kinds.
+- Changing a station's kind or district takes its visits along. A station can't change district while a team has taken it, and can't be removed then or once it has any report.
+- A team can't be removed once it has any report, and has to check out before it's removed or changes district.
+- An import has up to 5,000 rows. It skips codes that are already listed, and adds nothing if any row is wrong.
+- Someone who joins a team sees its earlier reports, and someone who leaves no longer does. Disabling an account takes it off its team.
