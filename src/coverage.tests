@@ -1,10 +1,12 @@
-import test_tabs { css }
+import test_tabs { css, role }
 import server/scenarios { becomes_true }
 import ../share/mix { Tally }
 import ./account { joined, signed_in }
 import ./cast { Cast }
 import ./main { play }
+import ./stations { column }
 import ./watch
+import ./importing
 
 with scenarios
 
@@ -89,6 +91,28 @@ test "the overview's figures and districts follow what the teams do" with test_t
       3s,
       () => tab.texts(css(".stats dd"))[..5] == ["4", "50% of 8", "Rural", "13 points under", "0"],
     )
+  })
+}
+
+test "a district's name leads to its stations" with test_tabs {
+  play(() => {
+    tab = Cast().boss.open_tab("/")
+    tab.click(role(:link, "South"))
+    expect column(tab, 1) == ["Library", "Depot", "Barn"]
+  })
+}
+
+test "a kind with too many stations for squares is drawn as one bar" with test_tabs {
+  play(() => {
+    cast = Cast()
+    rows = List.filled_by(60, n => "{n},Hut {n},South,Rural\n").join("")
+    _ = cast.boss.send(Server.importing.add_all("code,name,district,kind\n{rows}"))
+    cast.cy.observe(cast.id("Barn"))
+    tab = cast.boss.open_tab("/")
+    expect tab.attribute(css(".strip"), "aria-label") == "1 observed, 0 refused, 60 unvisited"
+    observed_share =
+      tab.bounding_box(css(".strip .observed")).width / tab.bounding_box(css(".strip")).width
+    expect (observed_share * 61.0).round() == 1.0
   })
 }
 

@@ -47,8 +47,9 @@ pub fn mentions(reports: Reports, station_id: Str) -> Bool {
 }
 
 pub fn is_unsafe(reports: Reports, station_id: Str) -> Bool {
-  claim result
-    == (any key: (Text, Int) { standing_outcome(reports, key, station_id) is some(:refused(:unsafe)) })
+  claim result == (any key: (Text, Int) {
+    standing_outcome(reports, key, station_id) is some(:refused(:unsafe))
+  })
 
   reports.count_by(it => it.unsafe, station_id) > 0
 }

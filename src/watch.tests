@@ -121,6 +121,10 @@ test "an open board shows a team going silent, until the coordinator reaches it"
     expect tab.texts(css(".silent li p")) == ["Alpha, silent for 1h 31m"]
     expect tab.texts(css(".silent li small")) == ["North · At Mill"]
     expect tab.has_text(css("nav .badge"), "1")
+    if tab.address() == "/teams" {
+      expect column(tab, 4).map(it => it.ends_with("Silent")) == [true, false, false]
+    }
+
     wait(1s)
     tab.click("We reached Alpha")
     expect tab.count(css(".silent, nav .badge")) == 0

@@ -18,7 +18,8 @@ pub data Whereabouts {
 
 pub fn Whereabouts.new(db: State, pass: TeamPass) -> Whereabouts {
   current = pass.position(db)
-  latest = pass.reports(db).last_where(((_, it)) => it.withdrawn_by is none and it.outcome != :refused(:out_of_reach))
+  latest = pass.reports(db)
+    .last_where(((_, it)) => it.withdrawn_by is none and it.outcome != :refused(:out_of_reach))
   Whereabouts {
     due: current.quiet_since.map(since => since + db.mission.silence_limit()),
     last_heard: current.last_heard,

@@ -143,7 +143,9 @@ view StationHeading(station: Details) {
 
 view Caution(station: DistrictStation) {
   if station.is_unsafe {
-    <p class="alert danger">"This station was reported unsafe. Talk to the coordinator before going."</p>
+    <p class="alert danger">
+      "This station was reported unsafe. Talk to the coordinator before going."
+    </p>
   } else if station.progress is :refused {
     <p class="alert warning">"A team couldn't get in here earlier."</p>
   } else if station.progress is :observed {
