@@ -34,6 +34,17 @@ test "a team is steered by the whole region's gaps, to a station in its own dist
   })
 }
 
+test "once every kind has been seen, the one that's furthest behind is suggested" {
+  play(() => {
+    cast = Cast()
+    for name in ["Library", "Depot", "Barn"] { cast.cy.observe(cast.id(name)) }
+    for name in ["School", "Peak"] { cast.bo.observe(cast.id(name)) }
+
+    // Urban has 60% of the visits for 50% of the stations, and Rural has 20% for 38%.
+    expect suggestion(cast.ann) == "Mill"
+  })
+}
+
 test "a station that another team has taken isn't suggested until it's given up" {
   play(() => {
     cast = Cast()

@@ -10,7 +10,12 @@ pub data Candidate {
   shortfall: i128,
 }
 
-pub fn Candidate.is_open(self) -> Bool { not @is_taken and @progress is :unvisited | :refused }
+pub fn Candidate.is_open(self) -> Bool {
+  // The claims on `best` rest on this, and would all hold if no station were ever open.
+  claim result == not (@is_taken or @progress is :observed or @progress is :unsafe)
+
+  not @is_taken and @progress is :unvisited | :refused
+}
 
 // The lowest comes first. A station that has refused this team comes last, or they'd be sent
 // straight back. Otherwise the most underseen kind leads, and within it the untried stations do.
