@@ -17,6 +17,7 @@ pub data Tally { stations: Size = 0, observed: Size = 0, refused: Size = 0 }
 pub fn Tally.new(places: [Place]) -> Tally {
   claim result.stations == places.size
   claim result.observed == places.count(place => place.progress is :observed)
+  claim result.refused == places.count(place => place.progress is :refused | :unsafe)
 
   // Coverage can't go over 100%, and no station is both observed and refused.
   claim result.observed + result.refused <= result.stations
@@ -56,13 +57,71 @@ pub fn Mix.tally(self, kind: Str) -> Tally {
 // is underseen. Both are scaled to a common denominator, which keeps the comparison exact. Until a
 // station has been observed, every kind's share of those is taken as 0.
 pub fn shortfall(kind: Tally, total: Tally) -> i128 {
+  // A kind that nobody has seen is never taken to be well covered, however small it is.
+  claim if kind.observed == 0 and kind.stations > 0 { result > 0 }
+
+  // Nor is one that has been seen in full taken to be underseen.
+  claim if 0 < kind.observed == kind.stations and 0 < total.observed <= total.stations {
+    result <= 0
+  }
+
   i128(kind.stations) * max(total.observed, 1) - i128(kind.observed) * total.stations
+}
+
+// An exact share, which only claims use.
+pub spec data Fraction { top: Int, bottom: Int }
+
+// A share of nothing is taken as 0.
+spec fn share(part: Int, whole: Int) -> Fraction {
+  if whole == 0 { Fraction { top: 0, bottom: 1 } } else { Fraction { top: part, bottom: whole } }
+}
+
+spec fn Fraction.minus(self, other: Fraction) -> Fraction {
+  Fraction { top: @top * other.bottom - other.top * @bottom, bottom: @bottom * other.bottom }
+}
+
+pub spec fn Fraction.exceeds(self, other: Fraction) -> Bool { @minus(other).top > 0 }
+
+// The brief's comparison: a kind's share of all stations, less its share of the observed ones.
+pub spec fn gap(kind: Tally, total: Tally) -> Fraction {
+  share(kind.stations, total.stations).minus(share(kind.observed, total.observed))
+}
+
+pub spec fn Tally.is_part_of(self, total: Tally) -> Bool {
+  @stations <= total.stations
+    and @observed <= total.observed
+    and total.observed <= total.stations
+    and @observed <= @stations
+}
+
+// Shortfalls have the signs and the order of the exact gaps, ties included.
+pub proof fn shortfalls_follow_shares(one: Tally, other: Tally, total: Tally) {
+  require one.is_part_of(total) and other.is_part_of(total)
+  claim (shortfall(one, total) > 0) == (gap(one, total).top > 0)
+  claim (shortfall(one, total) < 0) == (gap(one, total).top < 0)
+  claim (shortfall(one, total) > shortfall(other, total))
+    == gap(one, total).exceeds(gap(other, total))
 }
 
 // To the nearest whole number, and 0 if there's no whole.
 pub fn percent(part: Size, whole: Size) -> Int {
+  claim if whole == 0 { result == 0 } else { -whole < 2 * (result * whole - 100 * part) <= whole }
+
   if whole == 0 { return 0 }
   Int((i128(part) * 200 + whole) / (i128(whole) * 2))
+}
+
+proof fn rounding_keeps_order(part: Size, whole: Size, other_part: Size, other_whole: Size) {
+  claim if other_whole > 0 and percent(part, whole) > percent(other_part, other_whole) {
+    part * other_whole > other_part * whole
+  }
+
+  if whole == 0 or other_whole == 0 { return }
+  spec points = percent(part, whole)
+  prove 200 * part >= (2 * points - 1) * whole
+  prove if points > percent(other_part, other_whole) {
+    200 * other_part < (2 * points - 1) * other_whole
+  }
 }
 
 // How a kind stands, in percentage points. Those are the difference between the rounded shares, so
@@ -70,11 +129,19 @@ pub fn percent(part: Size, whole: Size) -> Int {
 pub type Standing = too_early | unseen | under(points: Int) | even | over(points: Int)
 
 pub fn Standing.new(kind: Tally, total: Tally) -> Standing {
+  // Rounding may call a kind even, but never puts it on the wrong side.
+  claim if kind.is_part_of(total) and kind.stations > 0 {
+    (if result.is_underseen() { gap(kind, total).top > 0 })
+      and (if result is :over(_) { gap(kind, total).top < 0 })
+  }
+
   if total.observed == 0 { return :too_early }
   if kind.observed == 0 { return :unseen }
-  gap = percent(kind.stations, total.stations) - percent(kind.observed, total.observed)
-  if gap > 0 { return :under(gap) }
-  if gap < 0 { :over(-gap) } else { :even }
+  proof rounding_keeps_order(kind.stations, total.stations, kind.observed, total.observed)
+  proof rounding_keeps_order(kind.observed, total.observed, kind.stations, total.stations)
+  points = percent(kind.stations, total.stations) - percent(kind.observed, total.observed)
+  if points > 0 { return :under(points) }
+  if points < 0 { :over(-points) } else { :even }
 }
 
 pub fn Standing.is_underseen(self) -> Bool { self is :unseen | :under(_) }
