@@ -1,6 +1,6 @@
 // What has been observed. Teams see the region's totals, and only coordinators see each district's.
 import server/backend { Staff, User }
-import ../share/mix { Mix, Place }
+import ../share/mix { Mix, Place, Tally }
 import ./access
 import ./labels
 import ./report
@@ -13,8 +13,47 @@ pub fn region_mix(db: State) -> Mix {
   claim result.total.stations == db.stations.entries().size
   claim result.total.observed
     == db.stations.entries().count(((id, _)) => report.progress(db.reports, id) is :observed)
+  claim describes(result, db, db.stations.entries())
 
-  Mix(places(db, db.stations.all().to_list()))
+  mix_of(db, db.stations.all().to_list())
+}
+
+fn mix_of(db: State, stations: [(Text, Station)]) -> Mix {
+  claim describes(result, db, stations)
+
+  all = places(db, stations)
+  prove every kind: Text {
+    Tally(all.filter(it => it.kind == kind)) == counted_of_kind(db, stations, kind)
+  } by {
+    spec (tally, exact) =
+      (Tally(all.filter(it => it.kind == kind)), counted_of_kind(db, stations, kind))
+    prove tally.stations == exact.stations
+    prove tally.observed == exact.observed
+    prove tally.refused == exact.refused
+  }
+
+  Mix(all)
+}
+
+// Whether a mix has the right figures for these stations, in all and for each kind, and has one row
+// for each of their kinds.
+spec fn describes(mix: Mix, db: State, stations: [(Text, Station)]) -> Bool {
+  mix.total == counted(db, stations)
+    and (every kind: Text { mix.tally(kind) == counted_of_kind(db, stations, kind) })
+    and mix.kinds.all_distinct(row => row.kind)
+    and every row in mix.kinds { row.tally == counted_of_kind(db, stations, row.kind) }
+}
+
+pub spec fn counted(db: State, stations: [(Text, Station)]) -> Tally {
+  Tally {
+    stations: stations.size,
+    observed: stations.count(((id, _)) => report.progress(db.reports, id) is :observed),
+    refused: stations.count(((id, _)) => report.progress(db.reports, id) is :refused | :unsafe),
+  }
+}
+
+pub spec fn counted_of_kind(db: State, stations: [(Text, Station)], kind: Str) -> Tally {
+  counted(db, stations.filter(((_, station)) => station.kind == kind))
 }
 
 fn places(db: State, stations: [(Text, Station)]) -> List<Place> {
@@ -25,6 +64,8 @@ fn places(db: State, stations: [(Text, Station)]) -> List<Place> {
 }
 
 export query region(user: User, db: State) -> Mix {
+  claim if succeeds { describes(result, db, db.stations.entries()) }
+
   access.check_on_mission(db, user)
   region_mix(db)
 }
@@ -32,9 +73,12 @@ export query region(user: User, db: State) -> Mix {
 pub data District { key name: Text, mix: Mix, team_count: Int }
 
 export query districts(_: Staff, db: State) -> List<District> {
+  claim succeeds
+    and every district in result { describes(district.mix, db, db.stations_in(district.name)) }
+
   labels.districts(db).map(name => District {
     name,
-    mix: Mix(places(db, db.stations_in(name))),
+    mix: mix_of(db, db.stations_in(name)),
     team_count: db.team_ids_in(name).size,
   })
 }
