@@ -44,7 +44,11 @@ pub fn Mix.new(places: [Place]) -> Mix {
   claim every row in result.kinds { row.tally == Tally(places.filter(it => it.kind == row.kind)) }
   claim every place in places { result.kinds.any(row => row.kind == place.kind) }
   claim result.kinds.all_distinct(row => row.kind)
-  claim every kind: Text { result.tally(kind) == Tally(places.filter(it => it.kind == kind)) }
+  claim every kind: Text {
+    result.tally(kind) == Tally(places.filter(it => it.kind == kind))
+  }
+
+  claim every kind: Text { result.tally(kind).is_part_of(result.total) }
 
   names = Set.of(places.map(place => place.kind)).into_list()
   kinds = names.map(kind => KindTally { kind, tally: Tally(places.filter(it => it.kind == kind)) })

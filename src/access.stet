@@ -42,6 +42,10 @@ fn admit(db: State, user_id: Str, rank: Int, team_id: Str) -> TeamPass {
     == (db.teams.row(team_id) is not none
       and (rank >= roles.Role.coordinator.rank() or db.memberships.row(user_id) == team_id))
   claim if succeeds { result.reader.owner == team_id and result.team_id == team_id }
+  claim if succeeds {
+    db.teams.row(team_id) == result.team
+      and result.is_member == (db.memberships.row(user_id) == team_id)
+  }
 
   is_member = db.memberships.get(user_id) == team_id
   if not (is_member or roles.is_coordinator(rank)) {
@@ -63,9 +67,13 @@ pub fn TeamPass.report(self, db: State, number: Int) -> Report? {
 
 // The team's reports with their numbers, oldest first.
 pub fn TeamPass.reports(self, db: State) -> List<(Int, Report)> {
-  db.reports.all().under(@team_id).map(row => {
-    stored = row.value()
-    (row.key().1, copy (stored.read(@reader) else panic("a report belongs to its team")))
+  claim every (number, made) in result { report.under(db.reports, (@team_id, number)) == made }
+  claim every number: Int {
+    if report.under(db.reports, (@team_id, number)) is some(made) { result.has((number, made)) }
+  }
+
+  db.reports.all().under(@team_id).to_list().map(((key, stored)) => {
+    (key.1, copy (stored.read(@reader) else panic("a report belongs to its team")))
   })
 }
 

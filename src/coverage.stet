@@ -39,12 +39,13 @@ fn mix_of(db: State, stations: [(Text, Station)]) -> Mix {
 // for each of their kinds.
 spec fn describes(mix: Mix, db: State, stations: [(Text, Station)]) -> Bool {
   mix.total == counted(db, stations)
+    and (every kind: Text { mix.tally(kind).is_part_of(mix.total) })
     and (every kind: Text { mix.tally(kind) == counted_of_kind(db, stations, kind) })
     and mix.kinds.all_distinct(row => row.kind)
     and every row in mix.kinds { row.tally == counted_of_kind(db, stations, row.kind) }
 }
 
-pub spec fn counted(db: State, stations: [(Text, Station)]) -> Tally {
+spec fn counted(db: State, stations: [(Text, Station)]) -> Tally {
   Tally {
     stations: stations.size,
     observed: stations.count(((id, _)) => report.progress(db.reports, id) is :observed),
@@ -52,7 +53,7 @@ pub spec fn counted(db: State, stations: [(Text, Station)]) -> Tally {
   }
 }
 
-pub spec fn counted_of_kind(db: State, stations: [(Text, Station)], kind: Str) -> Tally {
+spec fn counted_of_kind(db: State, stations: [(Text, Station)], kind: Str) -> Tally {
   counted(db, stations.filter(((_, station)) => station.kind == kind))
 }
 

@@ -10,6 +10,7 @@ import ./report
 import ./state { State }
 import ./stations { Details }
 import ./steering { Candidate }
+import ./steering_spec { are_candidates, is_best }
 import ./teams
 import ./whereabouts { Whereabouts }
 
@@ -40,11 +41,20 @@ pub data Briefing {
 }
 
 export query briefing(user: User, db: State, team_id: Text) -> Briefing {
+  claim if succeeds {
+    is_best(db, team_id, db.team(team_id).district, result.suggested_id)
+  }
+
   Briefing(db, access.to_read(db, user, team_id))
 }
 
 // Gives none to someone who isn't on a team.
 export query own_briefing(user: User, db: State) -> Briefing? {
+  claim if succeeds and result is some(own) {
+    db.memberships.row(user.id) == own.team_id
+      and is_best(db, own.team_id, db.team(own.team_id).district, own.suggested_id)
+  }
+
   Briefing(db, access.to_read(db, user, try db.memberships.get(user.id)))
 }
 
@@ -58,6 +68,10 @@ fn Briefing.new(db: State, pass: TeamPass) -> Briefing {
       and not position.is_taken(db.positions, id)
   }
 
+  claim if succeeds {
+    is_best(db, pass.team_id, pass.team.district, result.suggested_id)
+  }
+
   in_district = candidates(db, pass)
   current = pass.position(db)
   by_need = in_district.sorted_by(it => (it.progress is :observed, not it.is_open(), it.order()))
@@ -67,16 +81,44 @@ fn Briefing.new(db: State, pass: TeamPass) -> Briefing {
     members: teams.member_names(db, pass.team_id),
     is_member: pass.is_member,
     whereabouts: Whereabouts(db, pass),
-    suggested_id: steering.best(in_district)?.station_id,
+    suggested_id: choose(db, pass, in_district),
     stations: by_need.map(candidate => shown(db, current, candidate)),
   }
 }
 
-fn candidates(db: State, pass: TeamPass) -> List<Candidate> {
-  region = coverage.region_mix(db)
+fn choose(db: State, pass: TeamPass, in_district: [Candidate]) -> Text? {
+  proved require are_candidates(db, pass.team_id, pass.team.district, in_district)
+  claim is_best(db, pass.team_id, pass.team.district, result)
+
+  steering.best(in_district)?.station_id
+}
+
+fn refused_at(db: State, pass: TeamPass) -> Set<Text> {
+  claim every id: Text {
+    result.has(id) == report.was_refused(db.reports, pass.team_id, id)
+  }
+
   refusals =
     pass.reports(db).filter(((_, it)) => it.outcome is :refused(_) and it.withdrawn_by is none)
-  refused_us = Set.of(refusals.map(((_, it)) => it.station_id))
+  Set.of(refusals.map(((_, it)) => it.station_id))
+}
+
+fn candidates(db: State, pass: TeamPass) -> List<Candidate> {
+  claim are_candidates(db, pass.team_id, pass.team.district, result)
+
+  region = coverage.region_mix(db)
+  refused_us = refused_at(db, pass)
+  prove every one: Text {
+    every other: Text {
+      (mix.shortfall(region.tally(one), region.total)
+          > mix.shortfall(region.tally(other), region.total))
+        == mix.gap(region.tally(one), region.total)
+          .exceeds(mix.gap(region.tally(other), region.total))
+    }
+  } by {
+    mix.shortfalls_follow_shares(region.tally(one), region.tally(other), region.total)
+  }
+
   db.stations_in(pass.team.district).map(((id, station)) => Candidate {
     station_id: id,
     progress: report.progress(db.reports, id),

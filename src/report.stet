@@ -66,10 +66,21 @@ pub fn progress(reports: Reports, station_id: Str) -> Progress {
   if reports.count_by(it => it.refused, station_id) > 0 { :refused } else { :unvisited }
 }
 
+pub spec fn under(reports: Reports, key: (Text, Int)) -> Report? {
+  stored = try reports.row(key)
+  stored.read(private_rows.read_as(stored.owner))
+}
+
+// Whether one of this team's standing reports says that it couldn't get into the station.
+pub spec fn was_refused(reports: Reports, team_id: Text, station_id: Str) -> Bool {
+  any number: Int {
+    standing_outcome(reports, (team_id, number), station_id) is some(:refused(_))
+  }
+}
+
 // The outcome of the report with this key, if it's about this station and hasn't been withdrawn.
 spec fn standing_outcome(reports: Reports, key: (Text, Int), station_id: Str) -> Outcome? {
-  stored = try reports.row(key)
-  report = try stored.read(private_rows.read_as(stored.owner))
+  report = try under(reports, key)
   if report.station_id == station_id and report.withdrawn_by is none {
     report.outcome
   } else {

@@ -43,12 +43,14 @@ pub fn State.stations_in(self, district: Str) -> List<(Text, Station)> {
     @stations.row(id) == station
       and unicode.name_key(station.district) == unicode.name_key(district)
   }
+
   claim every id: Text {
     if @stations.row(id) is some(station)
         and unicode.name_key(station.district) == unicode.name_key(district) {
       result.has((id, station))
     }
   }
+
   claim result.all_distinct(((id, _)) => id)
 
   @stations.all_with_key(it => it.district, unicode.name_key(district)).to_list()

@@ -30,8 +30,8 @@ pub fn best(candidates: [Candidate]) -> Candidate? {
   claim (result is none) == (every other in candidates { not other.is_open() })
   claim if result is some(chosen) {
     candidates.has(chosen) and every other in candidates {
-      if other.is_open() and not other.refused_us {
-        not chosen.refused_us and chosen.shortfall >= other.shortfall
+      if other.is_open() and (chosen.refused_us or not other.refused_us) {
+        chosen.refused_us == other.refused_us and chosen.shortfall >= other.shortfall
       }
     }
   }
