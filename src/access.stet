@@ -33,6 +33,10 @@ pub fn to_write(db: State, tx: Tx, team_id: Str) -> TeamPass {
 }
 
 pub fn every_team(db: State, staff: Staff) -> List<TeamPass> {
+  claim if succeeds {
+    result.map(pass => pass.team_id) == db.teams.entries().map(((id, _)) => id)
+  }
+
   db.teams.all().keys().map(team_id => admit(db, staff.id, staff.role, team_id))
 }
 

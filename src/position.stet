@@ -88,14 +88,17 @@ pub fn is_taken(positions: Positions, station_id: Str) -> Bool {
   claims_on(positions, station_id) > 0 or positions.count_by(it => it.occupied, station_id) > 0
 }
 
+pub spec fn of_team(positions: Positions, team_id: Str) -> Position? {
+  stored = try positions.row(team_id)
+  stored.read(private_rows.read_as(stored.owner))
+}
+
 // The id of the station that this team has claimed.
 pub spec fn claim_by(positions: Positions, team_id: Str) -> Text? {
-  stored = try positions.row(team_id)
-  stored.read(private_rows.read_as(stored.owner))?.next?.station_id
+  of_team(positions, team_id)?.next?.station_id
 }
 
 // The id of the station that this team is at.
 spec fn visit_by(positions: Positions, team_id: Str) -> Text? {
-  stored = try positions.row(team_id)
-  stored.read(private_rows.read_as(stored.owner))?.at?.station_id
+  of_team(positions, team_id)?.at?.station_id
 }

@@ -50,11 +50,45 @@ pub data WatchedTeam {
 
 // Every team, with those that have been silent longest first.
 export query board(staff: Staff, db: State, now: Now) -> List<WatchedTeam> {
+  // Every team is listed once, and no silence is left out or made up.
+  claim if succeeds {
+    every id: Text {
+      result.any(team => team.id == id) == (db.teams.row(id) is not none)
+    }
+  }
+
+  claim if succeeds { result.all_distinct(team => team.id) }
+  claim if succeeds {
+    every team in result { shows_silence(db, team, now) }
+  }
+
+  // So a silent team can't be pushed down a long list by those that are fine.
+  claim if succeeds {
+    every i in 1..result.size {
+      (result[i - 1].silent_minutes else 0) >= (result[i].silent_minutes else 0)
+    }
+  }
+
   all = access.every_team(db, staff).map(pass => watched(db, pass, now))
   all.sorted_by(team => -(team.silent_minutes else 0))
 }
 
+// Whether a row of the board says just how long its team has been silent, if that's too long. A
+// saved time that's still to come counts as a silence of that length.
+spec fn shows_silence(db: State, team: WatchedTeam, now: Moment) -> Bool {
+  saved = position.of_team(db.positions, team.id) else return false
+  since = saved.quiet_since else return team.silent_minutes is none
+  quiet = if since <= now { now - since } else { since - now }
+  if quiet > 1m * db.mission.silence_minutes {
+    team.silent_minutes is some(minutes) and minutes == quiet.ms() / 60_000
+  } else {
+    team.silent_minutes is none
+  }
+}
+
 fn watched(db: State, pass: TeamPass, now: Moment) -> WatchedTeam {
+  claim if succeeds { result.id == pass.team_id and shows_silence(db, result, now) }
+
   silence = pass.position(db).silence(db.mission.silence_limit(), now)
   WatchedTeam {
     id: pass.team_id,
