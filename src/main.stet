@@ -13,13 +13,20 @@ import server/http
 import server/private_rows
 import server/saved_state
 import ./access
+import ./moves
 import ./people
+import ./position
 import ./routes
 import ./state { database }
+import ./watch
 
 // Outside the store's rules, the only way to look inside a team's rows is with a pass from
 // access.admit.
 claim never uses private_rows.read_as except [access.admit, state.State.rules]
+
+// The store's rule on silence can't tell which button was pressed. This says that a coordinator can
+// only mark a team as heard from with "We reached them".
+claim never uses position.Position.heard except [moves.save, watch.all_well]
 
 fn main() {
   system.private_file_modes()  // so that this machine's other users can't read what it saves

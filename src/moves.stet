@@ -72,6 +72,13 @@ pub fn arrival(current: Position, station_id: Str) -> Moment {
 // Only what a team's own members do counts as word from them. Otherwise a coordinator who tidied up
 // after a silent team would hide its silence.
 pub fn save(edit db: State, tx: Tx, pass: TeamPass, moved: Position) {
+  claim position.of_team(db.positions, pass.team_id)
+    == if pass.is_member {
+      Position { ..moved, last_heard: tx.now, quiet_since: moved.quiet_since.map(_ => tx.now) }
+    } else {
+      moved
+    }
+
   saved = if pass.is_member { moved.heard(tx.now) } else { moved }
   db.positions.put(pass.team_id, Private(pass.team_id, saved))
 }

@@ -116,6 +116,25 @@ pub State is saved_state.Stored {
     kept_only_claim = tx.keeps_rule("two teams never claim the same station", is_only_claim)
     proved require kept_only_claim
 
+    start_on_duty = positions.all_changes(before.positions, (team_id, old_row, new_row) => {
+      (none, some(added)) = (old_row, new_row) else return true
+      added.read(private_rows.read_as(team_id))?.quiet_since == tx.now
+    })
+
+    kept_start = tx.keeps_rule("a new team starts on duty", start_on_duty)
+    proved require kept_start
+
+    has_no_report = reports.all_changes(before.reports, (_, _, _) => false)
+    only_word = positions.all_changes(before.positions, (team_id, old_row, new_row) => {
+      reader = private_rows.read_as(team_id)
+      (some(was), some(moved)) = (old_row?.read(reader), new_row?.read(reader)) else return true
+      is_word = own_team == team_id or (has_no_report and is_reached(was, moved, tx.now))
+      keeps_silence(was, moved, tx.now) or (is_word and moved.quiet_since == tx.now)
+    })
+
+    kept_silence = tx.keeps_rule("only word from a team ends its silence", only_word)
+    proved require kept_silence
+
     after_check_ins = reports.all_changes(before.reports, (key, old_row, new_row) => {
       (none, some(added)) = (old_row, new_row) else return true
       follows_check_in(added, before.positions.get(key.0), private_rows.read_as(key.0))
@@ -139,6 +158,16 @@ pub State is saved_state.Stored {
     kept_stations = tx.keeps_rule("a station that's in use isn't removed", none_in_use)
     proved require kept_stations
   }
+}
+
+// A team that stays on duty keeps its time, and one that goes on duty starts from now.
+fn keeps_silence(was: Position, moved: Position, now: Moment) -> Bool {
+  moved.quiet_since is none or moved.quiet_since == (was.quiet_since else now)
+}
+
+// "We reached them" sets the two times, and does nothing else.
+fn is_reached(was: Position, moved: Position, now: Moment) -> Bool {
+  moved == Position { ..was, quiet_since: now, last_heard: now }
 }
 
 fn follows_check_in(

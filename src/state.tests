@@ -42,11 +42,20 @@ fn claim_for(edit db: State, team_id: Str, station_id: Str) {
   db.positions.put(team_id, Private(team_id, Position { quiet_since: Moment.epoch(), next }))
 }
 
+fn move(edit db: State, team_id: Str, change: fn(Position) -> Position) {
+  stored = db.positions.get(team_id) else panic("no such team")
+  was = stored.read(private_rows.read_as(team_id)) else panic("it's another team's")
+  db.positions.put(team_id, Private(team_id, change(was)))
+}
+
+// Each edit is made two hours after all that's in the sample.
+const later = Moment.epoch() + 2h
+
 // Returns the rule that this edit of the sample would break. Only "boss" is a coordinator.
 fn broken_rule(user_id: Str, make_edit: fn(edit State)) -> Text? {
   role = if user_id == "boss" { Role.coordinator } else { Role.observer }
   before = sample_state()
-  var after = copy before, tx = saved_state.fake_tx(user_id, Moment.epoch(), role.rank())
+  var after = copy before, tx = saved_state.fake_tx(user_id, later, role.rank())
   make_edit(edit after)
   saved_state.run_rules(before, after, edit tx)
   tx.broken_rule.map(broken => "{broken.text()}")
@@ -85,6 +94,42 @@ test "only a team or a coordinator can speak for it" {
 test "two teams never claim the same station" {
   expect broken_rule(each("ann", "boss"), db => claim_for(edit db, "alpha", "school"))
     == "two teams never claim the same station"
+}
+
+test "only word from a team ends its silence" {
+  rule = "only word from a team ends its silence"
+  expect broken_rule(each("bo", "boss"), db => move(edit db, "bravo", it => it.heard(later)))
+    is none
+  expect broken_rule("bo", db => move(edit db, "bravo", it => it.releasing("school").heard(later)))
+    is none
+
+  // What a coordinator records for the team isn't word from it.
+  expect broken_rule(
+    "boss",
+    db => move(edit db, "bravo", it => it.releasing("school").heard(later)),
+  ) == rule
+  expect broken_rule("boss", db => move(edit db, "bravo", it => Position {
+    ..it,
+    quiet_since: later,
+  })) == rule
+
+  expect broken_rule("boss", db => {
+    put_report(edit db, ("bravo", 1), report_on("farm", :refused(:closed)))
+    move(edit db, "bravo", it => it.heard(later))
+  }) == rule
+
+  // Nobody can put a silence off by saving a time that's still to come.
+  expect broken_rule("bo", db => move(edit db, "bravo", it => it.heard(later + 1h))) == rule
+}
+
+test "a new team starts on duty, from now" {
+  since = each(some(later), some(later + 1h), none)
+  broken = broken_rule("boss", db => {
+    db.teams.insert("new", Team { name: "New", district: "North", phone: "" })
+    db.positions.insert("new", Private("new", Position { quiet_since: since }))
+  })
+
+  expect broken == if since == later { none } else { some("a new team starts on duty") }
 }
 
 const completed = Outcome.completed(Moment.epoch())

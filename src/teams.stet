@@ -39,7 +39,7 @@ export query districts(_: Staff, db: State) -> List<Text> { labels.districts(db)
 export mutation add(_: Staff, edit db: State, edit tx: Tx, details: Details) -> Text {
   id = tx.new_id()
   save(edit db, id, details)
-  db.positions.put(id, Private(id, Position { quiet_since: tx.now }))
+  db.positions.insert(id, Private(id, Position { quiet_since: tx.now }))
   id
 }
 
