@@ -143,6 +143,29 @@ pub State is saved_state.Stored {
     kept_check_ins = tx.keeps_rule("a completed visit needs a check-in there", after_check_ins)
     proved require kept_check_ins
 
+    // The next number is the same for the whole change, so a change adds at most one for a team.
+    one_at_a_time = reports.all_changes(before.reports, (key, old_row, _) => {
+      old_row is not none or key.1 == before.reports.count_under(key.0) + 1
+    })
+
+    ends_check_in = reports.all_changes(before.reports, (key, old_row, new_row) => {
+      (none, some(added)) = (old_row, new_row) else return true
+      has_left(added, positions.get(key.0), private_rows.read_as(key.0))
+    })
+
+    kept_one_report =
+      tx.keeps_rule("one check-in gives one report at most", one_at_a_time and ends_check_in)
+    proved require kept_one_report
+
+    // So one that has ended can't be put back, to be reported again.
+    starts_now = positions.all_new_values(
+      before.positions,
+      stored => stored.read(private_rows.read_as(stored.owner))?.at,
+      at => at is not some(stop) or stop.since == tx.now,
+    )
+    kept_arrivals = tx.keeps_rule("a check-in starts now", starts_now)
+    proved require kept_arrivals
+
     only_withdrawn = reports.all_changes(before.reports, (key, old_row, new_row) => {
       was = old_row else return true
       new_row is some(now) and is_withdrawal(was, now, tx.user_id, private_rows.read_as(key.0))
@@ -179,6 +202,11 @@ fn follows_check_in(
   :completed(since) = made.outcome else return true
   stored = whereabouts else return false
   stored.read(reader)?.at == Stop { station_id: made.station_id, since }
+}
+
+fn has_left(added: Private<Report>, whereabouts: Private<Position>?, reader: Reader) -> Bool {
+  made = added.read(reader) else return false
+  whereabouts?.read(reader)?.at?.station_id != made.station_id
 }
 
 fn is_withdrawal(

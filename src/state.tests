@@ -134,14 +134,40 @@ test "a new team starts on duty, from now" {
 
 const completed = Outcome.completed(Moment.epoch())
 
+fn leave_mill(edit db: State, outcome: Outcome) {
+  put_report(edit db, ("alpha", 2), report_on("mill", outcome))
+  move(edit db, "alpha", it => Position { ..it, at: none })
+}
+
 test "a completed visit needs a check-in there" {
   rule = "a completed visit needs a check-in there"
-  expect broken_rule("ann", db => put_report(edit db, ("alpha", 2), report_on("mill", completed)))
-    is none
+  expect broken_rule("ann", db => leave_mill(edit db, completed)) is none
   expect broken_rule("ann", db => put_report(edit db, ("alpha", 2), report_on("hall", completed)))
     == rule
   expect broken_rule("bo", db => put_report(edit db, ("bravo", 1), report_on("school", completed)))
     == rule
+}
+
+test "one check-in gives one report at most" {
+  rule = "one check-in gives one report at most"
+  outcome = each(completed, :refused(:turned_away))
+  expect broken_rule("ann", db => leave_mill(edit db, outcome)) is none
+  expect broken_rule("ann", db => put_report(edit db, ("alpha", 2), report_on("mill", outcome)))
+    == rule
+  expect broken_rule("ann", db => {
+    leave_mill(edit db, outcome)
+    put_report(edit db, ("alpha", 3), report_on("mill", outcome))
+  }) == rule
+
+  // A report on another station leaves the check-in alone.
+  elsewhere = report_on("farm", :refused(:out_of_reach))
+  expect broken_rule("ann", db => put_report(edit db, ("alpha", 2), elsewhere)) is none
+}
+
+test "a check-in starts now, so one that has ended can't be put back" {
+  at = Stop { station_id: "mill", since: each(later, Moment.epoch()) }
+  broken = broken_rule("bo", db => move(edit db, "bravo", it => Position { ..it, at }))
+  expect broken == if at.since == later { none } else { some("a check-in starts now") }
 }
 
 test "a report can only be withdrawn" {
