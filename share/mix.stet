@@ -135,6 +135,14 @@ proof fn rounding_keeps_order(part: Size, whole: Size, other_part: Size, other_w
 pub type Standing = too_early | unseen | under(points: Int) | even | over(points: Int)
 
 pub fn Standing.new(kind: Tally, total: Tally) -> Standing {
+  claim match result {
+    :too_early => total.observed == 0
+    :unseen => total.observed > 0 and kind.observed == 0
+    :under(points) => points > 0 and is_behind_by(kind, total, points)
+    :even => is_behind_by(kind, total, 0)
+    :over(points) => points > 0 and is_behind_by(kind, total, -points)
+  }
+
   // Rounding may call a kind even, but never puts it on the wrong side.
   claim if kind.is_part_of(total) and kind.stations > 0 {
     (if result.is_underseen() { gap(kind, total).top > 0 })
@@ -148,6 +156,12 @@ pub fn Standing.new(kind: Tally, total: Tally) -> Standing {
   points = percent(kind.stations, total.stations) - percent(kind.observed, total.observed)
   if points > 0 { return :under(points) }
   if points < 0 { :over(-points) } else { :even }
+}
+
+spec fn is_behind_by(kind: Tally, total: Tally, points: Int) -> Bool {
+  kind.observed > 0
+    and total.observed > 0
+    and percent(kind.observed, total.observed) + points == percent(kind.stations, total.stations)
 }
 
 pub fn Standing.is_underseen(self) -> Bool { self is :unseen | :under(_) }
