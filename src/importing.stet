@@ -31,7 +31,7 @@ export query preview(_: Staff, db: State, sheet: Text) -> Preview {
 // can be sent again. If any row is wrong, none is added.
 export mutation add_all(_: Staff, edit db: State, edit tx: Tx, sheet: Text) -> Int {
   unlisted = read_rows(sheet).filter(row => not is_listed(db, row))
-  for row in unlisted { stations.save(edit db, tx.new_id(), row) }
+  for row in unlisted { stations.insert(edit db, tx.new_id(), row) }
   unlisted.size
 }
 

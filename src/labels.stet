@@ -3,6 +3,7 @@
 import calls
 import unicode
 import extra/text_order
+import ./spelling
 import ./state { State }
 import ./station { Label }
 
@@ -11,14 +12,20 @@ import ./station { Label }
 const max_kinds = 20
 
 // A team keeps its district in use, even if all of the stations there have been removed.
-pub fn known_district(db: State, typed: Str) -> Label? {
+pub fn known_district(db: State, typed: Label) -> Label? {
+  claim if result is some(known) { unicode.name_key(known) == unicode.name_key(typed) }
+  claim if spelling.is_uniform(db) { spelling.is_only_district(db, result else typed) }
+
   key = unicode.name_key(typed)
   stations = db.stations.all_with_key(it => it.district, key).limit(1).values()
   if stations.first() is some(station) { return station.district }
   db.teams.all_with_key(it => it.district, key).limit(1).values().first()?.district
 }
 
-pub fn known_kind(db: State, typed: Str) -> Label? {
+pub fn known_kind(db: State, typed: Label) -> Label? {
+  claim if result is some(known) { unicode.name_key(known) == unicode.name_key(typed) }
+  claim if spelling.is_uniform(db) { spelling.is_only_kind(db, result else typed) }
+
   db.stations.all_with_key(it => it.kind, unicode.name_key(typed)).limit(1).values().first()?.kind
 }
 

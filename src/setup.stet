@@ -48,7 +48,7 @@ export mutation rename(
   }
 
   var chosen = Label(Text(unicode.trim(new_name)))
-  if known(db, grouping, new_name) is some(other) and other != name {
+  if known(db, grouping, chosen) is some(other) and other != name {
     if not may_merge {
       fail calls.invalid("There's already a {grouping.name} called {other}.", field: "new_name")
     }
@@ -75,7 +75,5 @@ fn rename_district(edit db: State, name: Str, district: Label) {
 }
 
 fn rename_kind(edit db: State, name: Str, kind: Label) {
-  for (id, station) in db.stations.all_with_key(it => it.kind, unicode.name_key(name)).to_list() {
-    db.stations.put(id, Station { ..station, kind })
-  }
+  for (id, station) in db.stations_of(name) { db.stations.put(id, Station { ..station, kind }) }
 }

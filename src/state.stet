@@ -10,6 +10,7 @@ import ./mission { Mission }
 import ./position { Position, Positions, Stop }
 import ./report { Report, Reports }
 import ./roles { Role }
+import ./spelling
 import ./station { Station, StationIndexes }
 import ./team { MembershipIndexes, Team, TeamIndexes }
 
@@ -54,6 +55,21 @@ pub fn State.stations_in(self, district: Str) -> List<(Text, Station)> {
   claim result.all_distinct(((id, _)) => id)
 
   @stations.all_with_key(it => it.district, unicode.name_key(district)).to_list()
+}
+
+pub fn State.stations_of(self, kind: Str) -> List<(Text, Station)> {
+  claim every (id, station) in result {
+    @stations.row(id) == station and unicode.name_key(station.kind) == unicode.name_key(kind)
+  }
+
+  claim every id: Text {
+    if @stations.row(id) is some(station)
+        and unicode.name_key(station.kind) == unicode.name_key(kind) {
+      result.has((id, station))
+    }
+  }
+
+  @stations.all_with_key(it => it.kind, unicode.name_key(kind)).to_list()
 }
 
 pub fn State.team_ids_in(self, district: Str) -> List<Text> {
@@ -180,6 +196,13 @@ pub State is saved_state.Stored {
 
     kept_stations = tx.keeps_rule("a station that's in use isn't removed", none_in_use)
     proved require kept_stations
+  }
+
+  // These are true of all the rows. They're checked after every change, and on the rows that a new
+  // release starts with.
+  fn invariants(before: State, after: State, edit checks: saved_state.Checks) {
+    checks.guard_rule("a kind has one spelling", spelling.new_kinds_agree(before, after))
+    checks.guard_rule("a district has one spelling", spelling.new_districts_agree(before, after))
   }
 }
 

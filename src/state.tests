@@ -51,6 +51,11 @@ fn move(edit db: State, team_id: Str, change: fn(Position) -> Position) {
 // Each edit is made two hours after all that's in the sample.
 const later = Moment.epoch() + 2h
 
+fn form_team(edit db: State, district: Str, quiet_since: Moment? = later) {
+  db.teams.insert("new", Team { name: "New", district, phone: "" })
+  db.positions.insert("new", Private("new", Position { quiet_since }))
+}
+
 // Returns the rule that this edit of the sample would break. Only "boss" is a coordinator.
 fn broken_rule(user_id: Str, make_edit: fn(edit State)) -> Text? {
   role = if user_id == "boss" { Role.coordinator } else { Role.observer }
@@ -124,11 +129,7 @@ test "only word from a team ends its silence" {
 
 test "a new team starts on duty, from now" {
   since = each(some(later), some(later + 1h), none)
-  broken = broken_rule("boss", db => {
-    db.teams.insert("new", Team { name: "New", district: "North", phone: "" })
-    db.positions.insert("new", Private("new", Position { quiet_since: since }))
-  })
-
+  broken = broken_rule("boss", db => form_team(edit db, "North", since))
   expect broken == if since == later { none } else { some("a new team starts on duty") }
 }
 
@@ -183,4 +184,36 @@ test "a station that's in use isn't removed" {
   expect broken_rule("boss", db => db.stations.remove("farm")) is none
   expect broken_rule("boss", db => db.stations.remove(each("school", "hall", "mill")))
     == "a station that's in use isn't removed"
+}
+
+test "a kind has one spelling" {
+  expect broken_rule("boss", db => db.stations.put("farm", Station {
+    ..school,
+    code: "farm",
+    kind: "Rural",
+  })) is none
+
+  respelled = Station { ..school, code: "new", kind: each("URBAN", "Urban ") }
+  expect broken_rule("boss", db => db.stations.put(each("new", "farm"), respelled))
+    == "a kind has one spelling"
+}
+
+test "a district has one spelling" {
+  rule = "a district has one spelling"
+  expect broken_rule("boss", db => db.stations.put("farm", Station {
+    ..school,
+    code: "farm",
+    district: "north",
+  })) == rule
+
+  expect broken_rule("boss", db => form_team(edit db, "NORTH")) == rule
+
+  // A district that has no stations left still has its teams' spelling.
+  district = each("East", "EAST")
+  broken = broken_rule("boss", db => {
+    form_team(edit db, "East")
+    db.stations.put("new", Station { ..school, code: "new", district })
+  })
+
+  expect broken == if district == "East" { none } else { some(rule) }
 }

@@ -7,6 +7,7 @@ import ../share/mix { Progress }
 import ./labels
 import ./position
 import ./report
+import ./spelling
 import ./state { State }
 import ./station { Address, Code, Name, Station }
 
@@ -35,15 +36,18 @@ export query list(_: Staff, db: State) -> List<ListedStation> {
 
 export mutation add(_: Staff, edit db: State, edit tx: Tx, details: Details) -> Text {
   id = tx.new_id()
-  save(edit db, id, details)
+  insert(edit db, id, details)
   id
 }
 
 export mutation update(_: Staff, edit db: State, id: Text, change: Edit<Details>) -> Details {
+  claim if succeeds and spelling.is_uniform(old db) { spelling.is_uniform(db) }
+
   saved = db.station(id)
   details = change.over(Details(saved))
-  if labels.known_district(db, details.district) != saved.district { check_free(db, id) }
-  save(edit db, id, details)
+  edited = to_save(db, id, details)
+  if edited.district != saved.district { check_free(db, id) }
+  db.stations.put(id, edited)
   Details(db.station(id))
 }
 
@@ -63,21 +67,30 @@ fn check_free(db: State, id: Str) {
   }
 }
 
-pub fn save(edit db: State, id: Str, details: Details) {
+pub fn insert(edit db: State, id: Str, details: Details) {
+  claim if succeeds and spelling.is_uniform(old db) { spelling.is_uniform(db) }
+
+  db.stations.insert(id, to_save(db, id, details))
+}
+
+fn to_save(db: State, id: Str, details: Details) -> Station {
+  claim if succeeds and spelling.is_uniform(db) {
+    spelling.is_only_district(db, result.district) and spelling.is_only_kind(db, result.kind)
+  }
+
   if db.stations.find(it => it.code, unicode.name_key(details.code)) is some((other_id, other))
       and other_id != id {
     fail calls.invalid("{other.name} already has the code {other.code}.", field: "code")
   }
 
-  known_kind = labels.known_kind(db, details.kind)
+  (district, kind) = (unicode.trim(details.district), unicode.trim(details.kind))
+  known_kind = labels.known_kind(db, kind)
   if known_kind is none { labels.check_room_for_kinds(db, 1) }
-  tidied = Station {
+  Station {
     code: unicode.trim(details.code),
     name: unicode.trim(details.name),
-    district: labels.known_district(db, details.district) else Text(unicode.trim(details.district)),
-    kind: known_kind else Text(unicode.trim(details.kind)),
+    district: labels.known_district(db, district) else Text(district),
+    kind: known_kind else Text(kind),
     address: unicode.trim(details.address),
   }
-
-  db.stations.put(id, tidied)
 }

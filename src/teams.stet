@@ -8,6 +8,7 @@ import ./account
 import ./labels
 import ./moves
 import ./position { Position }
+import ./spelling
 import ./state { State }
 import ./station { Label }
 import ./team { Phone, Team }
@@ -76,6 +77,8 @@ fn leave_district(edit db: State, pass: TeamPass) {
 }
 
 fn save(edit db: State, id: Str, details: Details) {
+  claim if succeeds and spelling.is_uniform(old db) { spelling.is_uniform(db) }
+
   if db.teams.find(it => it.name, unicode.name_key(details.name)) is some((other_id, other))
       and other_id != id {
     fail calls.invalid("There's already a team called {other.name}.", field: "name")
