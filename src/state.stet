@@ -7,6 +7,7 @@ import server/private_rows { Private, Reader }
 import server/saved_state
 import server/store
 import ./mission { Mission }
+import ./placement
 import ./position { Position, Positions, Stop }
 import ./report { Report, Reports }
 import ./roles { Role }
@@ -132,6 +133,28 @@ pub State is saved_state.Stored {
     kept_only_claim = tx.keeps_rule("two teams never claim the same station", is_only_claim)
     proved require kept_only_claim
 
+    stops_in_district = positions.all_changes(before.positions, (team_id, old_row, new_row) => {
+      reader = private_rows.read_as(team_id)
+      moved = new_row?.read(reader) else return true
+      placement.may_stop(after, team_id, old_row?.read(reader)?.at, moved.at)
+        and placement.may_stop(after, team_id, old_row?.read(reader)?.next, moved.next)
+    })
+
+    kept_stops =
+      tx.keeps_rule("a team only claims or checks in within its district", stops_in_district)
+    proved require kept_stops
+
+    // A completed visit follows a check-in, so the rule above covers those.
+    refusals_in_district = reports.all_changes(before.reports, (key, old_row, new_row) => {
+      (none, some(added)) = (old_row, new_row) else return true
+      made = added.read(private_rows.read_as(key.0)) else return false
+      made.outcome is :completed(_) or placement.is_in_district(after, key.0, made.station_id)
+    })
+
+    kept_refusals =
+      tx.keeps_rule("a team only reports a refusal within its district", refusals_in_district)
+    proved require kept_refusals
+
     start_on_duty = positions.all_changes(before.positions, (team_id, old_row, new_row) => {
       (none, some(added)) = (old_row, new_row) else return true
       added.read(private_rows.read_as(team_id))?.quiet_since == tx.now
@@ -203,6 +226,10 @@ pub State is saved_state.Stored {
   fn invariants(before: State, after: State, edit checks: saved_state.Checks) {
     checks.guard_rule("a kind has one spelling", spelling.new_kinds_agree(before, after))
     checks.guard_rule("a district has one spelling", spelling.new_districts_agree(before, after))
+    checks.guard_rule(
+      "a team's whereabouts are in its district",
+      placement.teams_stay_in_place(before, after),
+    )
   }
 }
 

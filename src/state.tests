@@ -12,7 +12,7 @@ const school = Station {
 }
 
 // Ann is on Alpha, which was turned away from the hall and is now at the mill. Bo is on Bravo,
-// which has claimed the school.
+// which has claimed the school. Both work in the north, and only the barn is in the south.
 fn sample_state() -> State {
   var sample = State {}
   sample.stations.insert("school", school)
@@ -22,6 +22,7 @@ fn sample_state() -> State {
   }
 
   for id in ["hall", "mill", "farm"] { sample.stations.insert(id, Station { ..school, code: id }) }
+  sample.stations.insert("barn", Station { ..school, code: "barn", district: "South" })
   at = Stop { station_id: "mill", since: Moment.epoch() }
   sample.positions.put("alpha", Private("alpha", Position { quiet_since: Moment.epoch(), at }))
   put_report(edit sample, ("alpha", 1), report_on("hall", :refused(:turned_away)))
@@ -216,4 +217,44 @@ test "a district has one spelling" {
   })
 
   expect broken == if district == "East" { none } else { some(rule) }
+}
+
+test "a team only claims, checks in or reports a refusal within its district" {
+  rule = "a team only claims or checks in within its district"
+  stop = Stop { station_id: each("barn", "unlisted"), since: later }
+  expect broken_rule("bo", db => move(edit db, "bravo", it => Position { ..it, next: stop }))
+    == rule
+  expect broken_rule("boss", db => move(edit db, "bravo", it => Position { ..it, at: stop }))
+    == rule
+  refusal = report_on(stop.station_id, :refused(:closed))
+  expect broken_rule("bo", db => put_report(edit db, ("bravo", 1), refusal))
+    == "a team only reports a refusal within its district"
+}
+
+fn send_station(edit db: State, id: Str, district: Str) {
+  db.stations.put(id, Station { ..db.station(id), district })
+}
+
+fn send_team(edit db: State, id: Str, district: Str) {
+  db.teams.put(id, Team { ..db.team(id), district })
+}
+
+test "a team isn't parted from its claim or its check-in by a change of district" {
+  rule = "a team's whereabouts are in its district"
+  expect broken_rule("boss", db => send_station(edit db, each("farm", "hall"), "South")) is none
+  expect broken_rule("boss", db => send_station(edit db, each("school", "mill"), "South")) == rule
+  expect broken_rule("boss", db => send_team(edit db, each("alpha", "bravo"), "South")) == rule
+  expect broken_rule("boss", db => {
+    send_team(edit db, "bravo", "South")
+    send_station(edit db, "school", "South")
+  }) is none
+}
+
+test "every team has whereabouts of its own, and nothing else has" {
+  rule = "a team's whereabouts are in its district"
+  expect broken_rule("boss", db => db.positions.remove("bravo")) == rule
+  expect broken_rule("boss", db => db.teams.remove("bravo")) == rule
+  expect broken_rule("boss", db => db.positions.put("bravo", Private("alpha", Position {
+    quiet_since: later,
+  }))) == rule
 }
