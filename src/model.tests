@@ -1,148 +1,150 @@
-// Plays generated days against the real server, and compares it after each step with a plain model
-// of the brief. The model shares no code with the server.
-import server/scenarios
-import ./cast { Cast, Observer }
-import ./main { play }
-import ./moves
-import ./reports
-import ./coverage
-import ./field
+// A plain model of the brief and of NOTES.md, which shares no code with the server. days.tests plays
+// generated days against both.
+import ../share/refusal { Reason }
 
-with scenarios
+pub type Who = ann | bo | cy
 
-type Who = ann | bo | cy
-type Act = claim_next | release | check_in | check_out | visit | be_refused | withdraw_last
-type Spot = Int where 0 <= it < 8
-data Step { who: Who, act: Act, spot: Spot }
-type Day = List<Step> where it.size <= 25
+pub type Act =
+  | claim_next
+  | release
+  | check_in
+  | undo_check_in
+  | check_out
+  | be_refused(Reason)
+  | withdraw(is_first: Bool)
+  | all_well
+  | start_duty
+  | sign_off
 
-// These follow the table in cast.tests.
-const names: List<Text> = ["School", "Hall", "Mill", "Farm", "Peak", "Library", "Depot", "Barn"]
-const kinds: List<Text> = ["Urban", "Urban", "Rural", "Rural", "Remote", "Urban", "Urban", "Rural"]
+// A station is known by its place in the model's list, which is its `spot`.
+pub data Site { district: Text, kind: Text }
 
-fn is_in_district(who: Who, spot: Int) -> Bool { (spot >= 5) == (who is :cy) }
+// Times are minutes since the day began.
+pub data Crew {
+  district: Text,
+  at: Int? = none,
+  next: Int? = none,
+  quiet_since: Int? = 0,
+  last_heard: Int? = none,
+}
 
-data Line { who: Who, spot: Int, got_in: Bool, stands: Bool = true }
+// `refusal` is none for a completed visit.
+pub data Line { who: Who, spot: Int, refusal: Reason?, stands: Bool = true }
 
-// `at` and `next` have an item for each team.
-data Model { at: List<Int?>, next: List<Int?>, log: List<Line> = [] }
+pub data Model {
+  sites: List<Site>,
+  crews: List<Crew>,
+  log: List<Line> = [],
+  now: Int = 0,
+  limit: Int = 90,
+}
 
-// Returns whether the step is allowed.
-fn Model.apply(edit self, step: Step) -> Bool {
-  Step { who, act, spot } = step
-  team = Int(who)
-  if act is :claim_next | :check_in | :visit | :be_refused and not is_in_district(who, spot) {
+pub fn Model.crew(self, who: Who) -> Crew { @crews[Int(who)] }
+
+// Returns whether the act is allowed. If it's phoned in, the coordinator records it for the team.
+pub fn Model.act(edit self, who: Who, act: Act, spot: Int, is_phoned_in: Bool) -> Bool {
+  var crew = @crew(who)
+  if act is :claim_next | :check_in | :be_refused(_) and not @is_in_district(who, spot) {
     return false
   }
 
   match act {
     :claim_next => {
-      if @next[team] != spot and @is_taken(spot) { return false }
-      @next[team] = spot
+      if crew.next != spot and @is_taken(spot) { return false }
+      crew.next = spot
     }
-    :release => if @next[team] == spot { @next[team] = none }
     :check_in => {
-      if @at[team] is not none and @at[team] != spot { return false }
-      @at[team] = spot
-      _ = @apply(Step { ..step, act: :release })
+      if crew.at is not none and crew.at != spot { return false }
+      crew.at = spot
     }
-    :check_out => {
-      if @at[team] != spot { return false }
-      @at[team] = none
-      @log.push(Line { who, spot, got_in: true })
+    :undo_check_in | :check_out => {
+      if crew.at != spot { return false }
+      crew.at = none
+      if act is :check_out { @log.push(Line { who, spot, refusal: none }) }
     }
-    :visit =>
-      return @apply(Step { ..step, act: :check_in }) and @apply(Step { ..step, act: :check_out })
-    :be_refused => {
-      if @at[team] == spot { @at[team] = none }
-      _ = @apply(Step { ..step, act: :release })
-      @log.push(Line { who, spot, got_in: false })
+    :be_refused(reason) => {
+      if crew.at == spot { crew.at = none }
+      @log.push(Line { who, spot, refusal: reason })
     }
-    :withdraw_last => {
-      last = @log.find_last_where(line => line.who == who) else return false
-      @log[last].stands = false
+    :withdraw(is_first) => return @withdraw(who, is_first)
+    :sign_off => {
+      if crew.at is not none { return false }
+      crew = Crew { ..crew, next: none, quiet_since: none }
     }
+    :release | :all_well | :start_duty => {}
   }
 
+  if act is :release | :check_in | :be_refused(_) and crew.next == spot { crew.next = none }
+  if act is :claim_next | :check_in | :be_refused(_) | :start_duty and crew.quiet_since is none {
+    crew.quiet_since = @now
+  }
+
+  if act is :all_well or not is_phoned_in {
+    crew.last_heard = @now
+    if crew.quiet_since is not none { crew.quiet_since = @now }
+  }
+
+  @crews[Int(who)] = crew
   true
 }
 
-fn Model.is_taken(self, spot: Int) -> Bool { @at.has(spot) or @next.has(spot) }
+fn Model.withdraw(edit self, who: Who, is_first: Bool) -> Bool {
+  own = range(@log.size).filter(index => @log[index].who == who)
+  if own.is_empty() { return false }
+  @log[own[if is_first { 0 } else { own.size - 1 }]].stands = false
+  true
+}
 
-fn Model.lines(self, spot: Int) -> List<Line> { @log.filter(it => it.spot == spot and it.stands) }
+pub fn Model.start_all(edit self) {
+  for edit crew in @crews {
+    if crew.quiet_since is none { crew.quiet_since = @now }
+  }
+}
 
-fn Model.observed(self) -> List<Int> { spots().filter(spot => @lines(spot).any(it => it.got_in)) }
+// ## What the mission should show
 
-fn spots() -> List<Int> { List.filled_by(8, spot => spot) }
+fn range(size: Size) -> List<Int> { List.filled_by(size, index => index) }
 
-// A kind's share of all stations less its share of those observed, in 840ths, which are exact for
-// up to eight stations.
+pub fn Model.spots(self) -> List<Int> { range(@sites.size) }
+
+pub fn Model.is_in_district(self, who: Who, spot: Int) -> Bool {
+  @sites[spot].district == @crew(who).district
+}
+
+pub fn Model.is_taken(self, spot: Int) -> Bool {
+  @crews.any(crew => crew.at == spot or crew.next == spot)
+}
+
+pub fn Model.lines(self, spot: Int) -> List<Line> { @log.filter(it => it.spot == spot and it.stands) }
+
+pub fn Model.is_observed(self, spot: Int) -> Bool { @lines(spot).any(it => it.refusal is none) }
+
+pub fn Model.is_unsafe(self, spot: Int) -> Bool { @lines(spot).any(it => it.refusal == :unsafe) }
+
+// Shares are in these parts of a whole, which are exact for up to twelve stations.
+const whole = 27_720
+
+fn Model.share(self, kind: Str, spots: [Int]) -> Int {
+  if spots.is_empty() { return 0 }
+  whole * spots.count(spot => @sites[spot].kind == kind) / spots.size
+}
+
 fn Model.gap(self, kind: Str) -> Int {
-  seen = @observed()
-  of_seen = if seen.is_empty() {
-    0
-  } else {
-    840 * seen.count(spot => kinds[spot] == kind) / seen.size
-  }
-
-  840 * kinds.count(it => it == kind) / 8 - of_seen
+  @share(kind, @spots()) - @share(kind, @spots().filter(spot => @is_observed(spot)))
 }
 
-fn Model.suggestion(self, who: Who) -> Int? {
-  open = spots()
-    .filter(spot => is_in_district(who, spot) and not @is_taken(spot) and not @observed().has(spot))
+pub fn Model.suggestion(self, who: Who) -> Int? {
+  open = @spots().filter(spot => {
+    @is_in_district(who, spot) and not (@is_taken(spot) or @is_observed(spot) or @is_unsafe(spot))
+  })
+
   open.min_by(spot => {
-    (@lines(spot).any(it => it.who == who), -@gap(kinds[spot]), not @lines(spot).is_empty(), spot)
+    tries = @lines(spot)
+    (tries.any(it => it.who == who), -@gap(@sites[spot].kind), not tries.is_empty(), spot)
   })
 }
 
-fn observer(cast: Cast, who: Who) -> Observer {
-  [copy cast.ann, copy cast.bo, copy cast.cy][Int(who)]
-}
-
-fn send(cast: Cast, step: Step) {
-  (actor, id) = (observer(cast, step.who), cast.id(names[step.spot]))
-  (client, team) = (actor.client, actor.team)
-  match step.act {
-    :claim_next =>
-      client.send(Server.moves.claim_next(team, id, actor.whereabouts().next?.station_id))
-    :release => client.send(Server.moves.release(team, id))
-    :check_in => actor.check_in(id)
-    :check_out => client.send(Server.reports.check_out(team, id))
-    :visit => actor.observe(id)
-    :be_refused => actor.refused_at(id)
-    :withdraw_last =>
-      client.send(Server.reports.withdraw(team, client.send(Server.reports.of_team(team)).size))
-  }
-}
-
-fn compare(cast: Cast, model: Model) {
-  region = cast.boss.send(Server.coverage.region())
-  for kind in kinds {
-    expect region.tally(kind).observed == model.observed().count(spot => kinds[spot] == kind)
-  }
-
-  for who in Who.all {
-    briefing = cast.boss.send(Server.field.briefing(observer(cast, who).team))
-    expect briefing.suggested_id == model.suggestion(who).map(spot => cast.id(names[spot]))
-    expect briefing.whereabouts.at?.station.name == model.at[Int(who)].map(spot => names[spot])
-    expect briefing.whereabouts.next?.station.name == model.next[Int(who)].map(spot => names[spot])
-  }
-}
-
-test "the server agrees with a plain model of claims, coverage and suggestions" (day: Day) {
-  set_time_limit(2m)
-  play(() => {
-    cast = Cast()
-    var model = Model { at: [none, none, none], next: [none, none, none] }
-    for step in day {
-      if model.apply(step) {
-        send(cast, step)
-      } else {
-        expect send(cast, step) fails e and e.kind is :invalid | :forbidden | :not_found
-      }
-
-      compare(cast, model)
-    }
-  })
+pub fn Model.silent_minutes(self, who: Who) -> Int? {
+  quiet = @now - try @crew(who).quiet_since
+  if quiet > @limit { quiet } else { none }
 }
