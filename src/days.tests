@@ -1,16 +1,20 @@
 // Plays generated days against the real server, and compares it with model.tests after each step.
-import calls { Edit }
+import calls { Edit, Seen }
 import time
-import server/scenarios { wait }
+import server/scenarios { TestClient, wait }
 import ../share/mix { Mix, Progress, Tally }
-import ./cast { Cast, Observer }
+import ./account { signed_in }
+import ./cast { Observer }
 import ./coverage
 import ./field { Hold }
+import ./importing
 import ./main { play }
 import ./model { Act, Crew, Model, Site, Who }
 import ./moves
 import ./reports
 import ./setup { Settings }
+import ./stations
+import ./teams
 import ./watch
 
 with scenarios
@@ -26,35 +30,68 @@ table Pause | minutes: Int {
   long      | 91
 }
 
+// With so few names, a change often meets one that's in use, under the same spelling or another.
+type Spelling = plain | capitals | padded
+type DistrictName = north | south | east
+type KindName = urban | rural | remote
+data Typed { district: DistrictName, kind: KindName, spelling: Spelling }
+
+fn Typed.site(self) -> Site {
+  Site { district: spelled(@district.name, @spelling), kind: spelled(@kind.name, @spelling) }
+}
+
+table spelled(name: Str, spelling: Spelling) -> Text {
+  _ | :plain    => name
+  _ | :capitals => name.upper_ascii()
+  _ | :padded   => " {name} "
+}
+
+type Change =
+  | add(Typed)
+  | import_two(Typed, Typed)
+  | edit_station(Who, Target, Typed)
+  | remove_station(Who, Target)
+  | rename_kind(Who, Target, Typed, may_merge: Bool)
+  | rename_district(Who, Typed, may_merge: Bool)
+  | send_team(Who, Typed)
+  | remove_team(Who)
+
 type Step =
   | act(Who, Act, Target)
   | phone_in(Who, Act, Target)
   | visit(Who, Target)
   | pause(Pause)
+  | change(Change)
   | start_all
   | set_limit(is_short: Bool)
 
 type Day = List<Step> where it.size <= 40
 
-// `ids` has the server's id for each of the model's stations.
-data World { cast: Cast, ids: List<Text>, model: Model }
+type Plan = List<Typed> where 1 <= it.size <= 8
 
-// This follows the table in cast.tests.
-fn World.new() -> World {
-  cast = Cast()
-  kinds = ["Urban", "Urban", "Rural", "Rural", "Remote", "Urban", "Urban", "Rural"]
-  sites = List.filled_by(8, spot => Site {
-    district: if spot < 5 { "North" } else { "South" },
-    kind: kinds[spot],
-  })
-
-  crews = ["North", "North", "South"].map(district => Crew { district })
-  World { ids: cast.ids.values(), cast, model: Model { sites, crews } }
+// `ids` has the server's id for each of the model's stations, and `observers` has one for each
+// team.
+data World {
+  boss: TestClient,
+  observers: List<Observer> = [],
+  ids: List<Text> = [],
+  model: Model = Model {},
 }
 
-fn World.observer(self, who: Who) -> Observer {
-  [copy @cast.ann, copy @cast.bo, copy @cast.cy][Int(who)]
+// Two teams work in the first station's district, and one in the last's.
+fn World.new(plan: [Typed]) -> World {
+  var world = World { boss: signed_in("admin") }
+  for typed in plan { world.change(:add(typed)) }
+  for who in Who.all {
+    district = copy world.model.sites[if who is :cy { plan.size - 1 } else { 0 }].district
+    world.observers.push(Observer(world.boss, who.name, who.name, district))
+    world.model.crews.push(Crew { district })
+  }
+
+  world
 }
+
+fn World.observer(self, who: Who) -> Observer { @observers[Int(who)] }
 
 fn World.spot(self, who: Who, target: Target) -> Int {
   crew = @model.crew(who)
@@ -80,33 +117,38 @@ fn World.take_step(edit self, step: Step) {
       wait(1m * pause.minutes)
       @model.now += pause.minutes
     }
+    :change(change) => @change(change)
     :start_all => {
-      @cast.boss.send(Server.watch.start_all())
+      @boss.send(Server.watch.start_all())
       @model.start_all()
     }
     :set_limit(is_short) => {
       @model.limit = if is_short { 30 } else { 90 }
-      seen = @cast.boss.send(Server.setup.current())
+      seen = @boss.send(Server.setup.current())
       wanted = Settings { ..seen, silence_minutes: @model.limit }
-      _ = @cast.boss.send(Server.setup.update(Edit.of(seen, wanted)))
+      _ = @boss.send(Server.setup.update(Edit.of(seen, wanted)))
     }
   }
 }
 
 fn World.act(edit self, who: Who, act: Act, spot: Int, is_phoned_in: Bool) {
   shown = @model.crew(who)
-  if @model.act(who, act, spot, is_phoned_in) {
-    @send(who, act, spot, is_phoned_in, shown)
+  is_allowed = @model.act(who, act, spot, is_phoned_in)
+  expect_allowed(is_allowed, () => @send(who, act, spot, is_phoned_in, shown))
+}
+
+fn expect_allowed(is_allowed: Bool, call: fn() fails calls.CallError) {
+  if is_allowed {
+    call()
   } else {
-    expect @send(who, act, spot, is_phoned_in, shown) fails e
-      and e.kind is :invalid | :forbidden | :not_found
+    expect call() fails e and e.kind is :invalid | :forbidden | :not_found
   }
 }
 
 // `shown` is what the team's screen would have shown.
 fn World.send(self, who: Who, act: Act, spot: Int, is_phoned_in: Bool, shown: Crew) {
   (team, id) = (@observer(who).team, @ids[spot])
-  client = if is_phoned_in { copy @cast.boss } else { @observer(who).client }
+  client = if is_phoned_in { copy @boss } else { @observer(who).client }
   match act {
     :claim_next => client.send(Server.moves.claim_next(team, id, shown.next.map(it => @ids[it])))
     :release => client.send(Server.moves.release(team, id))
@@ -125,13 +167,93 @@ fn World.send(self, who: Who, act: Act, spot: Int, is_phoned_in: Bool, shown: Cr
   }
 }
 
+// ## Changing the plan
+
+fn details(spot: Int, site: Site) -> stations.Details {
+  stations.Details { code: "S{spot}", name: "S{spot}", district: site.district, kind: site.kind }
+}
+
+fn World.team_details(self, who: Who) -> teams.Details {
+  teams.Details { name: who.name, district: @model.crew(who).district }
+}
+
+fn World.change(edit self, change: Change) {
+  match change {
+    :add(typed) => if @ids.size < model.max_sites {
+      @ids.push(@boss.send(Server.stations.add(details(@ids.size, typed.site()))))
+      @model.add_site(typed.site())
+    }
+    :import_two(one, other) => if @ids.size + 2 <= model.max_sites {
+      @import_all([one.site(), other.site()])
+    }
+    :edit_station(who, target, typed) => {
+      spot = @spot(who, target)
+      editing = Edit.of(details(spot, @model.sites[spot]), details(spot, typed.site()))
+      is_allowed = @model.edit_site(spot, typed.site())
+      expect_allowed(is_allowed, () => _ = @boss.send(Server.stations.update(@ids[spot], editing)))
+    }
+    :remove_station(who, target) => {
+      spot = @spot(who, target)
+      removing = Server.stations.remove(@ids[spot], Seen.of(details(spot, @model.sites[spot])))
+      expect_allowed(@model.remove_site(spot), () => @boss.send(removing))
+    }
+    :rename_kind(who, target, typed, may_merge) => {
+      (name, new_name) = (copy @model.sites[@spot(who, target)].kind, typed.site().kind)
+      renaming = Server.setup.rename(:kind, name, new_name, may_merge)
+      expect_allowed(@model.rename_kind(name, new_name, may_merge), () => @boss.send(renaming))
+    }
+    :rename_district(who, typed, may_merge) => {
+      (name, new_name) = (@model.crew(who).district, typed.site().district)
+      renaming = Server.setup.rename(:district, name, new_name, may_merge)
+      expect_allowed(@model.rename_district(name, new_name, may_merge), () => @boss.send(renaming))
+    }
+    :send_team(who, typed) => {
+      (seen, district) = (@team_details(who), typed.site().district)
+      sending =
+        Server.teams.update(@observer(who).team, Edit.of(seen, teams.Details { ..seen, district }))
+      expect_allowed(@model.send_crew(who, district), () => _ = @boss.send(sending))
+    }
+    :remove_team(who) => {
+      removing = Server.teams.remove(@observer(who).team, Seen.of(@team_details(who)))
+      expect_allowed(@model.remove_crew(who), () => @boss.send(removing))
+    }
+  }
+}
+
+fn World.import_all(edit self, sites: [Site]) {
+  var sheet = "code,name,district,kind\n"
+  for site in sites {
+    spot = @model.sites.size
+    sheet.add("S{spot},S{spot},{site.district},{site.kind}\n")
+    @model.add_site(site)
+  }
+
+  expect @boss.send(Server.importing.add_all(sheet)) == sites.size
+  listed = @boss.send(Server.stations.list())
+  @ids += listed[listed.size - sites.size..].map(it => it.id)
+}
+
 // ## Comparing
 
 fn World.compare(self) {
-  @compare_mix(@cast.boss.send(Server.coverage.region()), @model.spots())
+  @compare_mix(@boss.send(Server.coverage.region()), @model.spots())
+  @compare_districts()
   @compare_board()
   @compare_log()
   for who in Who.all { @compare_briefing(who) }
+}
+
+fn World.compare_districts(self) {
+  districts = @boss.send(Server.coverage.districts())
+  expect districts.map(it => it.name) == @model.districts()
+  for district in districts {
+    @compare_mix(
+      district.mix,
+      @model.spots().filter(spot => @model.sites[spot].district == district.name),
+    )
+    expect district.team_count
+      == @model.teams().count(who => @model.crew(who).district == district.name)
+  }
 }
 
 fn World.progress(self, spot: Int) -> Progress {
@@ -158,8 +280,8 @@ fn World.compare_mix(self, mix: Mix, spots: [Int]) {
 }
 
 fn World.compare_board(self) {
-  board = @cast.boss.send(Server.watch.board())
-  longest_first = Who.all.sorted_by(who => -(@model.silent_minutes(who) else 0))
+  board = @boss.send(Server.watch.board())
+  longest_first = @model.teams().sorted_by(who => -(@model.silent_minutes(who) else 0))
   expect board.map(team => team.id) == longest_first.map(who => @observer(who).team)
   for index, who in longest_first {
     (team, crew) = (board[index], @model.crew(who))
@@ -178,12 +300,12 @@ fn minute_of(moment: Moment) -> Int {
 }
 
 fn World.compare_log(self) {
-  log = @cast.boss.send(Server.reports.log()).reversed()
+  log = @boss.send(Server.reports.log()).reversed()
   expect log.size == @model.log.size
   for index, line in @model.log {
     entry = log[index]
     expect entry.team_id == @observer(line.who).team and (entry.withdrawn_by is none) == line.stands
-    expect entry.station.code == @cast.ids.keys()[line.spot]
+    expect entry.station.code == "S{line.spot}"
     expect line.refusal == match entry.outcome {
       :completed(_) => none
       :refused(reason) => some(reason)
@@ -192,12 +314,15 @@ fn World.compare_log(self) {
 }
 
 fn World.compare_briefing(self, who: Who) {
-  briefing = @observer(who).client.send(Server.field.briefing(@observer(who).team))
+  own = @observer(who).client.send(Server.field.own_briefing())
+  expect (own is none) == @model.crew(who).is_removed
+  briefing = own else return
   expect briefing.suggested_id == @model.suggestion(who).map(spot => @ids[spot])
   in_district = @model.spots().filter(spot => @model.is_in_district(who, spot))
   expect briefing.stations.size == in_district.size
   for spot in in_district {
     expect briefing.stations.first_where(it => it.id == @ids[spot]) is some(listed)
+      and listed.details == details(spot, @model.sites[spot])
       and listed.progress == @progress(spot)
       and listed.is_unsafe == @model.is_unsafe(spot)
       and listed.hold == @hold(who, spot)
@@ -210,15 +335,31 @@ fn World.hold(self, who: Who, spot: Int) -> Hold {
   if @model.is_taken(spot) { :taken } else { :free }
 }
 
-test "the server agrees with a plain model of claims, coverage, suggestions and silence" (
-  day: Day,
-) {
-  set_time_limit(2m)
+fn play_day(plan: [Typed], day: [Step]) {
   play(() => {
-    var world = World()
+    var world = World(plan)
     for step in day {
       world.take_step(step)
       world.compare()
     }
   })
+}
+
+test "the server agrees with a plain model, whatever stations are listed" (plan: Plan, day: Day) {
+  set_time_limit(2m)
+  play_day(plan, day)
+}
+
+// Generated plans are often tiny, so this has the mission in cast.tests, where kinds compete.
+test "the server agrees with a plain model, on a mission with three kinds" (day: Day) {
+  set_time_limit(2m)
+  north = [KindName.urban, :urban, :rural, :rural, :remote].map(kind => Typed {
+    district: :north,
+    kind,
+    spelling: :plain,
+  })
+
+  south =
+    [KindName.urban, :urban, :rural].map(kind => Typed { district: :south, kind, spelling: :plain })
+  play_day(north + south, day)
 }

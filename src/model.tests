@@ -17,7 +17,7 @@ pub type Act =
   | sign_off
 
 // A station is known by its place in the model's list, which is its `spot`.
-pub data Site { district: Text, kind: Text }
+pub data Site { district: Text, kind: Text, is_removed: Bool = false }
 
 // Times are minutes since the day began.
 pub data Crew {
@@ -26,14 +26,15 @@ pub data Crew {
   next: Int? = none,
   quiet_since: Int? = 0,
   last_heard: Int? = none,
+  is_removed: Bool = false,
 }
 
 // `refusal` is none for a completed visit.
 pub data Line { who: Who, spot: Int, refusal: Reason?, stands: Bool = true }
 
 pub data Model {
-  sites: List<Site>,
-  crews: List<Crew>,
+  sites: List<Site> = [],
+  crews: List<Crew> = [],
   log: List<Line> = [],
   now: Int = 0,
   limit: Int = 90,
@@ -44,6 +45,7 @@ pub fn Model.crew(self, who: Who) -> Crew { @crews[Int(who)] }
 // Returns whether the act is allowed. If it's phoned in, the coordinator records it for the team.
 pub fn Model.act(edit self, who: Who, act: Act, spot: Int, is_phoned_in: Bool) -> Bool {
   var crew = @crew(who)
+  if crew.is_removed { return false }
   if act is :claim_next | :check_in | :be_refused(_) and not @is_in_district(who, spot) {
     return false
   }
@@ -101,14 +103,89 @@ pub fn Model.start_all(edit self) {
   }
 }
 
+// ## The coordinator's changes to the plan
+// Those that return a Bool say whether they're allowed.
+
+pub fn Model.add_site(edit self, typed: Site) { @sites.push(@spelled(typed)) }
+
+pub fn Model.edit_site(edit self, spot: Int, typed: Site) -> Bool {
+  edited = @spelled(typed)
+  if @sites[spot].is_removed { return false }
+  if edited.district != @sites[spot].district and @is_taken(spot) { return false }
+  @sites[spot] = edited
+  true
+}
+
+pub fn Model.remove_site(edit self, spot: Int) -> Bool {
+  if @sites[spot].is_removed or @is_taken(spot) or @log.any(it => it.spot == spot) { return false }
+  @sites[spot].is_removed = true
+  true
+}
+
+pub fn Model.send_crew(edit self, who: Who, typed: Str) -> Bool {
+  crew = @crew(who)
+  district = known(@districts(), typed) else return false
+  if crew.is_removed { return false }
+  if district == crew.district { return true }
+  if crew.at is not none { return false }
+  @crews[Int(who)] = Crew { ..crew, district, next: none }
+  true
+}
+
+pub fn Model.remove_crew(edit self, who: Who) -> Bool {
+  crew = @crew(who)
+  if crew.is_removed or crew.at is not none or @log.any(it => it.who == who) { return false }
+  @crews[Int(who)] = Crew { ..crew, next: none, is_removed: true }
+  true
+}
+
+pub fn Model.rename_kind(edit self, name: Str, typed: Str, may_merge: Bool) -> Bool {
+  kind = new_name(@kinds(), name, typed, may_merge) else return false
+  for edit site in @sites { if site.kind == name { site.kind = kind } }
+  true
+}
+
+pub fn Model.rename_district(edit self, name: Str, typed: Str, may_merge: Bool) -> Bool {
+  district = new_name(@districts(), name, typed, may_merge) else return false
+  for edit site in @sites { if site.district == name { site.district = district } }
+  for edit crew in @crews { if crew.district == name { crew.district = district } }
+  true
+}
+
+fn new_name(names: [Text], name: Str, typed: Str, may_merge: Bool) -> Text? {
+  if not names.any(it => it == name) { return none }
+  other = known(names.filter(it => it != name), typed) else return Text(typed.trim())
+  if may_merge { other } else { none }
+}
+
+fn known(names: [Text], typed: Str) -> Text? {
+  names.first_where(name => name.equals_no_case_ascii(typed.trim()))
+}
+
+fn Model.spelled(self, typed: Site) -> Site {
+  Site {
+    district: known(@districts(), typed.district) else Text(typed.district.trim()),
+    kind: known(@kinds(), typed.kind) else Text(typed.kind.trim()),
+  }
+}
+
 // ## What the mission should show
 
 fn range(size: Size) -> List<Int> { List.filled_by(size, index => index) }
 
-pub fn Model.spots(self) -> List<Int> { range(@sites.size) }
+pub fn Model.spots(self) -> List<Int> { range(@sites.size).filter(spot => not @sites[spot].is_removed) }
+
+pub fn Model.teams(self) -> List<Who> { Who.all.filter(who => @crews.get(Int(who))?.is_removed == false) }
+
+pub fn Model.kinds(self) -> List<Text> { Set.of(@spots().map(spot => @sites[spot].kind)).into_list() }
+
+pub fn Model.districts(self) -> List<Text> {
+  in_use = @spots().map(spot => @sites[spot].district) + @teams().map(who => @crew(who).district)
+  Set.of(in_use).into_list().sorted_by(name => name.lower_ascii())
+}
 
 pub fn Model.is_in_district(self, who: Who, spot: Int) -> Bool {
-  @sites[spot].district == @crew(who).district
+  not @sites[spot].is_removed and @sites[spot].district == @crew(who).district
 }
 
 pub fn Model.is_taken(self, spot: Int) -> Bool {
@@ -121,7 +198,9 @@ pub fn Model.is_observed(self, spot: Int) -> Bool { @lines(spot).any(it => it.re
 
 pub fn Model.is_unsafe(self, spot: Int) -> Bool { @lines(spot).any(it => it.refusal == :unsafe) }
 
-// Shares are in these parts of a whole, which are exact for up to twelve stations.
+pub const max_sites = 12
+
+// Shares are in these parts of a whole, which are exact for up to `max_sites` stations.
 const whole = 27_720
 
 fn Model.share(self, kind: Str, spots: [Int]) -> Int {
