@@ -1,12 +1,14 @@
 // Each of these plays a scene twice, changing only a secret. The outsiders then make every call,
 // including any that's added later, and the test fails if a reply differs between the two.
-import server/scenarios { TestClient, anonymous }
+import server/scenarios { TestClient, anonymous, wait }
 import server/two_worlds
+import ./account { joined }
 import ./cast { Cast, Observer }
 import ./main { play }
 import ./people { invited }
 import ./moves
 import ./reports
+import ./watch
 
 with scenarios
 
@@ -55,6 +57,73 @@ test "a team can't tell which team was refused at a station, or what it wrote" {
         Server.reports.report_refusal(di.team, mill, false, :turned_away, "Police")
       ),
     )
+  })
+}
+
+test "a team can't tell whether another is on duty" {
+  set_time_limit(5m)
+  two_worlds.run(play, worlds => {
+    cast = Cast()
+    ann = cast.ann
+    _ = worlds.secretly(
+      owner: ann.client,
+      outsiders: [cast.bo.client, cast.cy.client],
+      () => ann.client.post_call(Server.watch.sign_off(ann.team)),
+    )
+  })
+}
+
+// The team is at a station, so its neighbors are being told something about it. After the first
+// wait it's silent in one world, and after the second only the time that it was last heard differs.
+test "a team can't tell whether another is silent, or when it was last heard" {
+  set_time_limit(5m)
+  quiet_for = each(2h, 10m)
+  two_worlds.run(play, worlds => {
+    cast = Cast()
+    ann = cast.ann
+    ann.check_in(cast.id("Mill"))
+    ann.claim_next(cast.id("Farm"))
+    wait(quiet_for)
+    _ = worlds.secretly(
+      owner: cast.boss,
+      outsiders: [cast.bo.client, cast.cy.client],
+      () => ann.client.post_call(Server.watch.all_well(ann.team)),
+    )
+  })
+}
+
+// They aren't even told what a team in the district is: what's taken, and what has been observed.
+test "someone who is on no team, or has just been taken off one, learns nothing of what it does" {
+  set_time_limit(5m)
+  two_worlds.run(play, worlds => {
+    cast = Cast()
+    (ann, mill) = (cast.ann, cast.id("Mill"))
+    (former, former_id) = invited("di", team_id: ann.team)
+    former.send(Server.moves.check_in(ann.team, mill))
+    cast.boss.send(Server.people.set_team(former_id, none))
+    _ = worlds.secretly(owner: ann.client, outsiders: [former, joined("mal")], () => {
+      ann.client.send(Server.reports.check_out(ann.team, mill, "Long queue"))
+      ann.refused_at(cast.id("Peak"), :unsafe)
+      ann.client.post_call(Server.moves.claim_next(ann.team, cast.id("Farm")))
+    })
+
+    expect former.send(Server.reports.check_out(ann.team, mill)) fails e and e.kind is :forbidden
+  })
+}
+
+test "someone who has just been moved to another team learns nothing more of their old one" {
+  set_time_limit(5m)
+  two_worlds.run(play, worlds => {
+    cast = Cast()
+    (ann, mill) = (cast.ann, cast.id("Mill"))
+    (former, former_id) = invited("di", team_id: ann.team)
+    former.send(Server.reports.report_refusal(ann.team, cast.id("Peak"), false, :closed))
+    former.send(Server.moves.claim_next(ann.team, mill))
+    cast.boss.send(Server.people.set_team(former_id, cast.bo.team))
+    _ = worlds.secretly(owner: ann.client, outsiders: [former], () => {
+      ann.refused_at(cast.id("Peak"))
+      ann.client.post_call(Server.moves.check_in(ann.team, mill))
+    })
   })
 }
 
