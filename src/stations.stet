@@ -85,7 +85,7 @@ fn to_save(db: State, id: Str, details: Details) -> Station {
 
   (district, kind) = (unicode.trim(details.district), unicode.trim(details.kind))
   known_kind = labels.known_kind(db, kind)
-  if known_kind is none { labels.check_room_for_kinds(db, 1) }
+  if known_kind is none and not is_last_of_its_kind(db, id) { labels.check_room_for_kinds(db, 1) }
   Station {
     code: unicode.trim(details.code),
     name: unicode.trim(details.name),
@@ -93,4 +93,9 @@ fn to_save(db: State, id: Str, details: Details) -> Station {
     kind: known_kind else Text(kind),
     address: unicode.trim(details.address),
   }
+}
+
+fn is_last_of_its_kind(db: State, id: Str) -> Bool {
+  saved = db.stations.get(id) else return false
+  db.stations.count_by(it => it.kind, unicode.name_key(saved.kind)) == 1
 }

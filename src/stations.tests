@@ -2,6 +2,7 @@ import test_tabs { BrowserTab, css, role }
 import server/scenarios { TestClient }
 import ./account { joined, signed_in }
 import ./main { play }
+import ./setup
 
 with scenarios
 
@@ -18,6 +19,23 @@ test "a district or a kind keeps its first spelling" {
     listed = boss.send(Server.stations.list()).map(it => "{it.details.district}/{it.details.kind}")
     expect listed == ["Old Town/Rural", "Old Town/Rural"]
   })
+}
+
+test "a mission with 20 kinds gets no more, but a kind's last station can take a new one" {
+  play(() => {
+    boss = signed_in("admin")
+    ids = List.filled_by(21, n => add_station(boss, "S{n}", "North", "Kind {n % 20}"))
+    full = "A mission can have up to 20 kinds of station."
+    expect add_station(boss, "Mill", "North", "Rural") fails e and e.message == full
+    expect make_rural(boss, ids[0], 0) fails e and e.message == full
+    expect make_rural(boss, ids[1], 1).kind == "Rural"
+    expect boss.send(Server.setup.names()).kinds.size == 20
+  })
+}
+
+fn make_rural(boss: TestClient, id: Str, number: Int) -> Details {
+  seen = Details { code: "S{number}", name: "S{number}", district: "North", kind: "Kind {number}" }
+  boss.send(Server.stations.update(id, Edit.of(seen, Details { ..seen, kind: "Rural" })))
 }
 
 test "two stations can't have the same code" {
