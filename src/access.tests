@@ -61,7 +61,7 @@ fn set_up_users(name: Str) -> Customer {
   observer.observe(next)
   observer.check_in(here)
   observer.claim_next(next)
-  do_office_work(boss, name)
+  do_office_work(boss, name, observer.team)
   Customer {
     people: [observer.client],
     staff: [copy boss],
@@ -77,7 +77,7 @@ fn set_up_users(name: Str) -> Customer {
 }
 
 // The tests learn from these the requests that they couldn't make up.
-fn do_office_work(boss: TestClient, name: Str) {
+fn do_office_work(boss: TestClient, name: Str, team_id: Str) {
   boss.send(Server.setup.rename(:kind, "Rural", "Rural", false))
   _ = boss.send(Server.importing.add_all("code,name,district,kind\n{name} 1,Hut,{name},Remote"))
 
@@ -88,6 +88,7 @@ fn do_office_work(boss: TestClient, name: Str) {
 
   boss.send(Server.people.invite(name, "spare-{name}@example.com", :observer))
   spare_id = id_of(boss, "spare-{name}")
+  boss.send(Server.people.set_team(spare_id, team_id))
   boss.send(Server.people.set_role(spare_id, :coordinator))
   boss.send(Server.people.set_role(spare_id, :observer))
   for is_disabled in [true, false] { boss.send(Server.people.set_disabled(spare_id, is_disabled)) }

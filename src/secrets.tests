@@ -4,6 +4,7 @@ import server/scenarios { TestClient, anonymous, wait }
 import server/two_worlds
 import ./account { joined }
 import ./cast { Cast, Observer }
+import ./importing
 import ./main { play }
 import ./people { invited }
 import ./moves
@@ -12,10 +13,17 @@ import ./watch
 
 with scenarios
 
+// A sheet can't be made up, so this shows the outsiders one to try.
+fn mission() -> Cast {
+  cast = Cast()
+  _ = cast.boss.send(Server.importing.add_all("code,name,district,kind\nMill,Mill,North,Rural"))
+  cast
+}
+
 test "a team learns nothing of where a team in another district is" {
   set_time_limit(5m)
   two_worlds.run(play, worlds => {
-    cast = Cast()
+    cast = mission()
     (ann, mill) = (cast.ann, cast.id("Mill"))
     _ = worlds.secretly(owner: ann.client, outsiders: [cast.cy.client, anonymous()], () => {
       ann.check_in(cast.id("Farm"))
@@ -29,7 +37,7 @@ test "a team learns nothing of where a team in another district is" {
 test "a team can't tell which team has taken a station, or whether it has arrived" {
   set_time_limit(5m)
   two_worlds.run(play, worlds => {
-    cast = Cast()
+    cast = mission()
     (ann, di, mill) = (cast.ann, Observer(cast.boss, "di", "Delta", "North"), cast.id("Mill"))
     _ = worlds.secretly_either(
       owner: cast.boss,
@@ -45,7 +53,7 @@ test "a team can't tell which team has taken a station, or whether it has arrive
 test "a team can't tell which team was refused at a station, or what it wrote" {
   set_time_limit(5m)
   two_worlds.run(play, worlds => {
-    cast = Cast()
+    cast = mission()
     (ann, di, mill) = (cast.ann, Observer(cast.boss, "di", "Delta", "North"), cast.id("Mill"))
     _ = worlds.secretly_either(
       owner: cast.boss,
@@ -63,7 +71,7 @@ test "a team can't tell which team was refused at a station, or what it wrote" {
 test "a team can't tell whether another is on duty" {
   set_time_limit(5m)
   two_worlds.run(play, worlds => {
-    cast = Cast()
+    cast = mission()
     ann = cast.ann
     _ = worlds.secretly(
       owner: ann.client,
@@ -79,7 +87,7 @@ test "a team can't tell whether another is silent, or when it was last heard" {
   set_time_limit(5m)
   quiet_for = each(2h, 10m)
   two_worlds.run(play, worlds => {
-    cast = Cast()
+    cast = mission()
     ann = cast.ann
     ann.check_in(cast.id("Mill"))
     ann.claim_next(cast.id("Farm"))
@@ -96,7 +104,7 @@ test "a team can't tell whether another is silent, or when it was last heard" {
 test "someone who is on no team, or has just been taken off one, learns nothing of what it does" {
   set_time_limit(5m)
   two_worlds.run(play, worlds => {
-    cast = Cast()
+    cast = mission()
     (ann, mill) = (cast.ann, cast.id("Mill"))
     (former, former_id) = invited("di", team_id: ann.team)
     former.send(Server.moves.check_in(ann.team, mill))
@@ -114,7 +122,7 @@ test "someone who is on no team, or has just been taken off one, learns nothing 
 test "someone who has just been moved to another team learns nothing more of their old one" {
   set_time_limit(5m)
   two_worlds.run(play, worlds => {
-    cast = Cast()
+    cast = mission()
     (ann, mill) = (cast.ann, cast.id("Mill"))
     (former, former_id) = invited("di", team_id: ann.team)
     former.send(Server.reports.report_refusal(ann.team, cast.id("Peak"), false, :closed))
@@ -130,7 +138,7 @@ test "someone who has just been moved to another team learns nothing more of the
 test "only a coordinator can tell what an observer's email address is" {
   set_time_limit(5m)
   two_worlds.run(play, worlds => {
-    cast = Cast()
+    cast = mission()
     _ = worlds.secretly_either(
       owner: cast.boss,
       outsiders: [cast.bo.client, anonymous()],
