@@ -9,6 +9,15 @@ import ./roles
 import ./state { State }
 import ./team { Team }
 
+// These two say who may see what, for the claims on the queries that aren't just for coordinators.
+pub spec fn is_on_mission(db: State, user: User) -> Bool {
+  user.role >= roles.Role.coordinator.rank() or db.memberships.row(user.id) is not none
+}
+
+pub spec fn may_see(db: State, user: User, team_id: Str) -> Bool {
+  user.role >= roles.Role.coordinator.rank() or db.memberships.row(user.id) == team_id
+}
+
 // Anyone can join, so having an account isn't enough to see anything of the mission.
 pub fn check_on_mission(db: State, user: User) {
   if not (roles.is_coordinator(user.role) or db.memberships.has(user.id)) {

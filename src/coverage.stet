@@ -65,6 +65,7 @@ fn places(db: State, stations: [(Text, Station)]) -> List<Place> {
 }
 
 export query region(user: User, db: State) -> Mix {
+  claim succeeds == access.is_on_mission(db, user)
   claim if succeeds { describes(result, db, db.stations.entries()) }
 
   access.check_on_mission(db, user)

@@ -42,6 +42,10 @@ pub data Briefing {
 
 export query briefing(user: User, db: State, team_id: Text) -> Briefing {
   claim if succeeds {
+    access.may_see(db, user, team_id) and result.team_id == team_id
+  }
+
+  claim if succeeds {
     is_best(db, team_id, db.team(team_id).district, result.suggested_id)
   }
 
@@ -50,6 +54,7 @@ export query briefing(user: User, db: State, team_id: Text) -> Briefing {
 
 // Gives none to someone who isn't on a team.
 export query own_briefing(user: User, db: State) -> Briefing? {
+  claim if succeeds { (result is none) == (db.memberships.row(user.id) is none) }
   claim if succeeds and result is some(own) {
     db.memberships.row(user.id) == own.team_id
       and is_best(db, own.team_id, db.team(own.team_id).district, own.suggested_id)
@@ -59,6 +64,8 @@ export query own_briefing(user: User, db: State) -> Briefing? {
 }
 
 fn Briefing.new(db: State, pass: TeamPass) -> Briefing {
+  claim if succeeds { result.team_id == pass.team_id }
+
   // The station that a team is sent is in its district, and isn't observed, unsafe or taken.
   claim if succeeds and result.suggested_id is some(id) {
     db.stations.row(id) is some(station)

@@ -22,7 +22,11 @@ import ./watch
 
 // Outside the store's rules, the only way to look inside a team's rows is with a pass from
 // access.admit.
-claim never uses private_rows.read_as except [access.admit, state.State.rules, state.State.invariants]
+claim never uses private_rows.read_as except [
+  access.admit,
+  state.State.rules,
+  state.State.invariants,
+]
 
 // The store's rule on silence can't tell which button was pressed. This says that a coordinator can
 // only mark a team as heard from with "We reached them".

@@ -1,5 +1,5 @@
-// A plain model of the brief and of NOTES.md, which shares no code with the server. days.tests plays
-// generated days against both.
+// A plain model of the brief and of NOTES.md, which shares no code with the server. days.tests
+// plays generated days against both.
 import ../share/refusal { Reason }
 
 pub type Who = ann | bo | cy
@@ -141,14 +141,23 @@ pub fn Model.remove_crew(edit self, who: Who) -> Bool {
 
 pub fn Model.rename_kind(edit self, name: Str, typed: Str, may_merge: Bool) -> Bool {
   kind = new_name(@kinds(), name, typed, may_merge) else return false
-  for edit site in @sites { if site.kind == name { site.kind = kind } }
+  for edit site in @sites {
+    if site.kind == name { site.kind = kind }
+  }
+
   true
 }
 
 pub fn Model.rename_district(edit self, name: Str, typed: Str, may_merge: Bool) -> Bool {
   district = new_name(@districts(), name, typed, may_merge) else return false
-  for edit site in @sites { if site.district == name { site.district = district } }
-  for edit crew in @crews { if crew.district == name { crew.district = district } }
+  for edit site in @sites {
+    if site.district == name { site.district = district }
+  }
+
+  for edit crew in @crews {
+    if crew.district == name { crew.district = district }
+  }
+
   true
 }
 
@@ -173,11 +182,17 @@ fn Model.spelled(self, typed: Site) -> Site {
 
 fn range(size: Size) -> List<Int> { List.filled_by(size, index => index) }
 
-pub fn Model.spots(self) -> List<Int> { range(@sites.size).filter(spot => not @sites[spot].is_removed) }
+pub fn Model.spots(self) -> List<Int> {
+  range(@sites.size).filter(spot => not @sites[spot].is_removed)
+}
 
-pub fn Model.teams(self) -> List<Who> { Who.all.filter(who => @crews.get(Int(who))?.is_removed == false) }
+pub fn Model.teams(self) -> List<Who> {
+  Who.all.filter(who => @crews.get(Int(who))?.is_removed == false)
+}
 
-pub fn Model.kinds(self) -> List<Text> { Set.of(@spots().map(spot => @sites[spot].kind)).into_list() }
+pub fn Model.kinds(self) -> List<Text> {
+  Set.of(@spots().map(spot => @sites[spot].kind)).into_list()
+}
 
 pub fn Model.districts(self) -> List<Text> {
   in_use = @spots().map(spot => @sites[spot].district) + @teams().map(who => @crew(who).district)
@@ -192,7 +207,9 @@ pub fn Model.is_taken(self, spot: Int) -> Bool {
   @crews.any(crew => crew.at == spot or crew.next == spot)
 }
 
-pub fn Model.lines(self, spot: Int) -> List<Line> { @log.filter(it => it.spot == spot and it.stands) }
+pub fn Model.lines(self, spot: Int) -> List<Line> {
+  @log.filter(it => it.spot == spot and it.stands)
+}
 
 pub fn Model.is_observed(self, spot: Int) -> Bool { @lines(spot).any(it => it.refusal is none) }
 

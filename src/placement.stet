@@ -5,7 +5,8 @@ import ./position { Stop }
 import ./state { State }
 
 pub fn is_in_district(db: State, team_id: Str, station_id: Str) -> Bool {
-  (some(team), some(station)) = (db.teams.get(team_id), db.stations.get(station_id)) else return false
+  (some(team), some(station)) =
+    (db.teams.get(team_id), db.stations.get(station_id)) else return false
   station.district == team.district
 }
 
@@ -29,5 +30,7 @@ pub fn teams_stay_in_place(before: State, after: State) -> Bool {
 fn is_in_place(db: State, team_id: Str) -> Bool {
   stored = db.positions.get(team_id) else return not db.teams.has(team_id)
   saved = stored.read(private_rows.read_as(team_id)) else return false
-  db.teams.has(team_id) and may_stop(db, team_id, none, saved.at) and may_stop(db, team_id, none, saved.next)
+  db.teams.has(team_id)
+    and may_stop(db, team_id, none, saved.at)
+    and may_stop(db, team_id, none, saved.next)
 }

@@ -76,6 +76,10 @@ pub data Entry {
 
 // A team's reports, newest first.
 export query of_team(user: User, db: State, team_id: Text) -> List<Entry> {
+  claim if succeeds {
+    access.may_see(db, user, team_id) and result.all(it => it.team_id == team_id)
+  }
+
   entries(db, access.to_read(db, user, team_id)).reversed()
 }
 

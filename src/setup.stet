@@ -16,6 +16,8 @@ fn Settings.new(saved: Mission) -> Settings {
 }
 
 export query current(user: User, db: State) -> Settings {
+  claim succeeds == access.is_on_mission(db, user)
+
   access.check_on_mission(db, user)
   Settings(db.mission)
 }
