@@ -130,6 +130,23 @@ test "a station that a team has taken isn't removed or moved to another district
   })
 }
 
+test "if a station is claimed just as it's moved to another district, only one of those happens" {
+  play(() => {
+    cast = Cast()
+    (ann, mill) = (cast.ann, cast.id("Mill"))
+    seen = stations.Details { code: "Mill", name: "Mill", district: "North", kind: "Rural" }
+    moving = Edit.of(seen, stations.Details { ..seen, district: "South" })
+    simulate(only: [], () => {
+      statuses = tasks.map_index(2, i => match i {
+        0 => ann.client.post_call(Server.moves.claim_next(ann.team, mill)).status()
+        else => cast.boss.post_call(Server.stations.update(mill, moving)).status()
+      })
+
+      expect statuses == if ann.route() == "- > Mill" { [200, 400] } else { [403, 200] }
+    })
+  })
+}
+
 test "a team that's sent to another district loses its claim, and has to check out first" {
   play(() => {
     cast = Cast()

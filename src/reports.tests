@@ -1,5 +1,6 @@
 import calls { Seen }
 import csv
+import tasks
 import test_tabs { css }
 import server/scenarios { kill, start, wait }
 import ./cast { Cast }
@@ -67,6 +68,27 @@ test "someone who reports a refusal is told if a teammate has just checked out" 
     cast.ann.observe(cast.id("Mill"))
     late = Server.reports.report_refusal(cast.ann.team, cast.id("Mill"), true, :turned_away)
     expect cast.ann.client.send(late) fails e and e.message == not_there
+  })
+}
+
+test "when a check-in is ended from three screens at once, it gives one report" {
+  play(() => {
+    cast = Cast()
+    (ann, mill) = (cast.ann, cast.id("Mill"))
+    ann.check_in(mill)
+    simulate(only: [], () => {
+      replies = tasks.map_index(3, i => match i {
+        0 => ann.client.post_call(Server.reports.check_out(ann.team, mill))
+        1 => cast.boss.post_call(Server.reports.check_out(ann.team, mill))
+        else => ann.client.post_call(Server.reports.report_refusal(ann.team, mill, true, :closed))
+      })
+
+      expect replies.count(reply => reply.status() == 200) == 1
+      expect replies.count(reply => reply.contains("isn't checked in there")) == 2
+      expect cast.boss.send(Server.reports.log()).size == 1 and ann.route() == "- > -"
+      expect progress_made(cast)
+        == [if replies[2].status() == 200 { "Mill refused" } else { "Mill observed" }]
+    })
   })
 }
 
