@@ -6,27 +6,32 @@
 - **What's a kind's "share of completed visits"?** Since a station counts once, we take it as that kind's share of the stations that have been observed, over the whole region.
 - **Is a station that refused a team still "unvisited"?** We suggest it again, since it's still a gap in coverage, unless it was reported unsafe.
 - **How long is too long to be silent?** It's 90 minutes until the coordinator changes it.
+- **May a coordinator clear a silence without reaching the team?** They can, by signing it off, even if they then put it back on duty, or by raising the limit. We allow that, since a team may go home without saying so. Its "last heard" time stays as it was.
 
 ## Rules that always hold
 Who sees and does what:
 - A **visitor** sees only the sign-in form. Anyone can join, but sees nothing of the mission until a coordinator puts them on a team.
 - An **observer** is on at most one team. They see and report for that team alone, and see their district's stations and the region's totals for each kind.
 - A **coordinator** sees everything. Only a coordinator can list stations, form teams, manage people or change the mission's settings.
-- Only a coordinator sees every team's whereabouts. A team never learns which other team is at a station, has claimed it or has reported on it.
+- Only a coordinator sees every team's whereabouts. A team never learns which other team is at a station, has claimed it or has reported on it. Nor is it told whether another is on duty or silent, or when that was last heard.
 - Only a team's own members, or a coordinator, can change its whereabouts or report for it.
 
 Coverage:
 - A station counts once, however often it's visited.
 - A station is observed only when a team has checked in there and then checked out.
 - A refused entry never counts as observed.
+- A check-out or a refusal ends the team's check-in at that station, so one check-in gives one report at most.
+- Each kind and each district has one saved spelling.
 - A report is never edited or deleted. It can be withdrawn, and then stays in the log and counts for nothing.
 
 Steering:
 - Two teams never claim the same next station.
+- A team's claim and its check-in are always in its own district.
 - A team is only ever pointed to a station in its own district that nobody has observed, and that no team has claimed or is at.
 
 Safety:
 - A team that's on duty, and hasn't been heard from for longer than the limit, is always shown to the coordinator as silent.
+- While a team stays on duty, only word from a member or "We reached them" restarts its time.
 - A team that has claimed a station or is at one is always on duty.
 
 ## Other rules that people will notice
@@ -44,7 +49,7 @@ Claims and visits:
 
 Silence:
 - A new team starts on duty, so one that's never heard from is flagged too. Claiming, checking in or reporting a refusal puts a team back on duty. It can't sign off while it's at a station.
-- A member's claims, check-ins, check-outs, refusals and "We're OK" all count as word from the team. What a coordinator records for it doesn't, except "We reached them".
+- A member's claims, check-ins, check-outs, refusals and "We're OK" all count as word from the team. So do giving up a claim, undoing a check-in and going on or off duty, but withdrawing a report doesn't. What a coordinator records for it doesn't, except "We reached them".
 
 Stations, teams and people:
 - Station codes and team names are unique. Those, districts and kinds ignore case, and a district or a kind keeps its first spelling until it's renamed in Settings. There can be up to 20 kinds.
