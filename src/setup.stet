@@ -45,7 +45,7 @@ export mutation rename(
   new_name: Label,
   may_merge: Bool,
 ) {
-  if known(db, grouping, name) != name {
+  if Label.of(name) is not some(label) or known(db, grouping, label) != name {
     fail calls.not_found("{name} has been renamed or removed.")
   }
 
@@ -64,7 +64,7 @@ export mutation rename(
   }
 }
 
-fn known(db: State, grouping: Grouping, typed: Str) -> Label? {
+fn known(db: State, grouping: Grouping, typed: Label) -> Label? {
   match grouping {
     :district => labels.known_district(db, typed)
     :kind => labels.known_kind(db, typed)

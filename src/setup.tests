@@ -18,6 +18,18 @@ test "renaming a district takes its stations and its teams along" {
   })
 }
 
+test "a name that no district or kind could have isn't found" {
+  play(() => {
+    boss = Cast().boss
+    for name in [Text(""), " ", "x".repeat(41)] {
+      for grouping in Grouping.all {
+        expect boss.send(Server.setup.rename(grouping, name, "Rural", false)) fails e
+          and e.kind is :not_found
+      }
+    }
+  })
+}
+
 test "two kinds are only merged if the coordinator says so" with test_tabs {
   play(() => {
     cast = Cast()
