@@ -1,8 +1,11 @@
 #!/usr/bin/env python3
-"""Runs the built server with the largest import, and a hundred teams that report at once."""
+"""Runs the built server with the largest import, a hundred teams that report at once, and an
+observer who reports for as long as they're allowed to."""
 import json
 import os
+import re
 import subprocess
+import tempfile
 import time
 import urllib.error
 import urllib.request
@@ -12,14 +15,22 @@ from concurrent.futures import ThreadPoolExecutor
 URL = os.environ["URL"]
 STATIONS, DISTRICTS, TEAMS = 5000, 25, 100
 KINDS = ["Urban"] * 5 + ["Rural"] * 3 + ["Remote"] * 2
-ADMIN = {"ADMIN_EMAIL": "admin@example.com", "ADMIN_PASSWORD": "a-long-test-password"}
-
-browser = urllib.request.build_opener(
-    urllib.request.ProxyHandler({}), urllib.request.HTTPCookieProcessor()
-)
+PASSWORD = "a-long-test-password"
+ADMIN = {"ADMIN_EMAIL": "admin@example.com", "ADMIN_PASSWORD": PASSWORD}
+PRINTED_MAIL = {"SMTP": "log", "MAIL_FROM": "app@example.com", "SITE_URL": URL}
 
 
-def call(export, **arguments):
+def new_browser():
+    return urllib.request.build_opener(
+        urllib.request.ProxyHandler({}), urllib.request.HTTPCookieProcessor()
+    )
+
+
+office = new_browser()
+server_log = tempfile.NamedTemporaryFile("ab")
+
+
+def call(export, browser=office, **arguments):
     headers = {"Content-Type": "application/json", "Origin": URL}
     headers["Idempotency-Key"] = str(uuid.uuid4())
     request = urllib.request.Request(
@@ -30,12 +41,10 @@ def call(export, **arguments):
 
 
 def start(settings):
-    server = subprocess.Popen(
-        [os.environ["PROGRAM"]], env=os.environ | settings, stderr=subprocess.DEVNULL
-    )
+    server = subprocess.Popen([os.environ["PROGRAM"]], env=os.environ | settings, stderr=server_log)
     for _ in range(300):
         try:
-            browser.open(f"{URL}/healthz").close()
+            office.open(f"{URL}/healthz").close()
             return server
         except OSError:
             time.sleep(0.1)
@@ -79,7 +88,7 @@ def visit_suggestion(team_id):
 
 
 def run_mission():
-    call("account/sign_in", email=ADMIN["ADMIN_EMAIL"], password=ADMIN["ADMIN_PASSWORD"])
+    call("account/sign_in", email=ADMIN["ADMIN_EMAIL"], password=PASSWORD)
     assert timed("import", lambda: call("importing/add_all", sheet=sheet())) == STATIONS
     teams = [
         call("teams/add", details={"name": f"Team {n}", "district": f"District {n % DISTRICTS}"})
@@ -101,10 +110,51 @@ def run_mission():
         assert abs(of_observed - row["tally"]["stations"] / STATIONS) < 0.05, region
 
 
+def mailed_code():
+    for _ in range(300):
+        with open(server_log.name, errors="replace") as log:
+            if link := re.search(r"/reset#(\w+)", log.read()):
+                return link[1]
+        time.sleep(0.1)
+    raise SystemExit("no invitation was mailed")
+
+
+def flood_with_reports():
+    """Reports are never deleted, so one observer's mustn't be able to stop a screen from loading."""
+    team_id = call("teams/add", details={"name": "Flood", "district": "District 0"})
+    call("people/invite", name="Mal", email="mal@example.com", role="observer", team_id=team_id)
+    phone = new_browser()
+    call("reset/set_password", phone, code=mailed_code(), password=PASSWORD)
+    call("account/sign_in", phone, email="mal@example.com", password=PASSWORD)
+    refusal = {
+        "team_id": team_id,
+        "station_id": call("field/own_briefing", phone)["suggested_id"],
+        "is_checked_in": False,
+        "reason": "out_of_reach",
+        "note": "\N{BALLOT BOX WITH BALLOT}" * 1000,
+    }
+
+    def report(attempts):
+        try:
+            for _ in range(attempts):
+                call("reports/report_refusal", phone, **refusal)
+        except urllib.error.HTTPError as refused:
+            assert refused.code == 400, refused
+
+    # If all of these were saved, reading them would take more memory than a request is given.
+    with ThreadPoolExecutor(8) as pool:
+        timed("flood", lambda: list(pool.map(report, [5000] * 8)))
+
+    assert len(timed("board", lambda: call("watch/board"))) == TEAMS + 1
+    timed("log", lambda: call("reports/log"))
+    timed("briefing", lambda: call("field/own_briefing", phone))
+
+
 # The server has to start with no settings and no data.
 stop(start({}))
-server = start(ADMIN)
+server = start(ADMIN | PRINTED_MAIL)
 try:
     run_mission()
+    flood_with_reports()
 finally:
     stop(server)
