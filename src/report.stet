@@ -6,6 +6,10 @@ import ../share/refusal { Reason }
 
 pub type Note = Text where it.char_count() <= 1_000, "Keep the note to 1,000 characters."
 
+// Reports are never deleted, and the coordinator's log reads them all. A team that visited 30
+// stations a day for a month would still be under this.
+pub const max_per_team = 1_000
+
 pub type Outcome = completed(arrived: Moment) | refused(Reason)
 
 pub data Report {

@@ -196,6 +196,15 @@ pub State is saved_state.Stored {
       tx.keeps_rule("one check-in gives one report at most", one_at_a_time and ends_check_in)
     proved require kept_one_report
 
+    // Reports are the only rows that an observer can keep adding, and each takes the next number.
+    within_limit = reports.all_changes(before.reports, (key, old_row, _) => {
+      old_row is not none or key.1 <= report.max_per_team
+    })
+
+    kept_limit =
+      tx.keeps_rule("an observer can't add reports without end", is_coordinator or within_limit)
+    proved require kept_limit
+
     // So one that has ended can't be put back, to be reported again.
     starts_now = positions.all_new_values(
       before.positions,

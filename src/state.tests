@@ -59,8 +59,11 @@ fn form_team(edit db: State, district: Str, quiet_since: Moment? = later) {
 
 // Returns the rule that this edit of the sample would break. Only "boss" is a coordinator.
 fn broken_rule(user_id: Str, make_edit: fn(edit State)) -> Text? {
+  broken_rule_in(sample_state(), user_id, make_edit)
+}
+
+fn broken_rule_in(before: State, user_id: Str, make_edit: fn(edit State)) -> Text? {
   role = if user_id == "boss" { Role.coordinator } else { Role.observer }
-  before = sample_state()
   var after = copy before, tx = saved_state.fake_tx(user_id, later, role.rank())
   make_edit(edit after)
   saved_state.run_rules(before, after, edit tx)
@@ -164,6 +167,16 @@ test "one check-in gives one report at most" {
   // A report on another station leaves the check-in alone.
   elsewhere = report_on("farm", :refused(:out_of_reach))
   expect broken_rule("ann", db => put_report(edit db, ("alpha", 2), elsewhere)) is none
+}
+
+test "only a coordinator can add to a team's 1,000 reports" {
+  (count, user_id) = (each(999, 1_000), each("ann", "boss"))
+  refusal = report_on("hall", :refused(:closed))
+  var busy = sample_state()
+  for number in 1..=count { put_report(edit busy, ("alpha", number), refusal) }
+  broken = broken_rule_in(busy, user_id, db => put_report(edit db, ("alpha", count + 1), refusal))
+  is_over = count == 1_000 and user_id == "ann"
+  expect broken == if is_over { some("an observer can't add reports without end") } else { none }
 }
 
 test "a check-in starts now, so one that has ended can't be put back" {
