@@ -23,6 +23,7 @@ Coverage:
 - A check-out or a refusal ends the team's check-in at that station, so one check-in gives one report at most.
 - Each kind and each district has one saved spelling.
 - A report is never edited or deleted. It can be withdrawn, and then stays in the log and counts for nothing.
+- Once a team has 1,000 reports, including withdrawn ones, only a coordinator can add more.
 
 Steering:
 - Two teams never claim the same next station.

@@ -90,6 +90,25 @@ pub fn TeamPass.reports(self, db: State) -> List<(Int, Report)> {
   })
 }
 
+// The team's newest report that's wanted. The board asks this of every team, so it doesn't load them
+// all.
+pub fn TeamPass.last_report(self, db: State, is_wanted: fn(Report) -> Bool) -> Report? {
+  for row in db.reports.all().under(@team_id).reversed() {
+    stored = row.value()
+    made = stored.read(@reader) else panic("a report belongs to its team")
+    if is_wanted(made) { return made }
+  }
+
+  none
+}
+
+// A coordinator has no limit, so one member who uses it up can't stop the team's work.
+pub fn check_room_for_report(tx: Tx, number: Int) {
+  if number > report.max_per_team and not roles.is_coordinator(tx.role) {
+    fail calls.invalid("The team can't send any more reports. Phone this one in to the coordinator.")
+  }
+}
+
 // A station outside the team's district is refused before anything about it is looked at, so a
 // team can't probe for who is where.
 pub fn TeamPass.check_in_district(self, db: State, station_id: Str) {

@@ -49,9 +49,10 @@ export mutation report_refusal(
 }
 
 fn add(edit db: State, tx: Tx, pass: TeamPass, station_id: Str, outcome: Outcome, note: Note) {
-  key = (pass.team_id, db.reports.count_under(pass.team_id) + 1)
+  number = db.reports.count_under(pass.team_id) + 1
+  access.check_room_for_report(tx, number)
   made = Report { station_id, outcome, at: tx.now, note: unicode.trim(note), author_id: tx.user_id }
-  db.reports.insert(key, Private(pass.team_id, made))
+  db.reports.insert((pass.team_id, number), Private(pass.team_id, made))
 }
 
 export mutation withdraw(edit db: State, edit tx: Tx, team_id: Text, number: Int) {

@@ -18,14 +18,14 @@ pub data Whereabouts {
 
 pub fn Whereabouts.new(db: State, pass: TeamPass) -> Whereabouts {
   current = pass.position(db)
-  latest = pass.reports(db)
-    .last_where(((_, it)) => it.withdrawn_by is none and it.outcome != :refused(:out_of_reach))
+  latest =
+    pass.last_report(db, it => it.withdrawn_by is none and it.outcome != :refused(:out_of_reach))
   Whereabouts {
     due: current.quiet_since.map(since => since + db.mission.silence_limit()),
     last_heard: current.last_heard,
     at: current.at.map(stop => shown(db, stop)),
     next: current.next.map(stop => shown(db, stop)),
-    last_reported: latest.map(((_, it)) => db.station(it.station_id).name),
+    last_reported: latest.map(it => db.station(it.station_id).name),
   }
 }
 

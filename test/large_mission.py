@@ -146,8 +146,13 @@ def flood_with_reports():
         timed("flood", lambda: list(pool.map(report, [5000] * 8)))
 
     assert len(timed("board", lambda: call("watch/board"))) == TEAMS + 1
-    timed("log", lambda: call("reports/log"))
+    assert len(timed("log", lambda: call("reports/log"))) == 3 * TEAMS + 1000
     timed("briefing", lambda: call("field/own_briefing", phone))
+
+    # The team's work goes on through the coordinator.
+    stop = {"team_id": team_id, "station_id": refusal["station_id"]}
+    call("moves/check_in", phone, **stop)
+    call("reports/check_out", **stop)
 
 
 # The server has to start with no settings and no data.
