@@ -131,6 +131,26 @@ test "an open board shows a team going silent, until the coordinator reaches it"
   })
 }
 
+test "a team that sets out while it's being signed off keeps its claim, and is still watched"
+    with test_tabs {
+  play(() => {
+    cast = Cast()
+    tab = cast.boss.open_tab("/teams/{cast.ann.team}")
+    tab.click("Sign off")
+    cast.ann.claim_next(cast.id("Peak"))
+    wait(3s)
+    tab.click("Go off duty")
+    expect cast.ann.route() == "- > Peak" and tab.is_visible("The team has just claimed Peak.")
+    wait(91m)
+    expect silent(cast).has("Alpha 91")
+
+    // Someone who has seen the claim can give it up.
+    tab.click("Sign off")
+    tab.click("Go off duty")
+    expect cast.ann.route() == "- > -" and cast.ann.whereabouts().due is none
+  })
+}
+
 test "the coordinator sees where every team is, and an observer is turned away" with test_tabs {
   play(() => {
     cast = Cast()
