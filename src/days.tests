@@ -350,9 +350,8 @@ test "the server agrees with a plain model, whatever stations are listed" (plan:
   play_day(plan, day)
 }
 
-// Generated plans are often tiny, so this has the mission in cast.tests, where kinds compete.
-test "the server agrees with a plain model, on a mission with three kinds" (day: Day) {
-  set_time_limit(2m)
+// Generated plans are often tiny, so this is the mission in cast.tests, where kinds compete.
+fn three_kinds() -> List<Typed> {
   north = [KindName.urban, :urban, :rural, :rural, :remote].map(kind => Typed {
     district: :north,
     kind,
@@ -361,5 +360,34 @@ test "the server agrees with a plain model, on a mission with three kinds" (day:
 
   south =
     [KindName.urban, :urban, :rural].map(kind => Typed { district: :south, kind, spelling: :plain })
-  play_day(north + south, day)
+  north + south
+}
+
+test "the server agrees with a plain model, on a mission with three kinds" (day: Day) {
+  set_time_limit(2m)
+  play_day(three_kinds(), day)
+}
+
+data Press { act: Act, spot: u8, is_phoned_in: Bool }
+type Presses = List<Press> where it.size <= 20
+
+// The screen was drawn before the team claimed its station, and each press is about another.
+test "nothing that's pressed on an old screen ends a claim that it didn't show" (
+  had_claim: Bool,
+  presses: Presses,
+) {
+  set_time_limit(2m)
+  play(() => {
+    var world = World(three_kinds())
+    if had_claim { world.act(:ann, :claim_next, 0, is_phoned_in: false) }
+    (shown, peak) = (world.model.crew(:ann), 4)
+    world.act(:ann, :claim_next, peak, is_phoned_in: false)
+    for press in presses {
+      world.send(:ann, press.act, Int(press.spot) % peak, press.is_phoned_in, shown) catch e {
+        expect e.kind is :invalid | :not_found
+      }
+
+      expect world.observer(:ann).whereabouts().next?.station_id == world.ids[peak]
+    }
+  })
 }
