@@ -44,7 +44,7 @@ Suggestions:
 
 Claims and visits:
 - A team has at most one claim and one check-in, and can claim its next station before it checks out. A station that another team is at can't be claimed.
-- A claim doesn't expire. It ends when the team checks in or is refused there, gives it up, claims another, signs off or changes district. A coordinator can release it too.
+- A claim doesn't expire. It ends when the team checks in or is refused there, gives it up, claims another, signs off or changes district. A coordinator can release it too. Signing off or claiming another is refused if the screen didn't show the claim.
 - A refusal can be reported with or without a check-in, and doesn't undo an earlier completed visit. A check-in can be undone, and then leaves no report.
 - Times are the server's, from when each press arrived.
 

@@ -149,8 +149,9 @@ fn expect_allowed(is_allowed: Bool, call: fn() fails calls.CallError) {
 fn World.send(self, who: Who, act: Act, spot: Int, is_phoned_in: Bool, shown: Crew) {
   (team, id) = (@observer(who).team, @ids[spot])
   client = if is_phoned_in { copy @boss } else { @observer(who).client }
+  shown_claim = shown.next.map(it => @ids[it])
   match act {
-    :claim_next => client.send(Server.moves.claim_next(team, id, shown.next.map(it => @ids[it])))
+    :claim_next => client.send(Server.moves.claim_next(team, id, shown_claim))
     :release => client.send(Server.moves.release(team, id))
     :check_in => client.send(Server.moves.check_in(team, id))
     :undo_check_in => client.send(Server.moves.undo_check_in(team, id))
@@ -163,7 +164,7 @@ fn World.send(self, who: Who, act: Act, spot: Int, is_phoned_in: Bool, shown: Cr
     }
     :all_well => client.send(Server.watch.all_well(team))
     :start_duty => client.send(Server.watch.start_duty(team))
-    :sign_off => client.send(Server.watch.sign_off(team))
+    :sign_off => client.send(Server.watch.sign_off(team, shown_claim))
   }
 }
 

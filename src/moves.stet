@@ -8,7 +8,7 @@ import ./access { TeamPass }
 import ./position { Position, Stop }
 import ./state { State }
 
-// `replacing` is the claim that the screen showed, so that nobody drops a teammate's unseen.
+// `replacing` is the claim that the screen showed.
 export mutation claim_next(
   edit db: State,
   edit tx: Tx,
@@ -21,10 +21,7 @@ export mutation claim_next(
   current = pass.position(db)
   if current.has_claimed(station_id) { return save(edit db, tx, pass, current) }
   if current.is_at(station_id) { fail calls.invalid("The team is already at that station.") }
-  if current.next is some(claimed) and claimed.station_id != replacing {
-    fail calls.invalid("The team has just claimed {db.station(claimed.station_id).name}.")
-  }
-
+  check_claim_was_shown(db, current, replacing)
   if position.is_taken(db.positions, station_id) {
     fail calls.invalid("Another team has just taken that station. Choose a different one.")
   }
@@ -55,6 +52,13 @@ export mutation undo_check_in(edit db: State, edit tx: Tx, team_id: Text, statio
   current = pass.position(db)
   _ = arrival(current, station_id)
   save(edit db, tx, pass, Position { ..current, at: none })
+}
+
+// Keeps anyone from dropping a claim that was made after their screen was drawn.
+pub fn check_claim_was_shown(db: State, current: Position, shown_id: Text?) {
+  if current.next is some(claimed) and claimed.station_id != shown_id {
+    fail calls.invalid("The team has just claimed {db.station(claimed.station_id).name}.")
+  }
 }
 
 pub fn check_not_at_station(db: State, current: Position) {

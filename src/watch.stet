@@ -31,11 +31,12 @@ export mutation start_all(_: Staff, edit db: State, edit tx: Tx) {
   }
 }
 
-// This gives up the team's claim, if it has one.
-export mutation sign_off(edit db: State, edit tx: Tx, team_id: Text) {
+// This gives up the team's claim, if it has one. `giving_up` is the claim that the screen showed.
+export mutation sign_off(edit db: State, edit tx: Tx, team_id: Text, giving_up: Text? = none) {
   pass = access.to_write(db, tx, team_id)
   current = pass.position(db)
   moves.check_not_at_station(db, current)
+  moves.check_claim_was_shown(db, current, giving_up)
   moves.save(edit db, tx, pass, Position { quiet_since: none, last_heard: current.last_heard })
 }
 

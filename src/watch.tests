@@ -59,7 +59,7 @@ test "a team that has signed off isn't watched until it's back on duty" {
     cast = Cast()
     cast.ann.claim_next(cast.id("Mill"))
     for it in [copy cast.ann, copy cast.bo, copy cast.cy] {
-      it.client.send(Server.watch.sign_off(it.team))
+      it.client.send(Server.watch.sign_off(it.team, it.whereabouts().next?.station_id))
     }
 
     wait(10h)

@@ -11,6 +11,7 @@ pub view DutyBar(briefing: Briefing) {
   live team_id = briefing.team_id
 
   fn sign_off() {
+    giving_up = copy briefing.whereabouts.next?.station_id
     detail =
       "Any claim is given up, and the team won't be flagged as silent until it's back on duty."
     if await dialog.confirm(
@@ -18,7 +19,7 @@ pub view DutyBar(briefing: Briefing) {
       detail: detail,
       accept: "Go off duty",
     ) {
-      await Server.watch.sign_off(@team_id)
+      await Server.watch.sign_off(@team_id, giving_up)
     }
   }
 
