@@ -139,6 +139,23 @@ test "a team that can't get in has to say why, and the station stays unobserved"
   })
 }
 
+test "a team that checked out by mistake, and reports a refusal, is told that the visit still counts"
+    with test_tabs {
+  play(() => {
+    cast = Cast()
+    cast.ann.observe(cast.id("Peak"))
+    tab = cast.ann.client.open_tab("/")
+    tab.click("More for Peak")
+    tab.click("Couldn't get in…")
+    asked = tab.texts(css("dialog")).join("")
+    tab.click("Turned away")
+    tab.click("Send report")
+    expect tab.is_visible("1 of 1 observed")
+    expect not tab.screen().contains("doesn't count as observed")
+    expect asked.contains("If your team checked out by mistake, withdraw that report")
+  })
+}
+
 test "of two teams shown the same suggestion, the slower is told and given another" with test_tabs {
   play(() => {
     cast = Cast()
