@@ -139,20 +139,40 @@ test "a team that can't get in has to say why, and the station stays unobserved"
   })
 }
 
-test "a team that checked out by mistake, and reports a refusal, is told that the visit still counts"
+type Earlier = nothing | our_visit | their_visit | withdrawn_visit | refusal
+
+// Each of these has a way to report a refusal.
+type Place = district_list | claim_card | visit_card
+
+// A team that checked out by mistake may think that a refusal puts that right.
+test "someone who reports a refusal is told just when the station still counts as observed"
     with test_tabs {
   play(() => {
     cast = Cast()
-    cast.ann.observe(cast.id("Peak"))
-    tab = cast.ann.client.open_tab("/")
-    tab.click("More for Peak")
-    tab.click("Couldn't get in…")
-    asked = tab.texts(css("dialog")).join("")
+    (ann, peak) = (cast.ann, cast.id("Peak"))
+    (earlier, place) = (each(Earlier.all), each(Place.all))
+    if earlier is :our_visit | :withdrawn_visit { ann.observe(peak) }
+    if earlier is :withdrawn_visit { ann.client.send(Server.reports.withdraw(ann.team, 1)) }
+    if earlier is :their_visit { cast.bo.observe(peak) }
+    if earlier is :refusal { cast.bo.refused_at(peak) }
+    if place is :claim_card { ann.claim_next(peak) }
+    if place is :visit_card { ann.check_in(peak) }
+    tab = ann.client.open_tab("/")
+    if place is :district_list {
+      tab.click("More for Peak")
+      tab.click("Couldn't get in…")
+    } else {
+      tab.click(role(:button, "Couldn't get in"))
+    }
+
+    is_observed = earlier is :our_visit | :their_visit
+    expect tab.has_text(css("dialog"), "If your team checked out by mistake, withdraw that report")
+      == is_observed
     tab.click("Turned away")
     tab.click("Send report")
-    expect tab.is_visible("1 of 1 observed")
-    expect not tab.screen().contains("doesn't count as observed")
-    expect asked.contains("If your team checked out by mistake, withdraw that report")
+    expect tab.is_visible("1 of 1 observed") == is_observed
+    expect tab.screen().contains("still counts as observed") == is_observed
+    expect tab.screen().contains("doesn't count as observed") != is_observed
   })
 }
 
