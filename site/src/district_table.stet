@@ -50,7 +50,7 @@ pub view DistrictTable(briefing: Briefing) {
   </DataTable>
   if @refusing is some(station) {
     <RefusalDialog
-      team_id={briefing.team_id}
+      briefing={briefing}
       station_id={station.id}
       name={station.details.name}
       on.close={@refusing = none}

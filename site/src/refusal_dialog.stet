@@ -2,21 +2,35 @@
 import widgets/dialog
 import widgets/toasts
 import ../../share/refusal { Reason }
+import ../../src/field { Briefing }
 import ../../src/reports
 
 pub view RefusalDialog(
-  team_id: Text,
+  briefing: Briefing,
   station_id: Text,
   name: Text,
   is_checked_in: Bool = false,
   on.close,
 ) {
+  live is_observed = briefing.stations.any(it => it.id == station_id and it.progress is :observed)
+
   <dialog.Dialog aria-label="Couldn't get in" on.close={on.close()}>
     <h2>"Couldn't get into {name}"</h2>
+    if @is_observed {
+      <p class="alert warning">
+        "A refusal doesn't undo the earlier visit to this station. If your team checked out by mistake, withdraw that report under “Team's reports”."
+      </p>
+    }
     <form
       on.submit={
-        await Server.reports.report_refusal(team_id, station_id, is_checked_in, form)
-        toasts.show("Reported. The station doesn't count as observed.")
+        done = if @is_observed {
+          "Reported. The station still counts as observed, from the earlier visit."
+        } else {
+          "Reported. The station doesn't count as observed."
+        }
+
+        await Server.reports.report_refusal(briefing.team_id, station_id, is_checked_in, form)
+        toasts.show(done)
         await on.close()
       }
     >

@@ -16,7 +16,7 @@ pub view StopCards(briefing: Briefing, region: Mix?) {
   live suggested = briefing.stations.first_where(it => it.id == briefing.suggested_id)
 
   if briefing.whereabouts.at is some(stop) {
-    <VisitCard key={stop.station_id} team_id={briefing.team_id} stop={stop}/>
+    <VisitCard key={stop.station_id} briefing={briefing} stop={stop}/>
   }
   if briefing.whereabouts.next is some(stop) {
     <ClaimCard key={stop.station_id} briefing={briefing} stop={stop}/>
@@ -29,13 +29,14 @@ pub view StopCards(briefing: Briefing, region: Mix?) {
   }
 }
 
-view VisitCard(team_id: Text, stop: ShownStop) {
+view VisitCard(briefing: Briefing, stop: ShownStop) {
+  live team_id = briefing.team_id
   var is_refusing = false
 
   fn undo() {
     detail = "Nothing is reported, and the visit won't count."
     if await dialog.confirm("Undo this check-in?", detail: detail, accept: "Undo check-in") {
-      await Server.moves.undo_check_in(team_id, stop.station_id)
+      await Server.moves.undo_check_in(@team_id, stop.station_id)
     }
   }
 
@@ -47,7 +48,7 @@ view VisitCard(team_id: Text, stop: ShownStop) {
     <form
       on.submit={
         name = copy stop.station.name
-        await Server.reports.check_out(team_id, stop.station_id, form)
+        await Server.reports.check_out(@team_id, stop.station_id, form)
         toasts.show("{name} counts as observed.", kind: :success)
       }
     >
@@ -60,7 +61,7 @@ view VisitCard(team_id: Text, stop: ShownStop) {
     </form>
     if @is_refusing {
       <RefusalDialog
-        team_id={team_id}
+        briefing={briefing}
         station_id={stop.station_id}
         name={stop.station.name}
         is_checked_in={true}
@@ -95,7 +96,7 @@ view ClaimCard(briefing: Briefing, stop: ShownStop) {
     </div>
     if @is_refusing {
       <RefusalDialog
-        team_id={@team_id}
+        briefing={briefing}
         station_id={stop.station_id}
         name={stop.station.name}
         on.close={@is_refusing = false}
