@@ -265,3 +265,14 @@ test "a team can choose another station, and is warned if it's unsafe or taken" 
       and cast.boss.send(Server.reports.log())[0].station.name == "Hall"
   })
 }
+
+test "a team that checks in at an unsafe station is warned" with test_tabs {
+  play(() => {
+    cast = Cast()
+    cast.bo.refused_at(cast.id("Peak"), :unsafe)
+    tab = cast.ann.client.open_tab("/")
+    tab.click("More for Peak")
+    tab.click("Check in here")
+    expect tab.has_text(css(".visit"), "reported unsafe")
+  })
+}
