@@ -266,13 +266,24 @@ test "a team can choose another station, and is warned if it's unsafe or taken" 
   })
 }
 
-test "a team that checks in at an unsafe station is warned" with test_tabs {
+// Until the report is withdrawn, the warning has to outlast whatever else happens at the station.
+test "a team that has claimed a station or is there is warned just while it's reported unsafe"
+    with test_tabs {
   play(() => {
     cast = Cast()
-    cast.bo.refused_at(cast.id("Peak"), :unsafe)
-    tab = cast.ann.client.open_tab("/")
-    tab.click("More for Peak")
-    tab.click("Check in here")
-    expect tab.has_text(css(".visit"), "reported unsafe")
+    (ann, bo, peak) = (cast.ann, cast.bo, cast.id("Peak"))
+    (is_observed, is_there, is_reported_first) =
+      (each(false, true), each(false, true), each(false, true))
+    if is_reported_first { bo.refused_at(peak, :unsafe) }
+    if is_observed { bo.observe(peak) }
+    if is_there { ann.check_in(peak) } else { ann.claim_next(peak) }
+    tab = ann.client.open_tab("/")
+    if not is_reported_first { bo.refused_at(peak, :unsafe) }
+    card = if is_there { css(".visit") } else { css(".next") }
+    expect becomes_true(3s, () => tab.has_text(card, "reported unsafe"))
+
+    number = if is_observed and not is_reported_first { 2 } else { 1 }
+    bo.client.send(Server.reports.withdraw(bo.team, number))
+    expect becomes_true(3s, () => not tab.has_text(card, "reported unsafe"))
   })
 }
