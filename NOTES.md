@@ -39,7 +39,7 @@ Safety:
 Suggestions:
 - The kind that's furthest behind its share of the region comes first. Before any visit, that's the commonest kind. Claims and visits that are under way don't count yet.
 - Within a kind, untried stations come before those where a team couldn't get in, and then they go in the order that they were listed.
-- A station that refused a team is suggested to that team only when nothing else is open. One that was reported unsafe is never suggested until that report is withdrawn, and a team that chooses it is warned.
+- A station that refused a team is suggested to that team only when nothing else is open. One that was reported unsafe is never suggested until that report is withdrawn, and a team that has claimed it or is there is warned. If it has also been observed, the lists just call it observed.
 - A team may ignore its suggestion and choose any station in its district, even an observed one, but none outside it.
 
 Claims and visits:

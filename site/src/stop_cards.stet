@@ -31,6 +31,7 @@ pub view StopCards(briefing: Briefing, region: Mix?) {
 
 view VisitCard(briefing: Briefing, stop: ShownStop) {
   live team_id = briefing.team_id
+  live is_unsafe = briefing.stations.any(it => it.id == stop.station_id and it.is_unsafe)
   var is_refusing = false
 
   fn undo() {
@@ -45,6 +46,7 @@ view VisitCard(briefing: Briefing, stop: ShownStop) {
       <Icon name={icons.map_pin}/>"Checked in at {locale.moment_time(stop.since)}"
     </p>
     <StationHeading station={stop.station}/>
+    if @is_unsafe { <UnsafeWarning/> }
     <form
       on.submit={
         name = copy stop.station.name
@@ -144,12 +146,16 @@ view StationHeading(station: Details) {
 
 view Caution(station: DistrictStation) {
   if station.is_unsafe {
-    <p class="alert danger">
-      "This station was reported unsafe. Talk to the coordinator before going."
-    </p>
+    <UnsafeWarning/>
   } else if station.progress is :refused {
     <p class="alert warning">"A team couldn't get in here earlier."</p>
   } else if station.progress is :observed {
     <p class="alert">"This station has been observed, so another visit won't add to coverage."</p>
   }
+}
+
+view UnsafeWarning() {
+  <p class="alert danger" role="alert">
+    "This station was reported unsafe. Talk to the coordinator before going on."
+  </p>
 }
