@@ -131,6 +131,17 @@ test "an open board shows a team going silent, until the coordinator reaches it"
   })
 }
 
+test "a coordinator's hidden tab warns of silence in its title" with test_tabs {
+  play(() => {
+    cast = Cast()
+    wait(89m)
+    tab = cast.boss.open_tab("/reports")
+    tab.hide()
+    wait(150s)
+    expect tab.title().starts_with("(3 silent)")
+  })
+}
+
 test "a team that sets out while it's being signed off keeps its claim, and is still watched"
     with test_tabs {
   play(() => {
