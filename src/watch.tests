@@ -131,14 +131,32 @@ test "an open board shows a team going silent, until the coordinator reaches it"
   })
 }
 
-test "a coordinator's hidden tab warns of silence in its title" with test_tabs {
+test "a coordinator's hidden tab counts the silent teams in its title, on every screen"
+    with test_tabs {
   play(() => {
     cast = Cast()
     wait(89m)
-    tab = cast.boss.open_tab("/reports")
+    cast.ann.check_in(cast.id("Mill"))
+    (path, section): (Text, Text) = each(
+      ("/", "Overview"),
+      ("/teams", "Teams"),
+      ("/teams/{cast.ann.team}", "Teams"),
+      ("/stations", "Stations"),
+      ("/reports", "Reports"),
+      ("/people", "People"),
+      ("/settings", "Settings"),
+      ("/account", "Account"),
+    )
+
+    tab = cast.boss.open_tab(path)
+    usual = tab.title()
+    expect not usual.contains("silent")
     tab.hide()
     wait(150s)
-    expect tab.title().starts_with("(3 silent)")
+    expect tab.title() == "(2 silent) {section}"
+    for it in [copy cast.bo, copy cast.cy] { it.client.send(Server.watch.all_well(it.team)) }
+    wait(1m)
+    expect tab.title() == usual
   })
 }
 
