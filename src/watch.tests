@@ -160,6 +160,18 @@ test "a coordinator's hidden tab counts the silent teams in its title, on every 
   })
 }
 
+test "the title keeps its count as the coordinator moves between screens" with test_tabs {
+  play(() => {
+    cast = Cast()
+    wait(2h)
+    tab = cast.boss.open_tab("/account")
+    for name in ["Stations", "Reports", "People", "Overview"] {
+      tab.click(css("header nav a", text: name))
+      expect tab.title() == "(3 silent) {name}"
+    }
+  })
+}
+
 test "a team that sets out while it's being signed off keeps its claim, and is still watched"
     with test_tabs {
   play(() => {

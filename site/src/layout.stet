@@ -43,11 +43,16 @@ pub view Shell(children: view()) in Layout {
     </header>
     <main class="flow">children()</main>
   </div>
+
+  // This comes last, so that it wins over any screen's title.
+  if @me.is_coordinator { <SilenceTitle/> }
 }
 
-view CoordinatorNav() {
+// Puts the number of silent teams in the tab's title, where it's seen from other tabs too.
+view SilenceTitle() {
   live board = Server.watch.board()
   live silent = silent_count(@board else [])
+  live section = capitalized(router.segments().first() else "overview")
 
   // A hidden tab stops following changes, but a coordinator still needs the warning in its title.
   task keep_watch {
@@ -58,6 +63,20 @@ view CoordinatorNav() {
       Server.refresh()
     }
   }
+
+  if @silent > 0 {
+    <title>"({@silent} silent) {@section}"</title>
+  }
+}
+
+fn capitalized(word: Str) -> Text {
+  initial = word.first_bytes(1)
+  "{initial.upper_ascii()}{word[initial.size..]}"
+}
+
+view CoordinatorNav() {
+  live board = Server.watch.board()
+  live silent = silent_count(@board else [])
 
   <nav>
     <NavLink section="" icon={icons.chart_bar}>"Overview"</NavLink>

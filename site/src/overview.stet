@@ -6,7 +6,7 @@ import ../../src/setup
 import ../../src/watch { WatchedTeam }
 import ./district_cards { DistrictCards }
 import ./mix_chart { MixChart }
-import ./silent_teams { SilentTeams, with_warning }
+import ./silent_teams { SilentTeams }
 import ./wording { percent_text, standing_text }
 
 pub view Overview() {
@@ -15,7 +15,7 @@ pub view Overview() {
   live districts = Server.coverage.districts()
   live board = Server.watch.board()
 
-  <title>{with_warning("Overview", @board else [])}</title>
+  <title>"Overview"</title>
 
   (some(settings), some(shares), some(all_districts), some(teams)) =
     (@mission, @region, @districts, @board) else return

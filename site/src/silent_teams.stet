@@ -10,12 +10,6 @@ pub fn silent_count(teams: [WatchedTeam]) -> Size {
   teams.count(team => team.silent_minutes is not none)
 }
 
-// Puts the number of silent teams in a tab's title, where it's seen from other tabs too.
-pub fn with_warning(title: Str, teams: [WatchedTeam]) -> Text {
-  count = silent_count(teams)
-  if count > 0 { "({count} silent) {title}" } else { title }
-}
-
 pub view SilentTeams(teams: List<WatchedTeam>) {
   live count = silent_count(teams)
 

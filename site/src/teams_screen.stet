@@ -8,7 +8,7 @@ import widgets/relative_time { RelativeTime }
 import ../../src/teams
 import ../../src/watch { WatchedTeam }
 import ./layout { Shell }
-import ./silent_teams { SilentTeams, with_warning }
+import ./silent_teams { SilentTeams }
 import ./team_forms { NewTeamDialog }
 import ./wording { members_text, place_text }
 
@@ -24,7 +24,7 @@ view TeamsScreen() at "/teams" in Shell {
     }
   }
 
-  <title>{with_warning("Teams", @board)}</title>
+  <title>"Teams"</title>
   <header>
     <hgroup><h1>"Teams"</h1><p>"Only coordinators can see where every team is."</p></hgroup>
     if @board.any(team => team.whereabouts.due is none) {
