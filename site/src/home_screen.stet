@@ -30,5 +30,5 @@ view HomeScreen() at "/" in Shell {
 view CallCoordinator() {
   live mission = Server.setup.current()
 
-  <CallLink phone={@mission?.phone else ""}>"Call the coordinator"</CallLink>
+  <CallLink phone={@mission?.phone else ""} label="Call the coordinator"/>
 }

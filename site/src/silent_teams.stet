@@ -37,7 +37,7 @@ view SilentTeam(team: WatchedTeam, minutes: Int) {
       <p><a href="/teams/{team.id}">{@name}</a>", silent for {locale.duration(1m * minutes)}"</p>
       <small>"{team.details.district} · {place_text(team.whereabouts)}"</small>
     </div>
-    <CallLink phone={team.details.phone}>{team.details.phone}</CallLink>
+    <CallLink phone={team.details.phone}/>
     <button
       aria-label="We reached {@name}"
       on.click={

@@ -14,7 +14,7 @@ view TeamScreen(id: Text) at "/teams/{id}" in Shell {
   var is_editing = false
 
   <TeamBoard briefing={@briefing}>
-    <CallLink phone={@briefing.team.phone}>{@briefing.team.phone}</CallLink>
+    <CallLink phone={@briefing.team.phone}/>
     <button on.click={@is_editing = true}><Icon name={icons.pencil}/>"Edit team"</button>
   </TeamBoard>
   if @is_editing {
