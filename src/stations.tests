@@ -21,6 +21,18 @@ test "a district or a kind keeps its first spelling" {
   })
 }
 
+test "a stray space inside a name doesn't split a district or a kind" {
+  play(() => {
+    boss = signed_in("admin")
+    for n, gap in ["  ", " ", "\u{a0}", "\t", "\r\n", " \u{3000}"] {
+      _ = add_station(boss, "S{n}", "Old{gap}Town", "Care{gap}home")
+    }
+
+    expect boss.send(Server.setup.names())
+      == setup.Names { districts: ["Old Town"], kinds: ["Care home"] }
+  })
+}
+
 test "a mission with 20 kinds gets no more, but a kind's last station can take a new one" {
   play(() => {
     boss = signed_in("admin")
