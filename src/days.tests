@@ -31,19 +31,24 @@ table Pause | minutes: Int {
 }
 
 // With so few names, a change often meets one that's in use, under the same spelling or another.
-type Spelling = plain | capitals | padded
+type Spelling = plain | capitals | padded | doubled_space | no_break_space
 type DistrictName = north | south | east
 type KindName = urban | rural | remote
 data Typed { district: DistrictName, kind: KindName, spelling: Spelling }
 
 fn Typed.site(self) -> Site {
-  Site { district: spelled(@district.name, @spelling), kind: spelled(@kind.name, @spelling) }
+  Site {
+    district: spelled("{@district.name} side", @spelling),
+    kind: spelled("{@kind.name} area", @spelling),
+  }
 }
 
 table spelled(name: Str, spelling: Spelling) -> Text {
-  _ | :plain    => name
-  _ | :capitals => name.upper_ascii()
-  _ | :padded   => " {name} "
+  _ | :plain          => name
+  _ | :capitals       => name.upper_ascii()
+  _ | :padded         => " {name} "
+  _ | :doubled_space  => name.replace(" ", "  ")
+  _ | :no_break_space => name.replace(" ", "\u{a0}")
 }
 
 type Change =

@@ -163,18 +163,21 @@ pub fn Model.rename_district(edit self, name: Str, typed: Str, may_merge: Bool) 
 
 fn new_name(names: [Text], name: Str, typed: Str, may_merge: Bool) -> Text? {
   if not names.any(it => it == name) { return none }
-  other = known(names.filter(it => it != name), typed) else return Text(typed.trim())
+  other = known(names.filter(it => it != name), typed) else return as_seen(typed)
   if may_merge { other } else { none }
 }
 
+// A name as it looks on the page.
+fn as_seen(typed: Str) -> Text { typed.replace("\u{a0}", " ").words().list().join(" ") }
+
 fn known(names: [Text], typed: Str) -> Text? {
-  names.first_where(name => name.equals_no_case_ascii(typed.trim()))
+  names.first_where(name => name.equals_no_case_ascii(as_seen(typed)))
 }
 
 fn Model.spelled(self, typed: Site) -> Site {
   Site {
-    district: known(@districts(), typed.district) else Text(typed.district.trim()),
-    kind: known(@kinds(), typed.kind) else Text(typed.kind.trim()),
+    district: known(@districts(), typed.district) else as_seen(typed.district),
+    kind: known(@kinds(), typed.kind) else as_seen(typed.kind),
   }
 }
 
