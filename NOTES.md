@@ -53,7 +53,7 @@ Silence:
 - A member's claims, check-ins, check-outs, refusals and "We're OK" all count as word from the team. So do giving up a claim, undoing a check-in and going on or off duty, but withdrawing a report doesn't. What a coordinator records for it doesn't, except "We reached them".
 
 Stations, teams and people:
-- Station codes and team names are unique. Those, districts and kinds ignore case, and a district or a kind keeps its first spelling until it's renamed in Settings. There can be up to 20 kinds.
+- Station codes and team names are unique. Those, districts and kinds ignore case, and a district or a kind keeps its first spelling until it's renamed in Settings. Any run of whitespace in a new district or kind is saved as one space. There can be up to 20 kinds.
 - Changing a station's kind or district takes its visits along. A station can't change district while a team has taken it, and can't be removed then or once it has any report.
 - A team can't be removed once it has any report, and has to check out before it's removed or changes district.
 - A phone number gets a button that dials it only if it's plainly one number. Anything else is shown as it was typed.

@@ -19,10 +19,9 @@ pub data Preview { added: Int, skipped: Int, new_districts: List<Text>, new_kind
 export query preview(_: Staff, db: State, sheet: Text) -> Preview {
   rows = read_rows(sheet)
   unlisted = rows.filter(row => not is_listed(db, row))
-  new_districts = labels.distinct(unlisted.map(row => row.district))
-    .filter(it => labels.known_district(db, it) is none)
-  new_kinds =
-    labels.distinct(unlisted.map(row => row.kind)).filter(it => labels.known_kind(db, it) is none)
+  (districts, kinds) = (unlisted.map(row => row.district), unlisted.map(row => row.kind))
+  new_districts = labels.distinct(districts.filter(it => labels.known_district(db, it) is none))
+  new_kinds = labels.distinct(kinds.filter(it => labels.known_kind(db, it) is none))
   labels.check_room_for_kinds(db, new_kinds.size)
   Preview { added: unlisted.size, skipped: rows.size - unlisted.size, new_districts, new_kinds }
 }

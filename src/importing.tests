@@ -32,6 +32,16 @@ test "a mistake is reported with its line" {
 
 test "any text is read or refused" (text: Text) { _ = problem(each(text, header + text)) }
 
+test "a preview lists each new name once, as it will be saved" {
+  play(() => {
+    boss = signed_in("admin")
+    _ = add_station(boss, "Mill", "Old Town", "Rural")
+    rows = "1,A,Old  Town,Care\u{a0}home\n2,B,New  Town,care home\n3,C,New Town,Rural"
+    expect boss.send(Server.importing.preview(header + rows))
+      == Preview { added: 3, skipped: 0, new_districts: ["New Town"], new_kinds: ["Care home"] }
+  })
+}
+
 test "a sheet with too many kinds adds nothing" {
   play(() => {
     boss = signed_in("admin")

@@ -11,8 +11,31 @@ import ./station { Label }
 // were mixed up.
 const max_kinds = 20
 
-// A team keeps its district in use, even if all of the stations there have been removed.
+// How a new name is saved. The page shows any run of whitespace as one space, so it's saved as one.
+pub fn tidy(typed: Label) -> Label {
+  var spaced = ""
+  for char in unicode.trim(typed).chars {
+    spaced.push_char(if char.is_space() { ' ' } else { char })
+  }
+
+  Label(spaced.words().list().join(" "))
+}
+
+// These two look for the name as it's typed first, since an earlier release may have saved it so.
 pub fn known_district(db: State, typed: Label) -> Label? {
+  claim if spelling.is_uniform(db) { spelling.is_only_district(db, result else tidy(typed)) }
+
+  find_district(db, typed) else find_district(db, tidy(typed))
+}
+
+pub fn known_kind(db: State, typed: Label) -> Label? {
+  claim if spelling.is_uniform(db) { spelling.is_only_kind(db, result else tidy(typed)) }
+
+  find_kind(db, typed) else find_kind(db, tidy(typed))
+}
+
+// A team keeps its district in use, even if all of the stations there have been removed.
+fn find_district(db: State, typed: Label) -> Label? {
   claim if result is some(known) { unicode.name_key(known) == unicode.name_key(typed) }
   claim if spelling.is_uniform(db) { spelling.is_only_district(db, result else typed) }
 
@@ -22,7 +45,7 @@ pub fn known_district(db: State, typed: Label) -> Label? {
   db.teams.all_with_key(it => it.district, key).limit(1).values().first()?.district
 }
 
-pub fn known_kind(db: State, typed: Label) -> Label? {
+fn find_kind(db: State, typed: Label) -> Label? {
   claim if result is some(known) { unicode.name_key(known) == unicode.name_key(typed) }
   claim if spelling.is_uniform(db) { spelling.is_only_kind(db, result else typed) }
 
@@ -48,8 +71,8 @@ pub fn check_room_for_kinds(db: State, added: Int) {
   }
 }
 
-// Keeps the first spelling of each name.
-pub fn distinct(names: [Text]) -> List<Text> {
+// Keeps the first spelling of each name, as it would be saved.
+pub fn distinct(names: [Label]) -> List<Text> {
   var seen = Set<Text>()
-  names.filter(name => seen.add(unicode.name_key(name)))
+  names.map(name => Text(tidy(name))).filter(name => seen.add(unicode.name_key(name)))
 }

@@ -1,6 +1,5 @@
 // The coordinator's settings for the mission, and the names of its districts and kinds.
 import calls { Edit }
-import unicode
 import server/backend { Staff, User }
 import ./access
 import ./labels
@@ -49,7 +48,7 @@ export mutation rename(
     fail calls.not_found("{name} has been renamed or removed.")
   }
 
-  var chosen = Label(Text(unicode.trim(new_name)))
+  var chosen = labels.tidy(new_name)
   if known(db, grouping, chosen) is some(other) and other != name {
     if not may_merge {
       fail calls.invalid("There's already a {grouping.name} called {other}.", field: "new_name")

@@ -83,14 +83,13 @@ fn to_save(db: State, id: Str, details: Details) -> Station {
     fail calls.invalid("{other.name} already has the code {other.code}.", field: "code")
   }
 
-  (district, kind) = (unicode.trim(details.district), unicode.trim(details.kind))
-  known_kind = labels.known_kind(db, kind)
+  known_kind = labels.known_kind(db, details.kind)
   if known_kind is none and not is_last_of_its_kind(db, id) { labels.check_room_for_kinds(db, 1) }
   Station {
     code: unicode.trim(details.code),
     name: unicode.trim(details.name),
-    district: labels.known_district(db, district) else Text(district),
-    kind: known_kind else Text(kind),
+    district: labels.known_district(db, details.district) else labels.tidy(details.district),
+    kind: known_kind else labels.tidy(details.kind),
     address: unicode.trim(details.address),
   }
 }

@@ -33,6 +33,14 @@ test "a stray space inside a name doesn't split a district or a kind" {
   })
 }
 
+test "a name that an earlier release saved with a stray space still takes new stations" {
+  var db = State {}
+  mill = Station { code: "1", name: "Mill", district: "Old  Town", kind: "Care  home", address: "" }
+  db.stations.insert("mill", mill)
+  insert(edit db, "farm", Details { ..Details(mill), code: "2" })
+  expect db.station("farm") == Station { ..mill, code: "2" }
+}
+
 test "a mission with 20 kinds gets no more, but a kind's last station can take a new one" {
   play(() => {
     boss = signed_in("admin")
