@@ -20,6 +20,19 @@ test "columns may come in any order, between commas, semicolons or tabs" {
     == [Details { code: "N-1", name: "Mill, upper", district: "North", kind: "Rural" }]
 }
 
+// A spreadsheet doesn't escape the quotes in cells that are copied from it.
+test "a pasted name may have quotes in it" {
+  name = each(`School "Sunrise"`, `"Sunrise" School`)
+  expect read_rows("code\tname\tdistrict\tkind\n1\t{name}\tNorth\tRural\n2\t{name}\tNorth\tRural")
+      .map(row => row.name)
+    == [Text(name), Text(name)]
+}
+
+test "a quote that's left open can't swallow the next station" {
+  rows = each(`1,"Mill,North,Rural`, `1,"Mill" of,"North,Rural`) + "\n" + `2,"Farm",North,Rural`
+  expect problem(header + rows).contains("can't be read")
+}
+
 test "a mistake is reported with its line" {
   expect problem("") == "The first line has to name the columns, and “code” isn't there."
   expect problem("code,name,kind\n1,Mill,Rural")
