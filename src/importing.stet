@@ -40,7 +40,10 @@ fn is_listed(db: State, row: Details) -> Bool {
 
 fn read_rows(sheet: Str) -> List<Details> {
   separator = csv.guess_separator(sheet)
-  read_table(csv.repair(sheet, separator), separator) catch csv.ParseError(e) {
+
+  // A spreadsheet doesn't escape the quotes in cells that are copied from it.
+  repaired = csv.repair(sheet, separator, csv.Leniency { quotes: :allow_stray })
+  read_table(repaired, separator) catch csv.ParseError(e) {
     fail calls.invalid("Line {e.line} can't be read: {e.kind.message()}.")
   }
 }

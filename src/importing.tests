@@ -20,7 +20,6 @@ test "columns may come in any order, between commas, semicolons or tabs" {
     == [Details { code: "N-1", name: "Mill, upper", district: "North", kind: "Rural" }]
 }
 
-// A spreadsheet doesn't escape the quotes in cells that are copied from it.
 test "a pasted name may have quotes in it" {
   name = each(`School "Sunrise"`, `"Sunrise" School`)
   expect read_rows("code\tname\tdistrict\tkind\n1\t{name}\tNorth\tRural\n2\t{name}\tNorth\tRural")
