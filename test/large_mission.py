@@ -33,9 +33,8 @@ server_log = tempfile.NamedTemporaryFile("ab")
 def call(export, browser=office, **arguments):
     headers = {"Content-Type": "application/json", "Origin": URL}
     headers["Idempotency-Key"] = str(uuid.uuid4())
-    request = urllib.request.Request(
-        f"{URL}/_calls/{export}", json.dumps(arguments).encode(), headers
-    )
+    body = json.dumps(arguments, ensure_ascii=False).encode()
+    request = urllib.request.Request(f"{URL}/_calls/{export}", body, headers)
     with browser.open(request, timeout=60) as reply:
         return json.loads(reply.read() or "null")
 
@@ -110,6 +109,17 @@ def run_mission():
         assert abs(of_observed - row["tally"]["stations"] / STATIONS) < 0.05, region
 
 
+def import_widest_sheet():
+    """Every cell is as long as it may be, in letters that take four bytes each."""
+    letter = "\N{ADLAM SMALL LETTER ALIF}"
+    cells = ",".join(letter * length for length in [100, 40, 40, 200])
+    rows = [f"{letter * 16}{n:04},{cells}" for n in range(STATIONS)]
+    widest = "\n".join(["code,name,district,kind,address"] + rows)
+    assert call("importing/preview", sheet=widest)["added"] == STATIONS
+    assert timed("widest import", lambda: call("importing/add_all", sheet=widest)) == STATIONS
+    assert len(timed("stations", lambda: call("stations/list"))) == 2 * STATIONS
+
+
 def mailed_code():
     for _ in range(300):
         with open(server_log.name, errors="replace") as log:
@@ -161,5 +171,6 @@ server = start(ADMIN | PRINTED_MAIL)
 try:
     run_mission()
     flood_with_reports()
+    import_widest_sheet()
 finally:
     stop(server)
