@@ -57,5 +57,5 @@ Stations, teams and people:
 - Changing a station's kind or district takes its visits along. A station can't change district while a team has taken it, and can't be removed then or once it has any report.
 - A team can't be removed once it has any report, and has to check out before it's removed or changes district.
 - A phone number gets a button that dials it only if it's plainly one number. Anything else is shown as it was typed.
-- An import has up to 5,000 rows. It skips codes that are already listed, and adds nothing if any row is wrong.
+- An import has up to 5,000 rows and 10 MB. It skips codes that are already listed, and adds nothing if any row is wrong.
 - Someone who joins a team sees its earlier reports, and someone who leaves no longer does. Disabling an account takes it off its team.

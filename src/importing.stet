@@ -11,6 +11,9 @@ import ./stations { Details }
 // One change has to be saved within the time that a request is given.
 const max_rows = 5_000
 
+// There's room for that many rows with every cell at its limit, in any script.
+pub const max_bytes = 10 << 20
+
 const needed_columns: List<Text> = ["code", "name", "district", "kind"]
 
 // What an import would do. The new names are listed so that a misspelled one is caught.

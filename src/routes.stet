@@ -27,7 +27,7 @@ pub fn add(edit router: backend.Router) {
   account.add_routes(edit router)
   coverage.add_routes(edit router)
   field.add_routes(edit router)
-  importing.add_routes(edit router)
+  router.with(http.Options { max_body: importing.max_bytes }, it => importing.add_routes(edit it))
   moves.add_routes(edit router)
   people.add_routes(edit router)
   reports.add_routes(edit router)
