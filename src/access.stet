@@ -90,8 +90,8 @@ pub fn TeamPass.reports(self, db: State) -> List<(Int, Report)> {
   })
 }
 
-// The team's newest report that's wanted. The board asks this of every team, so it doesn't load them
-// all.
+// The team's newest report that's wanted. The board asks this of every team, so it doesn't load
+// them all.
 pub fn TeamPass.last_report(self, db: State, is_wanted: fn(Report) -> Bool) -> Report? {
   for row in db.reports.all().under(@team_id).reversed() {
     stored = row.value()
@@ -105,7 +105,9 @@ pub fn TeamPass.last_report(self, db: State, is_wanted: fn(Report) -> Bool) -> R
 // A coordinator has no limit, so one member who uses it up can't stop the team's work.
 pub fn check_room_for_report(tx: Tx, number: Int) {
   if number > report.max_per_team and not roles.is_coordinator(tx.role) {
-    fail calls.invalid("The team can't send any more reports. Phone this one in to the coordinator.")
+    fail calls.invalid(
+      "The team can't send any more reports. Phone this one in to the coordinator."
+    )
   }
 }
 

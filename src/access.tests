@@ -81,11 +81,6 @@ fn do_office_work(boss: TestClient, name: Str, team_id: Str) {
   boss.send(Server.setup.rename(:kind, "Rural", "Rural", false))
   _ = boss.send(Server.importing.add_all("code,name,district,kind\n{name} 1,Hut,{name},Remote"))
 
-  shed = stations.Details { code: "{name} shed", name: "Shed", district: name, kind: "Rural" }
-  boss.send(Server.stations.remove(boss.send(Server.stations.add(shed)), Seen.of(shed)))
-  spare = teams.Details { name: "{name} spare", district: name }
-  boss.send(Server.teams.remove(boss.send(Server.teams.add(spare)), Seen.of(spare)))
-
   boss.send(Server.people.invite(name, "spare-{name}@example.com", :observer))
   spare_id = id_of(boss, "spare-{name}")
   boss.send(Server.people.set_team(spare_id, team_id))
@@ -93,4 +88,10 @@ fn do_office_work(boss: TestClient, name: Str, team_id: Str) {
   boss.send(Server.people.set_role(spare_id, :observer))
   for is_disabled in [true, false] { boss.send(Server.people.set_disabled(spare_id, is_disabled)) }
   boss.send(Server.people.withdraw(spare_id))
+
+  // A removal only works once, so the others try it first, with the access that they have by now.
+  shed = stations.Details { code: "{name} shed", name: "Shed", district: name, kind: "Rural" }
+  boss.send(Server.stations.remove(boss.send(Server.stations.add(shed)), Seen.of(shed)))
+  spare = teams.Details { name: "{name} spare", district: name }
+  boss.send(Server.teams.remove(boss.send(Server.teams.add(spare)), Seen.of(spare)))
 }
