@@ -1,12 +1,16 @@
 # Notes
 
 ## Open questions
-- **How much may a team learn about the others?** Two teams can't claim one station, so a team has to be told that a station is taken. It's told that, and which stations have been observed or have refused a team, only for its own district, and never by whom, since when, or whether they've arrived. In a district with just two teams, that still shows each where the other is working.
+The first three allow a harm, so please answer them before a release.
+
+- **May a coordinator clear a silence without reaching the team?** They can, by signing it off, even if they then put it back on duty, by removing it if it has no reports, or by raising the limit. The first two also erase where it was heading, and nothing records who did it. We allow that, since a team may go home without saying so. The alternative is to refuse those two for a silent team until someone presses "We reached them".
+- **Does a coordinator who is on a team speak for it?** They do, even from the office, so releasing its claim ends its silence. An observer who is made a coordinator stays on their team, so this can happen by accident. The alternative is that only "We reached them" counts from any coordinator.
+- **How much may a team learn about the others?** Two teams can't claim one station, so a team has to be told that a station is taken. It's told that, and which stations have been observed or have refused a team, only for its own district, and never by whom, since when, or whether they've arrived. It can still work some of that out. In a district with just two teams, each sees where the other is working. An open page shows when a station is taken, and one that's still taken after a team gives up its own claim has another team at it. The alternative is to list no station as taken and just refuse the claim, which would slow that down but not stop it.
 - **Does a claim keep other teams out?** We decided that it doesn't. A team that's standing at a station can check in or report a refusal there even if another has claimed it, since the coordinator needs to know where people really are.
 - **What's a kind's "share of completed visits"?** Since a station counts once, we take it as that kind's share of the stations that have been observed, over the whole region.
 - **Is a station that refused a team still "unvisited"?** We suggest it again, since it's still a gap in coverage, unless it was reported unsafe.
 - **How long is too long to be silent?** It's 90 minutes until the coordinator changes it.
-- **May a coordinator clear a silence without reaching the team?** They can, by signing it off, even if they then put it back on duty, or by raising the limit. We allow that, since a team may go home without saying so. Its "last heard" time stays as it was.
+- **Are 1,000 reports enough for a team?** There has to be a limit, since reports are never deleted. This one allows 30 stations a day for a month.
 
 ## Rules that always hold
 Who sees and does what:
@@ -50,7 +54,7 @@ Claims and visits:
 
 Silence:
 - A new team starts on duty, so one that's never heard from is flagged too. Claiming, checking in or reporting a refusal puts a team back on duty. It can't sign off while it's at a station.
-- A member's claims, check-ins, check-outs, refusals and "We're OK" all count as word from the team. So do giving up a claim, undoing a check-in and going on or off duty, but withdrawing a report doesn't. What a coordinator records for it doesn't, except "We reached them".
+- A member's claims, check-ins, check-outs, refusals and "We're OK" all count as word from the team. So do giving up a claim, undoing a check-in and going on or off duty, but withdrawing a report doesn't. What a coordinator who isn't on the team records for it doesn't, except "We reached them".
 
 Stations, teams and people:
 - Station codes and team names are unique. Those, districts and kinds ignore case, and a district or a kind keeps its first spelling until it's renamed in Settings. Any run of whitespace in a new district or kind is saved as one space. There can be up to 20 kinds.
