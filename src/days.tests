@@ -294,6 +294,7 @@ fn World.compare_board(self) {
     expect team.silent_minutes == @model.silent_minutes(who)
     expect team.whereabouts.at?.station_id == crew.at.map(spot => @ids[spot])
     expect team.whereabouts.next?.station_id == crew.next.map(spot => @ids[spot])
+    expect team.whereabouts.last_reported == @model.last_reached(who).map(spot => "S{spot}")
     expect team.whereabouts.last_heard.map(minute_of) == crew.last_heard
     expect team.whereabouts.due.map(minute_of)
       == crew.quiet_since.map(since => since + @model.limit)

@@ -243,6 +243,10 @@ pub fn Model.suggestion(self, who: Who) -> Int? {
   })
 }
 
+pub fn Model.last_reached(self, who: Who) -> Int? {
+  @log.last_where(it => it.who == who and it.stands and it.refusal != :out_of_reach)?.spot
+}
+
 pub fn Model.silent_minutes(self, who: Who) -> Int? {
   quiet = @now - try @crew(who).quiet_since
   if quiet > @limit { quiet } else { none }
