@@ -1,27 +1,20 @@
 # Notes
 
 ## Open questions
-The first three allow a harm, so please answer them before a release.
-
 - **May a coordinator clear a silence without reaching the team?** They can, by signing it off, even if they then put it back on duty, by removing it if it has no reports, or by raising the limit. The first two also erase where it was heading, and nothing records who did it. We allow that, since a team may go home without saying so. The alternative is to refuse those two for a silent team until someone presses "We reached them".
 - **Does a coordinator who is on a team speak for it?** They do, even from the office, so releasing its claim ends its silence. An observer who is made a coordinator stays on their team, so this can happen by accident. The alternative is that only "We reached them" counts from any coordinator.
-- **How much may a team learn about the others?** Two teams can't claim one station, so a team has to be told that a station is taken. It's told that, and which stations have been observed or have refused a team, only for its own district, and never by whom, since when, or whether they've arrived. It can still work some of that out. In a district with just two teams, each sees where the other is working. An open page shows when a station is taken, and one that's still taken after a team gives up its own claim has another team at it. The alternative is to list no station as taken and just refuse the claim, which would slow that down but not stop it.
-- **Does a claim keep other teams out?** We decided that it doesn't. A team that's standing at a station can check in or report a refusal there even if another has claimed it, since the coordinator needs to know where people really are.
-- **What's a kind's "share of completed visits"?** Since a station counts once, we take it as that kind's share of the stations that have been observed, over the whole region.
-- **Is a station that refused a team still "unvisited"?** We suggest it again, since it's still a gap in coverage, unless it was reported unsafe.
-- **How long is too long to be silent?** It's 90 minutes until the coordinator changes it.
-- **Are 1,000 reports enough for a team?** There has to be a limit, since reports are never deleted. This one allows 30 stations a day for a month.
 
 ## Rules that always hold
 Who sees and does what:
 - A **visitor** sees only the sign-in form. Anyone can join, but sees nothing of the mission until a coordinator puts them on a team.
 - An **observer** is on at most one team. They see and report for that team alone, and see their district's stations and the region's totals for each kind.
 - A **coordinator** sees everything. Only a coordinator can list stations, form teams, manage people or change the mission's settings.
-- Only a coordinator sees every team's whereabouts. A team never learns which other team is at a station, has claimed it or has reported on it. Nor is it told whether another is on duty or silent, or when that was last heard.
+- Only a coordinator sees every team's whereabouts. A team is never told which other team is at a station, has claimed it or has reported on it. Nor is it told whether another is on duty or silent, or when that was last heard.
+- A team is told which stations in its own district are taken, observed or have refused a team, but not since when, or whether anyone has arrived. What it can work out from that is accepted, such as where the only other team in the district is working.
 - Only a team's own members, or a coordinator, can change its whereabouts or report for it.
 
 Coverage:
-- A station counts once, however often it's visited.
+- A station counts once, however often it's visited. So a kind's share of completed visits is its share of the distinct stations that have been observed, over the whole region.
 - A station is observed only when a team has checked in there and then checked out.
 - A refused entry never counts as observed.
 - A check-out or a refusal ends the team's check-in at that station, so one check-in gives one report at most.
@@ -43,16 +36,19 @@ Safety:
 Suggestions:
 - The kind that's furthest behind its share of the region comes first. Before any visit, that's the commonest kind. Claims and visits that are under way don't count yet.
 - Within a kind, untried stations come before those where a team couldn't get in, and then they go in the order that they were listed.
-- A station that refused a team is suggested to that team only when nothing else is open. One that was reported unsafe is never suggested until that report is withdrawn, and a team that has claimed it or is there is warned. If it has also been observed, the lists just call it observed.
+- A station that refused a team is suggested again, though to that team only when nothing else is open. One that was reported unsafe is never suggested until that report is withdrawn, and a team that has claimed it or is there is warned. If it has also been observed, the lists just call it observed.
 - A team may ignore its suggestion and choose any station in its district, even an observed one, but none outside it.
 
 Claims and visits:
 - A team has at most one claim and one check-in, and can claim its next station before it checks out. A station that another team is at can't be claimed.
+- A claim doesn't bar another team from checking in or reporting a refusal there.
 - A claim doesn't expire. It ends when the team checks in or is refused there, gives it up, claims another, signs off or changes district. A coordinator can release it too. Signing off or claiming another is refused if the screen didn't show the claim.
 - A refusal can be reported with or without a check-in, and doesn't undo an earlier completed visit. A check-in can be undone, and then leaves no report.
 - Times are the server's, from when each press arrived.
+- The coordinator's log is read whole, with every team's reports.
 
 Silence:
+- The limit starts at 90 minutes. A coordinator may change it at any time, even if that takes a team out of the warning.
 - A new team starts on duty, so one that's never heard from is flagged too. Claiming, checking in or reporting a refusal puts a team back on duty. It can't sign off while it's at a station.
 - A member's claims, check-ins, check-outs, refusals and "We're OK" all count as word from the team. So do giving up a claim, undoing a check-in and going on or off duty, but withdrawing a report doesn't. What a coordinator who isn't on the team records for it doesn't, except "We reached them".
 
