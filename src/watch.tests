@@ -3,6 +3,7 @@ import test_tabs { css }
 import server/scenarios { becomes_true, kill, start, wait }
 import ./cast { Cast }
 import ./main { play }
+import ./people { invited }
 import ./setup { Settings }
 import ./stations { column }
 import ./reports
@@ -51,6 +52,24 @@ test "a coordinator only ends a team's silence by saying that they've reached it
     boss.send(Server.watch.start_all())
     expect silent(cast).has("Alpha 120")
     boss.send(Server.watch.all_well(team))
+    expect silent(cast) == ["Bravo 120", "Charlie 120"]
+  })
+}
+
+test "an observer who is made a coordinator doesn't speak for their team until they're one again" {
+  play(() => {
+    cast = Cast()
+    (team, peak) = (cast.ann.team, cast.id("Peak"))
+    (di, di_id) = invited("di", team_id: team)
+    di.send(Server.moves.claim_next(team, peak))
+    heard_at_nine = cast.ann.whereabouts().last_heard
+    cast.boss.send(Server.people.set_role(di_id, :coordinator))
+    wait(2h)
+    di.send(Server.moves.release(team, peak))
+    expect silent(cast).has("Alpha 120") and cast.ann.whereabouts().last_heard == heard_at_nine
+
+    cast.boss.send(Server.people.set_role(di_id, :observer))
+    di.send(Server.moves.claim_next(team, peak))
     expect silent(cast) == ["Bravo 120", "Charlie 120"]
   })
 }
@@ -129,6 +148,19 @@ test "an open board shows a team going silent, until the coordinator reaches it"
     wait(1s)
     tab.click("We reached Alpha")
     expect tab.count(css(".silent, nav .badge")) == 0
+  })
+}
+
+test "a coordinator's own team has the same screen as any other" with test_tabs {
+  play(() => {
+    cast = Cast()
+    (di, _) = invited("di", :coordinator, cast.ann.team)
+    wait(2h)
+    tab = di.open_tab("/teams/{each(copy cast.ann.team, copy cast.bo.team)}")
+    expect tab.has_text(css("main"), "That doesn't count as word from them")
+    expect tab.texts(css(".duty button")) == ["We reached them", "Sign off"]
+    tab.click("We reached them")
+    expect tab.is_visible("On duty") and silent(cast).size == 2
   })
 }
 
