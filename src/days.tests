@@ -11,7 +11,9 @@ import ./importing
 import ./main { play }
 import ./model { Act, Crew, Model, Site, Who }
 import ./moves
+import ./people { id_of }
 import ./reports
+import ./roles { Role }
 import ./setup { Settings }
 import ./stations
 import ./teams
@@ -60,6 +62,7 @@ type Change =
   | rename_district(Who, Typed, may_merge: Bool)
   | send_team(Who, Typed)
   | remove_team(Who)
+  | switch_role(Who)
 
 type Step =
   | act(Who, Act, Target)
@@ -222,6 +225,12 @@ fn World.change(edit self, change: Change) {
     :remove_team(who) => {
       removing = Server.teams.remove(@observer(who).team, Seen.of(@team_details(who)))
       expect_allowed(@model.remove_crew(who), () => @boss.send(removing))
+    }
+    :switch_role(who) => {
+      edit crew = @model.crews[Int(who)]
+      crew.is_promoted = not crew.is_promoted
+      role = if crew.is_promoted { Role.coordinator } else { Role.observer }
+      @boss.send(Server.people.set_role(id_of(@boss, who.name), role))
     }
   }
 }

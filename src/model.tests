@@ -19,13 +19,14 @@ pub type Act =
 // A station is known by its place in the model's list, which is its `spot`.
 pub data Site { district: Text, kind: Text, is_removed: Bool = false }
 
-// Times are minutes since the day began.
+// Times are minutes since the day began. `is_promoted` says that its one member is a coordinator.
 pub data Crew {
   district: Text,
   at: Int? = none,
   next: Int? = none,
   quiet_since: Int? = 0,
   last_heard: Int? = none,
+  is_promoted: Bool = false,
   is_removed: Bool = false,
 }
 
@@ -45,6 +46,7 @@ pub fn Model.crew(self, who: Who) -> Crew { @crews[Int(who)] }
 // Returns whether the act is allowed. If it's phoned in, the coordinator records it for the team.
 pub fn Model.act(edit self, who: Who, act: Act, spot: Int, is_phoned_in: Bool) -> Bool {
   var crew = @crew(who)
+  by_office = is_phoned_in or crew.is_promoted
   if crew.is_removed { return false }
   if act is :claim_next | :check_in | :be_refused(_) and not @is_in_district(who, spot) {
     return false
@@ -81,7 +83,7 @@ pub fn Model.act(edit self, who: Who, act: Act, spot: Int, is_phoned_in: Bool) -
     crew.quiet_since = @now
   }
 
-  if act is :all_well or not is_phoned_in {
+  if act is :all_well or not by_office {
     crew.last_heard = @now
     if crew.quiet_since is not none { crew.quiet_since = @now }
   }

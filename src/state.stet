@@ -167,7 +167,8 @@ pub State is saved_state.Stored {
     only_word = positions.all_changes(before.positions, (team_id, old_row, new_row) => {
       reader = private_rows.read_as(team_id)
       (some(was), some(moved)) = (old_row?.read(reader), new_row?.read(reader)) else return true
-      is_word = own_team == team_id or (has_no_report and is_reached(was, moved, tx.now))
+      is_observer = own_team == team_id and not is_coordinator
+      is_word = is_observer or (has_no_report and is_reached(was, moved, tx.now))
       keeps_silence(was, moved, tx.now) or (is_word and moved.quiet_since == tx.now)
     })
 

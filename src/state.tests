@@ -11,8 +11,8 @@ const school = Station {
   address: "",
 }
 
-// Ann is on Alpha, which was turned away from the hall and is now at the mill. Bo is on Bravo,
-// which has claimed the school. Both work in the north, and only the barn is in the south.
+// Ann is on Alpha, which was turned away from the hall and is now at the mill. Bo and Di are on
+// Bravo, which has claimed the school. Both work in the north, and only the barn is in the south.
 fn sample_state() -> State {
   var sample = State {}
   sample.stations.insert("school", school)
@@ -21,6 +21,7 @@ fn sample_state() -> State {
     sample.memberships.insert(user_id, team_id)
   }
 
+  sample.memberships.insert("di", "bravo")
   for id in ["hall", "mill", "farm"] { sample.stations.insert(id, Station { ..school, code: id }) }
   sample.stations.insert("barn", Station { ..school, code: "barn", district: "South" })
   at = Stop { station_id: "mill", since: Moment.epoch() }
@@ -57,13 +58,13 @@ fn form_team(edit db: State, district: Str, quiet_since: Moment? = later) {
   db.positions.insert("new", Private("new", Position { quiet_since }))
 }
 
-// Returns the rule that this edit of the sample would break. Only "boss" is a coordinator.
+// Returns the rule that this edit of the sample would break. The coordinators are "boss" and "di".
 fn broken_rule(user_id: Str, make_edit: fn(edit State)) -> Text? {
   broken_rule_in(sample_state(), user_id, make_edit)
 }
 
 fn broken_rule_in(before: State, user_id: Str, make_edit: fn(edit State)) -> Text? {
-  role = if user_id == "boss" { Role.coordinator } else { Role.observer }
+  role = if user_id is "boss" | "di" { Role.coordinator } else { Role.observer }
   var after = copy before, tx = saved_state.fake_tx(user_id, later, role.rank())
   make_edit(edit after)
   saved_state.run_rules(before, after, edit tx)
@@ -107,14 +108,14 @@ test "two teams never claim the same station" {
 
 test "only word from a team ends its silence" {
   rule = "only word from a team ends its silence"
-  expect broken_rule(each("bo", "boss"), db => move(edit db, "bravo", it => it.heard(later)))
+  expect broken_rule(each("bo", "boss", "di"), db => move(edit db, "bravo", it => it.heard(later)))
     is none
   expect broken_rule("bo", db => move(edit db, "bravo", it => it.releasing("school").heard(later)))
     is none
 
-  // What a coordinator records for the team isn't word from it.
+  // What a coordinator records for the team isn't word from it, even if they're on it.
   expect broken_rule(
-    "boss",
+    each("boss", "di"),
     db => move(edit db, "bravo", it => it.releasing("school").heard(later)),
   ) == rule
   expect broken_rule("boss", db => move(edit db, "bravo", it => Position {
