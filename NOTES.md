@@ -2,7 +2,6 @@
 
 ## Open questions
 - **May a coordinator clear a silence without reaching the team?** They can, by signing it off, even if they then put it back on duty, by removing it if it has no reports, or by raising the limit. The first two also erase where it was heading, and nothing records who did it. We allow that, since a team may go home without saying so. The alternative is to refuse those two for a silent team until someone presses "We reached them".
-- **Does a coordinator who is on a team speak for it?** They do, even from the office, so releasing its claim ends its silence. An observer who is made a coordinator stays on their team, so this can happen by accident. The alternative is that only "We reached them" counts from any coordinator.
 
 ## Rules that always hold
 Who sees and does what:
@@ -29,7 +28,8 @@ Steering:
 
 Safety:
 - A team that's on duty, and hasn't been heard from for longer than the limit, is always shown to the coordinator as silent.
-- While a team stays on duty, only word from a member or "We reached them" restarts its time.
+- Word from a team comes only from one of its observers, or by "We reached them". Nothing else that a coordinator does counts, even if they're on the team.
+- While a team stays on duty, only word restarts its time.
 - A team that has claimed a station or is at one is always on duty.
 
 ## Other rules that people will notice
@@ -50,7 +50,8 @@ Claims and visits:
 Silence:
 - The limit starts at 90 minutes. A coordinator may change it at any time, even if that takes a team out of the warning.
 - A new team starts on duty, so one that's never heard from is flagged too. Claiming, checking in or reporting a refusal puts a team back on duty. It can't sign off while it's at a station.
-- A member's claims, check-ins, check-outs, refusals and "We're OK" all count as word from the team. So do giving up a claim, undoing a check-in and going on or off duty, but withdrawing a report doesn't. What a coordinator who isn't on the team records for it doesn't, except "We reached them".
+- An observer's claims, check-ins, check-outs, refusals and "We're OK" all count as word from the team. So do giving up a claim, undoing a check-in and going on or off duty, but withdrawing a report doesn't.
+- An observer who is made a coordinator stays on their team, and gets the same screen for it as for any other. They speak for it again if they're made an observer again.
 
 Stations, teams and people:
 - Station codes and team names are unique. Those, districts and kinds ignore case, and a district or a kind keeps its first spelling until it's renamed in Settings. Any run of whitespace in a new district or kind is saved as one space. There can be up to 20 kinds.

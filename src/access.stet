@@ -29,7 +29,7 @@ pub fn check_on_mission(db: State, user: User) {
 pub check TeamPass {
   pub readonly team_id: Text,
   pub readonly team: Team,
-  pub readonly is_member: Bool,  // If not, it's a coordinator's.
+  pub readonly speaks_for_team: Bool,  // A coordinator never does, even if they're on it.
   reader: Reader,
 }
 
@@ -57,15 +57,21 @@ fn admit(db: State, user_id: Str, rank: Int, team_id: Str) -> TeamPass {
   claim if succeeds { result.reader.owner == team_id and result.team_id == team_id }
   claim if succeeds {
     db.teams.row(team_id) == result.team
-      and result.is_member == (db.memberships.row(user_id) == team_id)
+      and result.speaks_for_team
+        == (db.memberships.row(user_id) == team_id and rank < roles.Role.coordinator.rank())
   }
 
-  is_member = db.memberships.get(user_id) == team_id
-  if not (is_member or roles.is_coordinator(rank)) {
+  is_coordinator = roles.is_coordinator(rank)
+  if not (is_coordinator or db.memberships.get(user_id) == team_id) {
     fail calls.forbidden("You aren't on that team, so you can't see it or report for it.")
   }
 
-  TeamPass { team_id, team: db.team(team_id), is_member, reader: private_rows.read_as(team_id) }
+  TeamPass {
+    team_id,
+    team: db.team(team_id),
+    speaks_for_team: not is_coordinator,
+    reader: private_rows.read_as(team_id),
+  }
 }
 
 pub fn TeamPass.position(self, db: State) -> Position {

@@ -34,7 +34,7 @@ pub data Briefing {
   team_id: Text,
   team: teams.Details,
   members: List<Text>,
-  is_member: Bool,
+  speaks_for_team: Bool,
   whereabouts: Whereabouts,
   suggested_id: Text?,
   stations: List<DistrictStation>,
@@ -86,7 +86,7 @@ fn Briefing.new(db: State, pass: TeamPass) -> Briefing {
     team_id: pass.team_id,
     team: teams.Details(pass.team),
     members: teams.member_names(db, pass.team_id),
-    is_member: pass.is_member,
+    speaks_for_team: pass.speaks_for_team,
     whereabouts: Whereabouts(db, pass),
     suggested_id: choose(db, pass, in_district),
     stations: by_need.map(candidate => shown(db, current, candidate)),

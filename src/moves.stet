@@ -73,16 +73,16 @@ pub fn arrival(current: Position, station_id: Str) -> Moment {
   fail calls.invalid("The team isn't checked in there. A teammate may have checked out already.")
 }
 
-// Only what a team's own members do counts as word from them. Otherwise a coordinator who tidied up
-// after a silent team would hide its silence.
+// Only what a team's own observers do counts as word from them. Otherwise a coordinator who tidied
+// up after a silent team would hide its silence.
 pub fn save(edit db: State, tx: Tx, pass: TeamPass, moved: Position) {
   claim position.of_team(db.positions, pass.team_id)
-    == if pass.is_member {
+    == if pass.speaks_for_team {
       Position { ..moved, last_heard: tx.now, quiet_since: moved.quiet_since.map(_ => tx.now) }
     } else {
       moved
     }
 
-  saved = if pass.is_member { moved.heard(tx.now) } else { moved }
+  saved = if pass.speaks_for_team { moved.heard(tx.now) } else { moved }
   db.positions.put(pass.team_id, Private(pass.team_id, saved))
 }

@@ -41,7 +41,7 @@ pub view DutyBar(briefing: Briefing) {
           toasts.show("The board shows that all is well.", kind: :success)
         }
       >
-        if briefing.is_member { "We're OK" } else { "We reached them" }
+        if briefing.speaks_for_team { "We're OK" } else { "We reached them" }
       </button>
       if briefing.whereabouts.at is none {
         <button class="ghost" on.click={await sign_off()}>"Sign off"</button>

@@ -24,7 +24,7 @@ pub view TeamBoard(briefing: Briefing, children: view()) {
     </hgroup>
     children()
   </header>
-  if not briefing.is_member {
+  if not briefing.speaks_for_team {
     <p class="muted">
       "You can record what this team phones in. That doesn't count as word from them until you press “We reached them”."
     </p>
