@@ -132,6 +132,50 @@ test "only word from a team ends its silence" {
   expect broken_rule("bo", db => move(edit db, "bravo", it => it.heard(later + 1h))) == rule
 }
 
+fn go_off_duty(edit db: State, team_id: Str) {
+  move(edit db, team_id, it => Position { ..it, quiet_since: none, at: none, next: none })
+}
+
+test "only a sign-off takes a team off duty" {
+  rule = "only a sign-off takes a team off duty"
+  var in_touch = sample_state()
+  for team_id in ["alpha", "bravo"] { move(edit in_touch, team_id, it => it.heard(later)) }
+  expect broken_rule_in(in_touch, each("bo", "boss"), db => go_off_duty(edit db, "bravo")) is none
+
+  expect broken_rule_in(in_touch, "boss", db => {
+    send_team(edit db, "bravo", "South")
+    go_off_duty(edit db, "bravo")
+  }) == rule
+
+  expect broken_rule_in(in_touch, "bo", db => {
+    put_report(edit db, ("bravo", 1), report_on("school", :refused(:closed)))
+    go_off_duty(edit db, "bravo")
+  }) == rule
+
+  // Alpha is at a station, so it can't be signing off.
+  expect broken_rule_in(in_touch, "ann", db => go_off_duty(edit db, "alpha")) == rule
+}
+
+test "only word changes when a team was last heard" {
+  rule = "only word changes when a team was last heard"
+  var before = sample_state()
+  move(edit before, "bravo", it => it.heard(later - 1h))
+  if each(false, true) { go_off_duty(edit before, "bravo") }
+  user_id = each("bo", "boss", "di")
+  expect broken_rule_in(before, user_id, db => move(edit db, "bravo", it => it.heard(later)))
+    is none
+
+  last_heard = each(none, some(later - 1m), some(later + 1m))
+  expect broken_rule_in(before, user_id, db => {
+    move(edit db, "bravo", it => Position { ..it, last_heard })
+  }) == rule
+
+  expect broken_rule_in(before, "boss", db => {
+    send_team(edit db, "bravo", "South")
+    move(edit db, "bravo", it => Position { ..it, next: none, last_heard: later })
+  }) == rule
+}
+
 test "a new team starts on duty, from now" {
   since = each(some(later), some(later + 1h), none)
   broken = broken_rule("boss", db => form_team(edit db, "North", since))
