@@ -29,7 +29,8 @@ Steering:
 Safety:
 - A team that's on duty, and hasn't been heard from for longer than the limit, is always shown to the coordinator as silent.
 - Word from a team comes only from one of its observers, or by "We reached them". Nothing else that a coordinator does counts, even if they're on the team.
-- While a team stays on duty, only word restarts its time.
+- While a team stays on duty, only word restarts its time. On duty or off, only word changes when it was last heard.
+- Only a sign-off takes a team off duty.
 - A team that has claimed a station or is at one is always on duty.
 
 ## Other rules that people will notice

@@ -75,7 +75,12 @@ pub fn arrival(current: Position, station_id: Str) -> Moment {
 
 // Only what a team's own observers do counts as word from them. Otherwise a coordinator who tidied
 // up after a silent team would hide its silence.
-pub fn save(edit db: State, tx: Tx, pass: TeamPass, moved: Position) {
+pub fn save(edit db: State, tx: Tx, pass: TeamPass, moved: Position, signs_off: Bool = false) {
+  // The store's rules can't tell "Sign off" from another button that saves the same by mistake.
+  proved require if moved.quiet_since is none and not signs_off {
+    position.of_team(db.positions, pass.team_id)?.quiet_since is none
+  }
+
   claim position.of_team(db.positions, pass.team_id)
     == if pass.speaks_for_team {
       Position { ..moved, last_heard: tx.now, quiet_since: moved.quiet_since.map(_ => tx.now) }

@@ -14,6 +14,7 @@ import ./roles { Role }
 import ./spelling
 import ./station { Station, StationIndexes }
 import ./team { MembershipIndexes, Team, TeamIndexes }
+import ./watch_rules
 
 pub type UserName = Text
   where not it.is_blank() and it.char_count() <= 100, "Enter a name of up to 100 characters."
@@ -163,17 +164,23 @@ pub State is saved_state.Stored {
     kept_start = tx.keeps_rule("a new team starts on duty", start_on_duty)
     proved require kept_start
 
-    has_no_report = reports.all_changes(before.reports, (_, _, _) => false)
-    only_word = positions.all_changes(before.positions, (team_id, old_row, new_row) => {
-      reader = private_rows.read_as(team_id)
-      (some(was), some(moved)) = (old_row?.read(reader), new_row?.read(reader)) else return true
-      is_observer = own_team == team_id and not is_coordinator
-      is_word = is_observer or (has_no_report and is_reached(was, moved, tx.now))
-      keeps_silence(was, moved, tx.now) or (is_word and moved.quiet_since == tx.now)
-    })
+    change = watch_rules.Change {
+      now: tx.now,
+      observed_team: if is_coordinator { none } else { own_team },
+      only_moves: is_plan_unchanged and reports.all_changes(before.reports, (_, _, _) => false),
+    }
 
+    only_word = watch_rules.all_moves(before, after, change, it => it.keeps_silence())
     kept_silence = tx.keeps_rule("only word from a team ends its silence", only_word)
     proved require kept_silence
+
+    only_sign_off = watch_rules.all_moves(before, after, change, it => it.keeps_duty())
+    kept_duty = tx.keeps_rule("only a sign-off takes a team off duty", only_sign_off)
+    proved require kept_duty
+
+    heard_by_word = watch_rules.all_moves(before, after, change, it => it.keeps_last_heard())
+    kept_last_heard = tx.keeps_rule("only word changes when a team was last heard", heard_by_word)
+    proved require kept_last_heard
 
     after_check_ins = reports.all_changes(before.reports, (key, old_row, new_row) => {
       (none, some(added)) = (old_row, new_row) else return true
@@ -241,16 +248,6 @@ pub State is saved_state.Stored {
       placement.teams_stay_in_place(before, after),
     )
   }
-}
-
-// A team that stays on duty keeps its time, and one that goes on duty starts from now.
-fn keeps_silence(was: Position, moved: Position, now: Moment) -> Bool {
-  moved.quiet_since is none or moved.quiet_since == (was.quiet_since else now)
-}
-
-// "We reached them" sets the two times, and does nothing else.
-fn is_reached(was: Position, moved: Position, now: Moment) -> Bool {
-  moved == Position { ..was, quiet_since: now, last_heard: now }
 }
 
 fn follows_check_in(

@@ -37,7 +37,8 @@ export mutation sign_off(edit db: State, edit tx: Tx, team_id: Text, giving_up: 
   current = pass.position(db)
   moves.check_not_at_station(db, current)
   moves.check_claim_was_shown(db, current, giving_up)
-  moves.save(edit db, tx, pass, Position { quiet_since: none, last_heard: current.last_heard })
+  off_duty = Position { quiet_since: none, last_heard: current.last_heard }
+  moves.save(edit db, tx, pass, off_duty, signs_off: true)
 }
 
 // `silent_minutes` is none unless the team has been silent too long.
