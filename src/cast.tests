@@ -1,4 +1,5 @@
 // The small mission that most scenes start from.
+import test_tabs { css }
 import server/scenarios { TestClient }
 import ../share/refusal { Reason }
 import ./account { signed_in }
@@ -40,6 +41,23 @@ pub fn Cast.new() -> Cast {
 }
 
 pub fn Cast.id(self, station: Str) -> Text { @ids.get(station) else panic("no such station") }
+
+// Returns what the coordinator's warning says of this team, if it's in that.
+pub fn Cast.warning(self, team_name: Str) -> Text? {
+  tab = @boss.open_tab("/")
+  (silences, places) = (tab.texts(css(".silent li p")), tab.texts(css(".silent li small")))
+  tab.close()
+  row = try silences.find_where(it => it.starts_with("{team_name},"))
+  "{silences[row]}: {places[row]}"
+}
+
+// Returns where the teams' table says that this team is.
+pub fn Cast.place(self, team_name: Str) -> Text? {
+  tab = @boss.open_tab("/teams")
+  (names, places) = (tab.texts(css("tbody .row-link")), tab.texts(css("tbody .status")))
+  tab.close()
+  places[try names.find_where(it => it == team_name)]
+}
 
 // Forms a team with one member.
 pub fn Observer.new(boss: TestClient, name: Str, team_name: Str, district: Str) -> Observer {
