@@ -4,6 +4,10 @@ import server/store
 
 pub data Stop { station_id: Text, since: Moment }
 
+// The latest claim or check-in that a coordinator ended, which is where a search would start. It
+// doesn't hold its station, so it keeps the name in case that's removed.
+pub data Lead { station_id: Text, name: Text, had_arrived: Bool }
+
 // `quiet_since` is when the team was last heard from or went on duty, and is none while it's off
 // duty. Nobody watches for an off-duty team's silence, so it can't be at a station or on its way to
 // one. A team may claim its next station while it's still at another.
@@ -12,7 +16,8 @@ pub data Position {
   last_heard: Moment? = none,
   at: Stop? = none,
   next: Stop? = none,
-} where quiet_since is not none or (at is none and next is none)
+  lead: Lead? = none,
+} where quiet_since is not none or (at is none and next is none and lead is none)
 
 pub fn Position.is_at(self, station_id: Str) -> Bool { @at?.station_id == station_id }
 pub fn Position.has_claimed(self, station_id: Str) -> Bool { @next?.station_id == station_id }

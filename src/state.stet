@@ -167,7 +167,8 @@ pub State is saved_state.Stored {
     change = watch_rules.Change {
       now: tx.now,
       observed_team: if is_coordinator { none } else { own_team },
-      only_moves: is_plan_unchanged and reports.all_changes(before.reports, (_, _, _) => false),
+      edits_plan: not is_plan_unchanged,
+      edits_reports: not reports.all_changes(before.reports, (_, _, _) => false),
     }
 
     only_word = watch_rules.all_moves(before, after, change, it => it.keeps_silence())
@@ -181,6 +182,14 @@ pub State is saved_state.Stored {
     heard_by_word = watch_rules.all_moves(before, after, change, it => it.keeps_last_heard())
     kept_last_heard = tx.keeps_rule("only word changes when a team was last heard", heard_by_word)
     proved require kept_last_heard
+
+    has_place = watch_rules.all_moves(before, after, change, it => it.keeps_a_place())
+    kept_place = tx.keeps_rule("the office is left a place to start looking", has_place)
+    proved require kept_place
+
+    is_latest = watch_rules.all_moves(before, after, change, it => it.has_right_lead())
+    kept_lead = tx.keeps_rule("a lead is the latest news of a team", is_latest)
+    proved require kept_lead
 
     after_check_ins = reports.all_changes(before.reports, (key, old_row, new_row) => {
       (none, some(added)) = (old_row, new_row) else return true

@@ -1,6 +1,7 @@
 // These tests break each rule in `State.rules` on purpose. The mutations never do, so nothing else
 // would notice if a rule were weakened or removed.
 
+import ./position { Lead }
 import ./report { Outcome }
 
 const school = Station {
@@ -174,6 +175,46 @@ test "only word changes when a team was last heard" {
     send_team(edit db, "bravo", "South")
     move(edit db, "bravo", it => Position { ..it, next: none, last_heard: later })
   }) == rule
+}
+
+const toward_school = Lead { station_id: "school", name: "School", had_arrived: false }
+const at_mill = Lead { station_id: "mill", name: "School", had_arrived: true }
+
+// Ends the team's check-in and its claim.
+fn tidy(edit db: State, team_id: Str, lead: Lead?) {
+  move(edit db, team_id, it => Position { ..it, at: none, next: none, lead })
+}
+
+test "the office is left a place to start looking" {
+  rule = "the office is left a place to start looking"
+  user_id = each("boss", "di")
+  expect broken_rule(user_id, db => tidy(edit db, "bravo", toward_school)) is none
+  expect broken_rule(user_id, db => tidy(edit db, "alpha", at_mill)) is none
+  expect broken_rule(user_id, db => tidy(edit db, each("alpha", "bravo"), none)) == rule
+
+  var released = sample_state()
+  tidy(edit released, "bravo", toward_school)
+  expect broken_rule_in(released, user_id, db => {
+    send_team(edit db, "bravo", "South")
+    tidy(edit db, "bravo", none)
+  }) == rule
+}
+
+test "a lead is the latest news of a team" {
+  rule = "a lead is the latest news of a team"
+  expect broken_rule("boss", db => tidy(edit db, "bravo", at_mill)) == rule
+  expect broken_rule("boss", db => tidy(edit db, "alpha", Lead { ..at_mill, had_arrived: false }))
+    == rule
+  expect broken_rule("bo", db => tidy(edit db, "bravo", toward_school)) == rule
+
+  var released = sample_state()
+  tidy(edit released, "bravo", toward_school)
+  expect broken_rule_in(released, "boss", db => tidy(edit db, "bravo", at_mill)) == rule
+  next = Stop { station_id: "farm", since: later }
+  expect broken_rule_in(released, "boss", db => move(edit db, "bravo", it => Position {
+    ..it,
+    next,
+  })) == rule
 }
 
 test "a new team starts on duty, from now" {

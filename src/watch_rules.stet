@@ -1,12 +1,14 @@
 // How a change may affect the watch on a team. The store's rules use this, and the mutations don't,
 // so that one slip can't change both.
 import server/private_rows
-import ./position { Position }
+import ./position { Position, Stop }
 import ./state { State }
 
 // `observed_team` is the team that the change's maker is an observer on, so it's none for a
-// coordinator. `only_moves` says that the change leaves the plan and the reports alone.
-pub data Change { now: Moment, observed_team: Text?, only_moves: Bool }
+// coordinator.
+pub data Change { now: Moment, observed_team: Text?, edits_plan: Bool, edits_reports: Bool }
+
+fn Change.only_moves(self) -> Bool { not (@edits_plan or @edits_reports) }
 
 // What a change did to one team's whereabouts.
 pub data Move { team_id: Text, was: Position, moved: Position, change: Change }
@@ -21,15 +23,16 @@ pub fn all_moves(before: State, after: State, change: Change, holds: fn(Move) ->
 
 fn Move.is_word(self) -> Bool { @change.observed_team == @team_id or @is_reached() }
 
-// "We reached them" sets the times, and does nothing else.
+// "We reached them" sets the times and drops the lead, and does nothing else.
 fn Move.is_reached(self) -> Bool {
   quiet_since = @was.quiet_since.map(_ => @change.now)
-  @change.only_moves and @moved == Position { ..@was, quiet_since, last_heard: @change.now }
+  @change.only_moves()
+    and @moved == Position { ..@was, quiet_since, last_heard: @change.now, lead: none }
 }
 
 // A sign-off is made away from any station, and does nothing else but give up the claim.
 fn Move.is_sign_off(self) -> Bool {
-  @change.only_moves and @was.at is none and @moved.quiet_since is none
+  @change.only_moves() and @was.at is none and @moved.quiet_since is none
 }
 
 // Without word, a team that stays on duty keeps its time, and one that goes on duty starts from
@@ -45,4 +48,30 @@ pub fn Move.keeps_duty(self) -> Bool {
 
 pub fn Move.keeps_last_heard(self) -> Bool {
   @moved.last_heard == @was.last_heard or (@is_word() and @moved.last_heard == @change.now)
+}
+
+// Tidying up after a team never leaves a search with nowhere to start.
+pub fn Move.keeps_a_place(self) -> Bool {
+  is_tidying = not (@is_word() or @is_sign_off() or @change.edits_reports)
+  not (is_tidying and has_place(@was)) or has_place(@moved)
+}
+
+fn has_place(saved: Position) -> Bool {
+  saved.at is not none or saved.next is not none or saved.lead is not none
+}
+
+// A lead is the last stop that was tidied away, and lasts until there's newer news of the team.
+pub fn Move.has_right_lead(self) -> Bool {
+  has_new_stop = is_new(@was.at, @moved.at) or is_new(@was.next, @moved.next)
+  if @is_word() or @is_sign_off() or has_new_stop { return @moved.lead is none }
+  if @change.edits_reports { return @moved.lead is none or @moved.lead == @was.lead }
+  if @was.at is some(stop) and @moved.at is none { return @leads_to(stop, had_arrived: true) }
+  if @was.next is some(stop) and @moved.next is none { return @leads_to(stop, had_arrived: false) }
+  @moved.lead == @was.lead
+}
+
+fn is_new(was: Stop?, now: Stop?) -> Bool { now is not none and now != was }
+
+fn Move.leads_to(self, stop: Stop, had_arrived: Bool) -> Bool {
+  @moved.lead is some(lead) and lead.station_id == stop.station_id and lead.had_arrived == had_arrived
 }
