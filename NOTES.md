@@ -32,6 +32,7 @@ Safety:
 - While a team stays on duty, only word restarts its time. On duty or off, only word changes when it was last heard.
 - Only a sign-off takes a team off duty.
 - A team that has claimed a station or is at one is always on duty.
+- When a coordinator releases a team's claim, undoes its check-in or changes its district, they're never left without a place to start looking, if the board had one.
 
 ## Other rules that people will notice
 Suggestions:
@@ -53,6 +54,12 @@ Silence:
 - A new team starts on duty, so one that's never heard from is flagged too. Claiming, checking in or reporting a refusal puts a team back on duty. It can't sign off while it's at a station.
 - An observer's claims, check-ins, check-outs, refusals and "We're OK" all count as word from the team. So do giving up a claim, undoing a check-in and going on or off duty, but withdrawing a report doesn't.
 - An observer who is made a coordinator stays on their team, and gets the same screen for it as for any other. They speak for it again if they're made an observer again.
+
+Where to start looking:
+- When a coordinator releases a team's claim, or ends it by changing the team's district, the team shows "Was heading to Peak". When they undo a check-in, it shows "Was at Peak". That's its *lead*. Only the latest is kept, whether or not the team is silent yet.
+- The warning and the teams' table show the first of these that a team has: its check-in, its claim, its lead, and the last station that it reported reaching. Only coordinators see a lead.
+- A lead goes when word comes from the team, when a claim, check-in or refusal is recorded for it, or when it's signed off. It outlasts a check-out that a coordinator records, and their repeating a claim or check-in that the team already has.
+- A lead holds nothing, so its station can be suggested, claimed, edited or removed. It shows the station's present name, or once that's removed, the name that it had when the lead was left.
 
 Stations, teams and people:
 - Station codes and team names are unique. Those, districts and kinds ignore case, and a district or a kind keeps its first spelling until it's renamed in Settings. Any run of whitespace in a new district or kind is saved as one space. There can be up to 20 kinds.

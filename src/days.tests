@@ -17,7 +17,7 @@ import ./roles { Role }
 import ./setup { Settings }
 import ./stations
 import ./teams
-import ./watch
+import ./watch { ShownLead }
 
 with scenarios
 
@@ -303,6 +303,11 @@ fn World.compare_board(self) {
     expect team.silent_minutes == @model.silent_minutes(who)
     expect team.whereabouts.at?.station_id == crew.at.map(spot => @ids[spot])
     expect team.whereabouts.next?.station_id == crew.next.map(spot => @ids[spot])
+    expect team.lead == crew.trace.map(trace => match trace {
+      :was_heading_to(spot) => ShownLead { name: "S{spot}", had_arrived: false }
+      :was_at(spot) => ShownLead { name: "S{spot}", had_arrived: true }
+    })
+
     expect team.whereabouts.last_reported == @model.last_reached(who).map(spot => "S{spot}")
     expect team.whereabouts.last_heard.map(minute_of) == crew.last_heard
     expect team.whereabouts.due.map(minute_of)

@@ -1,5 +1,6 @@
 // What the coordinator is left to search from, once the office has tidied up after a team.
 import calls { Edit, Seen }
+import tasks
 import test_tabs { css }
 import server/scenarios { kill, start, wait }
 import ./cast { Cast }
@@ -124,5 +125,22 @@ test "a claim that a team still has is named before a check-in that was undone" 
     expect cast.place("Alpha") == "Heading to Peak"
     cast.boss.send(Server.moves.release(cast.ann.team, cast.id("Peak")))
     expect cast.place("Alpha") == "Was heading to Peak"
+  })
+}
+
+test "if a claim is released just as its team checks in there, the team is shown at the station" {
+  play(() => {
+    cast = Cast()
+    (ann, id) = (cast.ann, cast.id("Peak"))
+    ann.claim_next(id)
+    simulate(only: [], () => {
+      statuses = tasks.map_index(2, i => match i {
+        0 => ann.client.post_call(Server.moves.check_in(ann.team, id)).status()
+        else => cast.boss.post_call(Server.moves.release(ann.team, id)).status()
+      })
+
+      expect statuses == [200, 200] and ann.route() == "Peak > -"
+      expect cast.boss.send(Server.watch.board()).all(team => team.lead is none)
+    })
   })
 }

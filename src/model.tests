@@ -19,6 +19,9 @@ pub type Act =
 // A station is known by its place in the model's list, which is its `spot`.
 pub data Site { district: Text, kind: Text, is_removed: Bool = false }
 
+// What a coordinator last took away from a team.
+pub type Trace = was_heading_to(Int) | was_at(Int)
+
 // Times are minutes since the day began. `is_promoted` says that its one member is a coordinator.
 pub data Crew {
   district: Text,
@@ -26,6 +29,7 @@ pub data Crew {
   next: Int? = none,
   quiet_since: Int? = 0,
   last_heard: Int? = none,
+  trace: Trace? = none,
   is_promoted: Bool = false,
   is_removed: Bool = false,
 }
@@ -76,6 +80,17 @@ pub fn Model.act(edit self, who: Who, act: Act, spot: Int, is_phoned_in: Bool) -
       crew = Crew { ..crew, next: none, quiet_since: none }
     }
     :release | :all_well | :start_duty => {}
+  }
+
+  was = @crew(who)
+  crew.trace = match act {
+    _ if not by_office => none
+    :release if was.next == spot => :was_heading_to(spot)
+    :undo_check_in => :was_at(spot)
+    :claim_next if was.next != spot => none
+    :check_in if was.at != spot => none
+    :be_refused(_) | :all_well | :sign_off => none
+    else => was.trace
   }
 
   if act is :release | :check_in | :be_refused(_) and crew.next == spot { crew.next = none }
@@ -130,7 +145,8 @@ pub fn Model.send_crew(edit self, who: Who, typed: Str) -> Bool {
   if crew.is_removed { return false }
   if district == crew.district { return true }
   if crew.at is not none { return false }
-  @crews[Int(who)] = Crew { ..crew, district, next: none }
+  trace = if crew.next is some(spot) { some(Trace.was_heading_to(spot)) } else { crew.trace }
+  @crews[Int(who)] = Crew { ..crew, district, next: none, trace }
   true
 }
 

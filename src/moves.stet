@@ -5,7 +5,7 @@ import calls
 import server/backend { Tx }
 import server/private_rows { Private }
 import ./access { TeamPass }
-import ./position { Position, Stop }
+import ./position { Lead, Position, Stop }
 import ./state { State }
 
 // `replacing` is the claim that the screen showed.
@@ -27,12 +27,14 @@ export mutation claim_next(
   }
 
   next = Stop { station_id, since: tx.now }
-  save(edit db, tx, pass, Position { ..current.on_duty(tx.now), next })
+  save(edit db, tx, pass, Position { ..current.on_duty(tx.now), next, lead: none })
 }
 
 export mutation release(edit db: State, edit tx: Tx, team_id: Text, station_id: Text) {
   pass = access.to_write(db, tx, team_id)
-  save(edit db, tx, pass, pass.position(db).releasing(station_id))
+  current = pass.position(db)
+  if not current.has_claimed(station_id) { return save(edit db, tx, pass, current) }
+  save(edit db, tx, pass, without_claim(db, current))
 }
 
 // Another team's claim doesn't stop this, since the board has to show where people really are.
@@ -43,7 +45,11 @@ export mutation check_in(edit db: State, edit tx: Tx, team_id: Text, station_id:
   if current.is_at(station_id) { return save(edit db, tx, pass, current) }
   check_not_at_station(db, current)
   at = Stop { station_id, since: tx.now }
-  save(edit db, tx, pass, Position { ..current.on_duty(tx.now).releasing(station_id), at })
+  save(edit db, tx, pass, Position {
+    ..current.on_duty(tx.now).releasing(station_id),
+    at,
+    lead: none,
+  })
 }
 
 // For a check-in at the wrong station. It leaves no report.
@@ -51,7 +57,18 @@ export mutation undo_check_in(edit db: State, edit tx: Tx, team_id: Text, statio
   pass = access.to_write(db, tx, team_id)
   current = pass.position(db)
   _ = arrival(current, station_id)
-  save(edit db, tx, pass, Position { ..current, at: none })
+  lead = lead_to(db, station_id, had_arrived: true)
+  save(edit db, tx, pass, Position { ..current, at: none, lead })
+}
+
+// This leaves a lead, which `save` drops if the change turns out to be word from the team.
+pub fn without_claim(db: State, current: Position) -> Position {
+  claimed = current.next else return current
+  Position { ..current, next: none, lead: lead_to(db, claimed.station_id, had_arrived: false) }
+}
+
+fn lead_to(db: State, station_id: Str, had_arrived: Bool) -> Lead {
+  Lead { station_id, name: db.station(station_id).name, had_arrived }
 }
 
 // Keeps anyone from dropping a claim that was made after their screen was drawn.
@@ -83,7 +100,12 @@ pub fn save(edit db: State, tx: Tx, pass: TeamPass, moved: Position, signs_off: 
 
   claim position.of_team(db.positions, pass.team_id)
     == if pass.speaks_for_team {
-      Position { ..moved, last_heard: tx.now, quiet_since: moved.quiet_since.map(_ => tx.now) }
+      Position {
+        ..moved,
+        last_heard: tx.now,
+        quiet_since: moved.quiet_since.map(_ => tx.now),
+        lead: none,
+      }
     } else {
       moved
     }

@@ -27,7 +27,7 @@ pub fn Position.on_duty(self, now: Moment) -> Position {
 }
 
 pub fn Position.heard(self, now: Moment) -> Position {
-  Position { ..self, last_heard: now, quiet_since: @quiet_since.map(_ => now) }
+  Position { ..self, last_heard: now, quiet_since: @quiet_since.map(_ => now), lead: none }
 }
 
 // Returns how long the team has been silent, if that's longer than the limit.

@@ -44,6 +44,7 @@ export mutation report_refusal(
   var moved = pass.position(db).on_duty(tx.now).releasing(station_id)
   if is_checked_in { _ = moves.arrival(moved, station_id) }
   if moved.is_at(station_id) { moved.at = none }
+  moved.lead = none
   add(edit db, tx, pass, station_id, :refused(reason), note)
   moves.save(edit db, tx, pass, moved)
 }

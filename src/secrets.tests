@@ -100,6 +100,27 @@ test "a team can't tell whether another is silent, or when it was last heard" {
   })
 }
 
+// Either way the station is free again, so only the lead differs.
+test "a team can't tell where another was when the office tidied up after it" {
+  set_time_limit(5m)
+  two_worlds.run(play, worlds => {
+    cast = mission()
+    (ann, mill, peak) = (cast.ann, cast.id("Mill"), cast.id("Peak"))
+    _ = worlds.secretly_either(
+      owner: cast.boss,
+      outsiders: [cast.bo.client, cast.cy.client],
+      () => {
+        ann.claim_next(peak)
+        cast.boss.post_call(Server.moves.release(ann.team, peak))
+      },
+      () => {
+        ann.check_in(mill)
+        cast.boss.post_call(Server.moves.undo_check_in(ann.team, mill))
+      },
+    )
+  })
+}
+
 // They aren't even told what a team in the district is: what's taken, and what has been observed.
 test "someone who is on no team, or has just been taken off one, learns nothing of what it does" {
   set_time_limit(5m)

@@ -73,7 +73,7 @@ export mutation remove(_: Staff, edit db: State, edit tx: Tx, id: Text, seen: Se
 fn leave_district(edit db: State, pass: TeamPass) {
   current = pass.position(db)
   moves.check_not_at_station(db, current)
-  db.positions.put(pass.team_id, Private(pass.team_id, Position { ..current, next: none }))
+  db.positions.put(pass.team_id, Private(pass.team_id, moves.without_claim(db, current)))
 }
 
 fn save(edit db: State, id: Str, details: Details) {

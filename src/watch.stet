@@ -2,7 +2,7 @@
 import server/backend { Now, Staff, Tx }
 import ./access { TeamPass }
 import ./moves
-import ./position { Position }
+import ./position { Lead, Position }
 import ./state { State }
 import ./teams
 import ./whereabouts { Whereabouts }
@@ -37,8 +37,16 @@ export mutation sign_off(edit db: State, edit tx: Tx, team_id: Text, giving_up: 
   current = pass.position(db)
   moves.check_not_at_station(db, current)
   moves.check_claim_was_shown(db, current, giving_up)
-  off_duty = Position { quiet_since: none, last_heard: current.last_heard }
+  off_duty = Position { ..current, quiet_since: none, next: none, lead: none }
   moves.save(edit db, tx, pass, off_duty, signs_off: true)
+}
+
+// A station that a team was at or heading to, until a coordinator ended that.
+pub data ShownLead { name: Text, had_arrived: Bool }
+
+fn ShownLead.new(db: State, lead: Lead) -> ShownLead {
+  listed = db.stations.get(lead.station_id)
+  ShownLead { name: listed?.name else lead.name, had_arrived: lead.had_arrived }
 }
 
 // `silent_minutes` is none unless the team has been silent too long.
@@ -47,12 +55,13 @@ pub data WatchedTeam {
   details: teams.Details,
   members: List<Text>,
   whereabouts: Whereabouts,
+  lead: ShownLead?,
   silent_minutes: Int?,
 }
 
 // Every team, with those that have been silent longest first.
 export query board(staff: Staff, db: State, now: Now) -> List<WatchedTeam> {
-  // Every team is listed once, and no silence is left out or made up.
+  // Every team is listed once, and no silence or lead is left out or made up.
   claim if succeeds {
     every id: Text {
       result.any(team => team.id == id) == (db.teams.row(id) is not none)
@@ -61,7 +70,7 @@ export query board(staff: Staff, db: State, now: Now) -> List<WatchedTeam> {
 
   claim if succeeds { result.all_distinct(team => team.id) }
   claim if succeeds {
-    every team in result { shows_silence(db, team, now) }
+    every team in result { shows_silence(db, team, now) and shows_lead(db, team) }
   }
 
   // So a silent team can't be pushed down a long list by those that are fine.
@@ -88,15 +97,27 @@ spec fn shows_silence(db: State, team: WatchedTeam, now: Moment) -> Bool {
   }
 }
 
-fn watched(db: State, pass: TeamPass, now: Moment) -> WatchedTeam {
-  claim if succeeds { result.id == pass.team_id and shows_silence(db, result, now) }
+// A lead has its station's name, or the one that was saved with it if that's no longer listed.
+spec fn shows_lead(db: State, team: WatchedTeam) -> Bool {
+  saved = position.of_team(db.positions, team.id)?.lead else return team.lead is none
+  shown = team.lead else return false
+  shown.had_arrived == saved.had_arrived
+    and shown.name == (db.stations.row(saved.station_id)?.name else saved.name)
+}
 
-  silence = pass.position(db).silence(db.mission.silence_limit(), now)
+fn watched(db: State, pass: TeamPass, now: Moment) -> WatchedTeam {
+  claim if succeeds {
+    result.id == pass.team_id and shows_silence(db, result, now) and shows_lead(db, result)
+  }
+
+  current = pass.position(db)
+  silence = current.silence(db.mission.silence_limit(), now)
   WatchedTeam {
     id: pass.team_id,
     details: teams.Details(pass.team),
     members: teams.member_names(db, pass.team_id),
     whereabouts: Whereabouts(db, pass),
+    lead: current.lead.map(lead => ShownLead(db, lead)),
     silent_minutes: silence.map(length => length.ms() / 60_000),
   }
 }

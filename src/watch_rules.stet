@@ -73,5 +73,7 @@ pub fn Move.has_right_lead(self) -> Bool {
 fn is_new(was: Stop?, now: Stop?) -> Bool { now is not none and now != was }
 
 fn Move.leads_to(self, stop: Stop, had_arrived: Bool) -> Bool {
-  @moved.lead is some(lead) and lead.station_id == stop.station_id and lead.had_arrived == had_arrived
+  @moved.lead is some(lead)
+    and lead.station_id == stop.station_id
+    and lead.had_arrived == had_arrived
 }

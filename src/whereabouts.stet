@@ -7,7 +7,7 @@ import ./stations { Details }
 pub data ShownStop { station_id: Text, station: Details, since: Moment }
 
 // `due` is when the team has to be in touch by, and is none while it's off duty.
-// `last_reported` names the last station that it reached, which is where a search would start.
+// `last_reported` names the last station that it reported reaching.
 pub data Whereabouts {
   due: Moment?,
   last_heard: Moment?,

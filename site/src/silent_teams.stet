@@ -35,7 +35,7 @@ view SilentTeam(team: WatchedTeam, minutes: Int) {
   <li>
     <div>
       <p><a href="/teams/{team.id}">{@name}</a>", silent for {locale.duration(1m * minutes)}"</p>
-      <small>"{team.details.district} · {place_text(team.whereabouts)}"</small>
+      <small>"{team.details.district} · {place_text(team)}"</small>
     </div>
     <CallLink phone={team.details.phone}/>
     <button

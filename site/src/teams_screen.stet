@@ -72,7 +72,7 @@ fn Row.new(team: WatchedTeam) -> Row {
     name: team.details.name,
     members: members_text(team.members),
     district: team.details.district,
-    place: place_text(now),
+    place: place_text(team),
     place_detail: match (now.at, now.next) {
       (some(at), some(next)) => "Since {locale.moment_time(at.since)}, then {next.station.name}"
       (some(stop), none) | (none, some(stop)) => "Since {locale.moment_time(stop.since)}"

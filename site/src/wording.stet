@@ -1,6 +1,6 @@
 // The phrases that several screens use.
 import ../../share/mix { Standing }
-import ../../src/whereabouts { Whereabouts }
+import ../../src/watch { WatchedTeam }
 
 // A share that isn't quite none or all is never shown as if it were.
 pub fn percent_text(part: Size, whole: Size) -> Text {
@@ -24,9 +24,14 @@ pub fn standing_text(standing: Standing) -> Text {
   }
 }
 
-pub fn place_text(whereabouts: Whereabouts) -> Text {
+pub fn place_text(team: WatchedTeam) -> Text {
+  whereabouts = team.whereabouts
   if whereabouts.at is some(stop) { return "At {stop.station.name}" }
   if whereabouts.next is some(stop) { return "Heading to {stop.station.name}" }
+  if team.lead is some(lead) {
+    return if lead.had_arrived { "Was at {lead.name}" } else { "Was heading to {lead.name}" }
+  }
+
   if whereabouts.due is none { return "Off duty" }
   if whereabouts.last_reported is some(name) { return "Last at {name}" }
   if whereabouts.last_heard is none { "Not heard from yet" } else { "No station yet" }
