@@ -412,3 +412,33 @@ test "nothing that's pressed on an old screen ends a claim that it didn't show" 
     }
   })
 }
+
+// Few generated days leave a team silent for long, so here the office sets to work on one that is.
+type OfficeStep = record(Act, Target) | change(Change) | start_all
+type OfficeWork = List<OfficeStep> where it.size <= 12
+
+test "whatever the office does short of reaching a silent team, the warning keeps it" (
+  is_by_member: Bool,
+  work: OfficeWork,
+) {
+  set_time_limit(2m)
+  play(() => {
+    var world = World(three_kinds())
+    world.take_step(:phone_in(:ann, :claim_next, :suggested))
+    world.take_step(:pause(:long))
+    if is_by_member { world.change(:switch_role(:ann)) }
+    for step in work {
+      world.take_step(match step {
+        :record(:all_well, _) | :change(:switch_role(:ann)) => continue
+        :record(act, target) if is_by_member => :act(:ann, act, target)
+        :record(act, target) => :phone_in(:ann, act, target)
+        :change(change) => :change(change)
+        :start_all => :start_all
+      })
+
+      world.compare_board()
+      board = world.boss.send(Server.watch.board())
+      expect board.any(it => it.id == world.observer(:ann).team and it.silent_minutes == 91)
+    }
+  })
+}

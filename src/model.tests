@@ -30,6 +30,7 @@ pub data Crew {
   quiet_since: Int? = 0,
   last_heard: Int? = none,
   trace: Trace? = none,
+  has_set_out: Bool = false,
   is_promoted: Bool = false,
   is_removed: Bool = false,
 }
@@ -76,12 +77,13 @@ pub fn Model.act(edit self, who: Who, act: Act, spot: Int, is_phoned_in: Bool) -
     }
     :withdraw(is_first) => return @withdraw(who, is_first)
     :sign_off => {
-      if crew.at is not none { return false }
+      if crew.at is not none or (by_office and @must_be_reached(who)) { return false }
       crew = Crew { ..crew, next: none, quiet_since: none }
     }
     :release | :all_well | :start_duty => {}
   }
 
+  if act is :claim_next | :check_in | :be_refused(_) { crew.has_set_out = true }
   was = @crew(who)
   crew.trace = match act {
     _ if not by_office => none
@@ -100,11 +102,16 @@ pub fn Model.act(edit self, who: Who, act: Act, spot: Int, is_phoned_in: Bool) -
 
   if act is :all_well or not by_office {
     crew.last_heard = @now
+    crew.has_set_out = true
     if crew.quiet_since is not none { crew.quiet_since = @now }
   }
 
   @crews[Int(who)] = crew
   true
+}
+
+fn Model.must_be_reached(self, who: Who) -> Bool {
+  @silent_minutes(who) is not none and @crew(who).has_set_out
 }
 
 fn Model.withdraw(edit self, who: Who, is_first: Bool) -> Bool {
@@ -153,6 +160,7 @@ pub fn Model.send_crew(edit self, who: Who, typed: Str) -> Bool {
 pub fn Model.remove_crew(edit self, who: Who) -> Bool {
   crew = @crew(who)
   if crew.is_removed or crew.at is not none or @log.any(it => it.who == who) { return false }
+  if @must_be_reached(who) { return false }
   @crews[Int(who)] = Crew { ..crew, next: none, is_removed: true }
   true
 }

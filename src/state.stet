@@ -191,6 +191,15 @@ pub State is saved_state.Stored {
     kept_lead = tx.keeps_rule("a lead is the latest news of a team", is_latest)
     proved require kept_lead
 
+    none_lost = watch_rules.silent_teams_stay(before, after, change)
+    kept_warning = tx.keeps_rule("a silent team that has set out stays in the warning", none_lost)
+    proved require kept_warning
+
+    is_remembered =
+      watch_rules.all_moves(before, after, change, it => it.remembers_setting_out(before, after))
+    kept_setting_out = tx.keeps_rule("it's never forgotten that a team has set out", is_remembered)
+    proved require kept_setting_out
+
     after_check_ins = reports.all_changes(before.reports, (key, old_row, new_row) => {
       (none, some(added)) = (old_row, new_row) else return true
       follows_check_in(added, before.positions.get(key.0), private_rows.read_as(key.0))

@@ -177,6 +177,37 @@ test "only word changes when a team was last heard" {
   }) == rule
 }
 
+fn remove_team(edit db: State, id: Str) {
+  db.positions.remove(id)
+  db.teams.remove(id)
+}
+
+test "a silent team that has set out stays in the warning" {
+  (minutes, has_set_out) = (each(119, 120), each(false, true))
+  var before = sample_state()
+  before.mission.silence_minutes = minutes
+  last_heard = if has_set_out { some(Moment.epoch()) } else { none }
+  move(edit before, "bravo", it => Position { ..it, next: none, last_heard })
+  expect broken_rule_in(before, "bo", db => go_off_duty(edit db, "bravo")) is none
+
+  is_removal = each(false, true)
+  broken = broken_rule_in(before, each("boss", "di"), db => {
+    if is_removal { remove_team(edit db, "bravo") } else { go_off_duty(edit db, "bravo") }
+  })
+
+  rule = "a silent team that has set out stays in the warning"
+  expect broken == if minutes == 119 and has_set_out { some(rule) } else { none }
+}
+
+test "it's never forgotten that a team has set out" {
+  var before = sample_state()
+  before.mission.silence_minutes = 600
+
+  // Nobody has heard from Bravo, so its claim is all that shows that it left.
+  expect broken_rule_in(before, "boss", db => go_off_duty(edit db, "bravo"))
+    == "it's never forgotten that a team has set out"
+}
+
 const toward_school = Lead { station_id: "school", name: "School", had_arrived: false }
 const at_mill = Lead { station_id: "mill", name: "School", had_arrived: true }
 
@@ -351,9 +382,13 @@ test "a team isn't parted from its claim or its check-in by a change of district
 
 test "every team has whereabouts of its own, and nothing else has" {
   rule = "a team's whereabouts are in its district"
-  expect broken_rule("boss", db => db.positions.remove("bravo")) == rule
+  var in_touch = sample_state()
+  move(edit in_touch, "bravo", it => it.heard(later))
+  expect broken_rule_in(in_touch, "boss", db => db.positions.remove("bravo")) == rule
   expect broken_rule("boss", db => db.teams.remove("bravo")) == rule
-  expect broken_rule("boss", db => db.positions.put("bravo", Private("alpha", Position {
-    quiet_since: later,
-  }))) == rule
+  expect broken_rule_in(
+    in_touch,
+    "boss",
+    db => db.positions.put("bravo", Private("alpha", Position { quiet_since: later })),
+  ) == rule
 }

@@ -77,3 +77,29 @@ fn Move.leads_to(self, stop: Stop, had_arrived: Bool) -> Bool {
     and lead.station_id == stop.station_id
     and lead.had_arrived == had_arrived
 }
+
+// This also covers a team that's signed off or removed.
+pub fn silent_teams_stay(before: State, after: State, change: Change) -> Bool {
+  after.positions.all_changes(before.positions, (team_id, old_row, new_row) => {
+    reader = private_rows.read_as(team_id)
+    was = old_row?.read(reader) else return true
+    if not (is_silent(before, was, change.now) and has_set_out(before, team_id, was)) { return true }
+    moved = new_row?.read(reader) else return false
+    moved.quiet_since == was.quiet_since or Move { team_id, was, moved, change }.is_word()
+  })
+}
+
+// Otherwise a team could be made to look as if it had never left, and then be lost.
+pub fn Move.remembers_setting_out(self, before: State, after: State) -> Bool {
+  not has_set_out(before, @team_id, @was) or has_set_out(after, @team_id, @moved)
+}
+
+fn is_silent(db: State, saved: Position, now: Moment) -> Bool {
+  since = saved.quiet_since else return false
+  limit = 1m * db.mission.silence_minutes
+  now - since > limit or since - now > limit
+}
+
+fn has_set_out(db: State, team_id: Str, saved: Position) -> Bool {
+  saved.last_heard is not none or has_place(saved) or db.reports.count_under(team_id) > 0
+}
