@@ -1,7 +1,7 @@
 # Notes
 
 ## Open questions
-- **May a coordinator clear a silence without reaching the team?** They can, by signing it off, even if they then put it back on duty, by removing it if it has no reports, or by raising the limit. The first two also erase where it was heading, and nothing records who did it. We allow that, since a team may go home without saying so. The alternative is to refuse those two for a silent team until someone presses "We reached them".
+There are none.
 
 ## Rules that always hold
 Who sees and does what:
@@ -31,6 +31,7 @@ Safety:
 - Word from a team comes only from one of its observers, or by "We reached them". Nothing else that a coordinator does counts, even if they're on the team.
 - While a team stays on duty, only word restarts its time. On duty or off, only word changes when it was last heard.
 - Only a sign-off takes a team off duty.
+- Unless the limit is changed, a silent team that has set out leaves the warning only by word. A team has *set out* once it has been heard from, or any claim, check-in or report has been recorded for it, even one that was later undone.
 - A team that has claimed a station or is at one is always on duty.
 - When a coordinator releases a team's claim, undoes its check-in or changes its district, they're never left without a place to start looking, if the board had one.
 
@@ -52,6 +53,8 @@ Claims and visits:
 Silence:
 - The limit starts at 90 minutes. A coordinator may change it at any time, even if that takes a team out of the warning.
 - A new team starts on duty, so one that's never heard from is flagged too. Claiming, checking in or reporting a refusal puts a team back on duty. It can't sign off while it's at a station.
+- A coordinator can't sign off or remove a silent team that has set out, whatever their screen showed. They're told to reach it and press "We reached them" first, before any other reason for refusing. Its own observers can sign it off when it's overdue.
+- A team that an earlier release saved with no word, claim, check-in or report is taken never to have set out.
 - An observer's claims, check-ins, check-outs, refusals and "We're OK" all count as word from the team. So do giving up a claim, undoing a check-in and going on or off duty, but withdrawing a report doesn't.
 - An observer who is made a coordinator stays on their team, and gets the same screen for it as for any other. They speak for it again if they're made an observer again.
 

@@ -78,6 +78,24 @@ pub fn check_claim_was_shown(db: State, current: Position, shown_id: Text?) {
   }
 }
 
+// Keeps a coordinator from taking a silent team out of the warning by signing it off or removing
+// it.
+pub fn check_may_stand_down(db: State, tx: Tx, pass: TeamPass) {
+  is_silent = pass.position(db).silence(db.mission.silence_limit(), tx.now) is not none
+  if is_silent and has_set_out(db, pass) and not pass.speaks_for_team {
+    fail calls.invalid(
+      "{pass.team.name} has been silent too long. Reach the team, and press “We reached them” first."
+    )
+  }
+}
+
+// Whether the team has ever been heard from, or has had a claim, a check-in or a report.
+pub fn has_set_out(db: State, pass: TeamPass) -> Bool {
+  Position { last_heard, at, next, lead, had_set_out, .. } = pass.position(db)
+  has_place = at is not none or next is not none or lead is not none
+  had_set_out or has_place or last_heard is not none or db.reports.count_under(pass.team_id) > 0
+}
+
 pub fn check_not_at_station(db: State, current: Position) {
   if current.at is some(stop) {
     fail calls.invalid("The team is still at {db.station(stop.station_id).name}. Check out first.")

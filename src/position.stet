@@ -10,13 +10,15 @@ pub data Lead { station_id: Text, name: Text, had_arrived: Bool }
 
 // `quiet_since` is when the team was last heard from or went on duty, and is none while it's off
 // duty. Nobody watches for an off-duty team's silence, so it can't be at a station or on its way to
-// one. A team may claim its next station while it's still at another.
+// one. A team may claim its next station while it's still at another. A sign-off can erase the
+// only sign that the team had set out, so `had_set_out` keeps that.
 pub data Position {
   quiet_since: Moment?,
   last_heard: Moment? = none,
   at: Stop? = none,
   next: Stop? = none,
   lead: Lead? = none,
+  had_set_out: Bool = false,
 } where quiet_since is not none or (at is none and next is none and lead is none)
 
 pub fn Position.is_at(self, station_id: Str) -> Bool { @at?.station_id == station_id }

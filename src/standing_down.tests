@@ -1,5 +1,6 @@
 // Signing a team off or removing it mustn't be a way to lose it while it's silent.
 import calls { Seen }
+import tasks
 import test_tabs { css, role }
 import server/scenarios { TestClient, wait }
 import ./cast { Cast }
@@ -127,5 +128,24 @@ test "any coordinator is told to reach a silent team, before anything else that'
       expect it.send(Server.watch.sign_off(team)) fails e and e.message == reach_first("Alpha")
       expect remove(it, team, "An earlier name") fails e and e.message == reach_first("Alpha")
     }
+  })
+}
+
+test "if a silent team is signed off just as its first claim is recorded, it's still on duty" {
+  play(() => {
+    cast = Cast()
+    (di, team, peak) = (invited("di", :coordinator).0, cast.ann.team, cast.id("Peak"))
+    wait(2h)
+    simulate(only: [], () => {
+      statuses = tasks.map_index(2, i => match i {
+        0 => di.post_call(Server.moves.claim_next(team, peak)).status()
+        else => cast.boss.post_call(Server.watch.sign_off(team, peak)).status()
+      })
+
+      board = cast.boss.send(Server.watch.board())
+      is_silent = board.any(it => it.id == team and it.silent_minutes == 120)
+      expect statuses == if is_silent { [200, 400] } else { [200, 200] }
+      expect cast.ann.route() == "- > Peak" and cast.ann.whereabouts().due is not none
+    })
   })
 }

@@ -59,6 +59,7 @@ export mutation update(
 
 export mutation remove(_: Staff, edit db: State, edit tx: Tx, id: Text, seen: Seen<Details>) {
   pass = access.to_write(db, tx, id)
+  moves.check_may_stand_down(db, tx, pass)
   seen.check_unchanged(Details(pass.team))
   if db.reports.count_under(id) > 0 {
     fail calls.invalid("That team has made reports, so it can't be removed. Sign it off instead.")

@@ -25,6 +25,12 @@ export mutation start_all(_: Staff, edit db: State, edit tx: Tx) {
       position.claim_by(db.positions, id) == position.claim_by(old db.positions, id)
     }
 
+    invariant every id: Text {
+      if position.of_team(old db.positions, id)?.quiet_since is not none {
+        db.positions.row(id) == old db.positions.row(id)
+      }
+    }
+
     pass = access.to_write(db, tx, team_id)
     current = pass.position(db)
     if current.quiet_since is none { moves.save(edit db, tx, pass, current.on_duty(tx.now)) }
@@ -34,10 +40,12 @@ export mutation start_all(_: Staff, edit db: State, edit tx: Tx) {
 // This gives up the team's claim, if it has one. `giving_up` is the claim that the screen showed.
 export mutation sign_off(edit db: State, edit tx: Tx, team_id: Text, giving_up: Text? = none) {
   pass = access.to_write(db, tx, team_id)
+  moves.check_may_stand_down(db, tx, pass)
   current = pass.position(db)
   moves.check_not_at_station(db, current)
   moves.check_claim_was_shown(db, current, giving_up)
-  off_duty = Position { ..current, quiet_since: none, next: none, lead: none }
+  had_set_out = moves.has_set_out(db, pass)
+  off_duty = Position { ..current, quiet_since: none, next: none, lead: none, had_set_out }
   moves.save(edit db, tx, pass, off_duty, signs_off: true)
 }
 

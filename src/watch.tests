@@ -252,7 +252,8 @@ test "a team that sets out while it's being signed off keeps its claim, and is s
     wait(91m)
     expect silent(cast).has("Alpha 91")
 
-    // Someone who has seen the claim can give it up.
+    // Someone who has seen the claim, and has reached the team, can give it up.
+    tab.click("We reached them")
     tab.click("Sign off")
     tab.click("Go off duty")
     expect cast.ann.route() == "- > -" and cast.ann.whereabouts().due is none

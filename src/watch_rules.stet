@@ -83,7 +83,10 @@ pub fn silent_teams_stay(before: State, after: State, change: Change) -> Bool {
   after.positions.all_changes(before.positions, (team_id, old_row, new_row) => {
     reader = private_rows.read_as(team_id)
     was = old_row?.read(reader) else return true
-    if not (is_silent(before, was, change.now) and has_set_out(before, team_id, was)) { return true }
+    if not (is_silent(before, was, change.now) and has_set_out(before, team_id, was)) {
+      return true
+    }
+
     moved = new_row?.read(reader) else return false
     moved.quiet_since == was.quiet_since or Move { team_id, was, moved, change }.is_word()
   })
@@ -101,5 +104,8 @@ fn is_silent(db: State, saved: Position, now: Moment) -> Bool {
 }
 
 fn has_set_out(db: State, team_id: Str, saved: Position) -> Bool {
-  saved.last_heard is not none or has_place(saved) or db.reports.count_under(team_id) > 0
+  saved.had_set_out
+    or saved.last_heard is not none
+    or has_place(saved)
+    or db.reports.count_under(team_id) > 0
 }
