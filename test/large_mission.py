@@ -86,6 +86,14 @@ def visit_suggestion(team_id):
     call("reports/check_out", **stop)
 
 
+def tidy_up(team_id):
+    """Leaves the team with a lead, by way of each thing that the office can undo."""
+    stop = {"team_id": team_id}
+    stop["station_id"] = call("field/briefing", team_id=team_id)["suggested_id"]
+    for export in ["check_in", "undo_check_in", "claim_next", "release"]:
+        call(f"moves/{export}", **stop)
+
+
 def run_mission():
     call("account/sign_in", email=ADMIN["ADMIN_EMAIL"], password=PASSWORD)
     assert timed("import", lambda: call("importing/add_all", sheet=sheet())) == STATIONS
@@ -97,8 +105,11 @@ def run_mission():
         for _ in range(3):
             timed("a round of visits", lambda: list(pool.map(visit_suggestion, teams)))
 
+    timed("tidying up", lambda: list(map(tidy_up, teams)))
     timed("briefing", lambda: call("field/briefing", team_id=teams[0]))
-    timed("board", lambda: call("watch/board"))
+    assert all(team["lead"] for team in timed("board", lambda: call("watch/board")))
+    timed("signing off", lambda: [call("watch/sign_off", team_id=team_id) for team_id in teams])
+    timed("putting all on duty", lambda: call("watch/start_all"))
     assert len(timed("log", lambda: call("reports/log"))) == 3 * TEAMS
 
     # Teams that follow their suggestions end up with a sample that's shaped like the region.
