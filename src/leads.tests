@@ -15,11 +15,9 @@ import ./field
 
 with scenarios, test_tabs
 
-const peak = stations.Details { code: "Peak", name: "Peak", district: "North", kind: "Remote" }
-
-fn send_alpha(cast: Cast, from: Str, to: Str) {
-  seen = teams.Details { name: "Alpha", district: from }
-  editing = Edit.of(seen, teams.Details { ..seen, district: to })
+fn send_alpha_south(cast: Cast) {
+  seen = teams.Details { name: "Alpha", district: "North" }
+  editing = Edit.of(seen, teams.Details { ..seen, district: "South" })
   _ = cast.boss.send(Server.teams.update(cast.ann.team, editing))
 }
 
@@ -89,7 +87,7 @@ test "a team that's sent to another district is still watched, and so is where i
     cast.ann.claim_next(cast.id("Peak"))
     at_nine = cast.ann.whereabouts()
     wait(1h)
-    send_alpha(cast, "North", "South")
+    send_alpha_south(cast)
     moved = cast.ann.whereabouts()
     expect moved.due == at_nine.due and moved.last_heard == at_nine.last_heard
     wait(1h)
@@ -108,9 +106,10 @@ test "where a team was going outlasts a check-out, a late release, a move and a 
     cast.boss.send(Server.moves.release(team, cast.id("Peak")))
     cast.boss.send(Server.reports.check_out(team, mill))
     cast.boss.send(Server.moves.release(team, cast.id("Farm")))
-    send_alpha(cast, "North", "South")
+    send_alpha_south(cast)
     expect cast.place("Alpha") == "Was heading to Peak"
-    renaming = Edit.of(peak, stations.Details { ..peak, name: "Summit", district: "South" })
+    seen = stations.Details { code: "Peak", name: "Peak", district: "North", kind: "Remote" }
+    renaming = Edit.of(seen, stations.Details { ..seen, name: "Summit", district: "South" })
     _ = cast.boss.send(Server.stations.update(cast.id("Peak"), renaming))
     expect cast.place("Alpha") == "Was heading to Summit"
   })

@@ -78,8 +78,7 @@ pub fn check_claim_was_shown(db: State, current: Position, shown_id: Text?) {
   }
 }
 
-// Keeps a coordinator from taking a silent team out of the warning by signing it off or removing
-// it.
+// Signing a silent team off or removing it would end the warning, though nobody had reached it.
 pub fn check_may_stand_down(db: State, tx: Tx, pass: TeamPass) {
   is_silent = pass.position(db).silence(db.mission.silence_limit(), tx.now) is not none
   if is_silent and has_set_out(db, pass) and not pass.speaks_for_team {

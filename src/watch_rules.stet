@@ -30,7 +30,7 @@ fn Move.is_reached(self) -> Bool {
     and @moved == Position { ..@was, quiet_since, last_heard: @change.now, lead: none }
 }
 
-// A sign-off is made away from any station, and does nothing else but give up the claim.
+// A sign-off is made away from any station, and doesn't come with any other change.
 fn Move.is_sign_off(self) -> Bool {
   @change.only_moves() and @was.at is none and @moved.quiet_since is none
 }
