@@ -10,12 +10,15 @@ Who sees and does what:
 - A **coordinator** sees everything. Only a coordinator can list stations, form teams, manage people or change the mission's settings.
 - Only a coordinator sees every team's whereabouts. A team is never told which other team is at a station, has claimed it or has reported on it. Nor is it told whether another is on duty or silent, or when that was last heard.
 - A team is told which stations in its own district are taken, observed or have refused a team, but not since when, or whether anyone has arrived. What it can work out from that is accepted, such as where the only other team in the district is working.
+- Of visits under way in other districts, a team is told nothing but the order in which its own stations are needed. What it can work out from that order is accepted. An observer is never sent an expected share, or a count of visits under way beyond their district.
 - Only a team's own members, or a coordinator, can change its whereabouts or report for it.
 
 Coverage:
 - A station counts once, however often it's visited. So a kind's share of completed visits is its share of the distinct stations that have been observed, over the whole region.
 - A station is observed only when a team has checked in there and then checked out.
 - A refused entry never counts as observed.
+- A station is *under way* while any team has claimed it or is checked in there, unless it's observed or reported unsafe. Neither a team's silence nor another sort of refusal there changes that.
+- A kind's *expected share* is its share of the region's stations that are observed or under way, or 0 while there are none. A station counts at most once toward that, and one that's only under way never counts as observed.
 - A check-out or a refusal ends the team's check-in at that station, so one check-in gives one report at most.
 - Each kind and each district has one saved spelling.
 - A report is never edited or deleted. It can be withdrawn, and then stays in the log and counts for nothing.
@@ -24,7 +27,8 @@ Coverage:
 Steering:
 - Two teams never claim the same next station.
 - A team's claim and its check-in are always in its own district.
-- A team is only ever pointed to a station in its own district that nobody has observed, and that no team has claimed or is at.
+- A team is only ever pointed to a station in its own district that's *open*: not observed, reported unsafe, claimed or occupied.
+- No open station in a team's district is of a kind that's further behind in the expected mix than its suggestion, unless that station has refused the team.
 
 Safety:
 - A team that's on duty, and hasn't been heard from for longer than the limit, is always shown to the coordinator as silent.
@@ -37,10 +41,18 @@ Safety:
 
 ## Other rules that people will notice
 Suggestions:
-- The kind that's furthest behind its share of the region comes first. Before any visit, that's the commonest kind. Claims and visits that are under way don't count yet.
+- Kinds are ranked by their exact share of all stations less their expected share, for the suggestion and for the team's list. The team's own check-in and claim count too. While nothing is observed or under way, the commonest kind comes first.
+- If observed stations alone would have suggested another kind, from the same open stations, the reason is "Counting the visits under way, Rural stations are the most needed here." Otherwise it gives the kind's share of the observed stations.
 - Within a kind, untried stations come before those where a team couldn't get in, and then they go in the order that they were listed.
 - A station that refused a team is suggested again, though to that team only when nothing else is open. One that was reported unsafe is never suggested until that report is withdrawn, and a team that has claimed it or is there is warned. If it has also been observed, the lists just call it observed.
 - A team may ignore its suggestion and choose any station in its district, even an observed one, but none outside it.
+
+The overview:
+- While anything is under way, each kind in the mix has its number of stations under way, even if that's 0, and a third bar for its expected share. A team's chart never has those, even when a coordinator opens its screen.
+- A district's card draws each station once. One that refused a team and is under way again is drawn as under way, but still counts in "Couldn't get in" at the top. Other figures, badges, statuses and downloads take no account of what's under way.
+- Once anything is observed or under way, "Where teams are needed" has an entry for each kind, in the chart's order, that meets three conditions. Its expected share is at least 5 points below its share of all stations, with both rounded to whole percents. It has an open station. And some team that's on duty, and isn't silent, has no open station of that kind in its district. With no entries, the section is hidden.
+- An entry names up to three districts with open stations of its kind, the most first and ties in the cards' order. A district's number of teams is the one on its card, so it includes those that are off duty or silent.
+- It then lists every team that meets the third condition, in alphabetical order, even one that's at a station or has claimed one. It moves nobody, and only coordinators get it.
 
 Claims and visits:
 - A team has at most one claim and one check-in, and can claim its next station before it checks out. A station that another team is at can't be claimed.
