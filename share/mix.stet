@@ -59,6 +59,21 @@ pub fn Mix.tally(self, kind: Str) -> Tally {
   @kinds.first_where(row => row.kind == kind)?.tally else Tally {}
 }
 
+// The mix so far, and the mix of just the stations that are under way. Only coordinators are sent
+// this, since it says what teams in every district are doing.
+pub data Outlook { mix: Mix, under_way: Mix }
+
+pub fn Outlook.expected(self, kind: Str) -> Tally {
+  @mix.tally(kind).after_visiting(@under_way.tally(kind))
+}
+
+pub fn Outlook.expected_total(self) -> Tally { @mix.total.after_visiting(@under_way.total) }
+
+// What this tally would be if some of the stations that it has yet to observe were observed.
+fn Tally.after_visiting(self, visited: Tally) -> Tally {
+  Tally { ..self, observed: @observed + visited.stations, refused: @refused - visited.refused }
+}
+
 // A kind's share of all stations less its share of the observed ones, so it's above 0 if the kind
 // is underseen. Both are scaled to a common denominator, which keeps the comparison exact. Until a
 // station has been observed, every kind's share of those is taken as 0.

@@ -8,6 +8,7 @@
   --radius: 8px;
   --seen: light-dark(#1d4e89, #7fb0ee);
   --unseen: light-dark(#aab5c4, #56637a);
+  --under-way: repeating-linear-gradient(135deg, var(--seen) 0 2px, transparent 2px 4px);
   --gap-color: light-dark(#d98200, #f2b04a);
   --refused: light-dark(#c2362f, #f2837c);
 }

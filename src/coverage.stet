@@ -1,8 +1,10 @@
-// What has been observed. Teams see the region's totals, and only coordinators see each district's.
+// What has been observed, and what's under way. Teams see the region's totals of what has been
+// observed, and only coordinators see the rest.
 import server/backend { Staff, User }
-import ../share/mix { Mix, Place, Tally }
+import ../share/mix { Mix, Outlook, Place, Tally }
 import ./access
 import ./labels
+import ./position
 import ./report
 import ./state { State }
 import ./station { Station }
@@ -16,6 +18,18 @@ pub fn region_mix(db: State) -> Mix {
   claim describes(result, db, db.stations.entries())
 
   mix_of(db, db.stations.all().to_list())
+}
+
+pub fn region_outlook(db: State) -> Outlook { outlook_of(db, db.stations.all().to_list()) }
+
+// This too goes by the list of stations, so one that several teams hold counts once.
+fn outlook_of(db: State, stations: [(Text, Station)]) -> Outlook {
+  under_way = stations.filter(((id, _)) => is_under_way(db, id))
+  Outlook { mix: mix_of(db, stations), under_way: mix_of(db, under_way) }
+}
+
+fn is_under_way(db: State, id: Str) -> Bool {
+  position.is_taken(db.positions, id) and report.progress(db.reports, id) is :unvisited | :refused
 }
 
 fn mix_of(db: State, stations: [(Text, Station)]) -> Mix {
@@ -71,6 +85,8 @@ export query region(user: User, db: State) -> Mix {
   access.check_on_mission(db, user)
   region_mix(db)
 }
+
+export query outlook(_: Staff, db: State) -> Outlook { region_outlook(db) }
 
 pub data District { key name: Text, mix: Mix, team_count: Int }
 

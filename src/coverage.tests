@@ -38,6 +38,7 @@ test "someone with no team sees no coverage, and a team doesn't see each distric
   play(() => {
     cast = Cast()
     expect joined("mal").send(Server.coverage.region()) fails e and e.kind is :forbidden
+    expect cast.ann.client.send(Server.coverage.outlook()) fails e and e.kind is :forbidden
     expect cast.ann.client.send(Server.coverage.districts()) fails e and e.kind is :forbidden
   })
 }

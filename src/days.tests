@@ -2,7 +2,7 @@
 import calls { Edit, Seen }
 import time
 import server/scenarios { TestClient, wait }
-import ../share/mix { Mix, Progress, Tally }
+import ../share/mix { Mix, Outlook, Progress, Tally }
 import ./account { signed_in }
 import ./cast { Observer }
 import ./coverage
@@ -252,6 +252,7 @@ fn World.import_all(edit self, sites: [Site]) {
 
 fn World.compare(self) {
   @compare_mix(@boss.send(Server.coverage.region()), @model.spots())
+  @compare_outlook(@boss.send(Server.coverage.outlook()), @model.spots())
   @compare_districts()
   @compare_board()
   @compare_log()
@@ -292,6 +293,11 @@ fn World.compare_mix(self, mix: Mix, spots: [Int]) {
   for row in mix.kinds {
     expect row.tally == @tally(spots.filter(spot => @model.sites[spot].kind == row.kind))
   }
+}
+
+fn World.compare_outlook(self, outlook: Outlook, spots: [Int]) {
+  @compare_mix(outlook.mix, spots)
+  @compare_mix(outlook.under_way, spots.filter(spot => @model.is_under_way(spot)))
 }
 
 fn World.compare_board(self) {

@@ -244,6 +244,10 @@ pub fn Model.is_observed(self, spot: Int) -> Bool { @lines(spot).any(it => it.re
 
 pub fn Model.is_unsafe(self, spot: Int) -> Bool { @lines(spot).any(it => it.refusal == :unsafe) }
 
+pub fn Model.is_under_way(self, spot: Int) -> Bool {
+  @is_taken(spot) and not @is_observed(spot) and not @is_unsafe(spot)
+}
+
 pub const max_sites = 12
 
 // Shares are in these parts of a whole, which are exact for up to `max_sites` stations.

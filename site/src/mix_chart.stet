@@ -1,23 +1,28 @@
 // Each kind's share of the observed stations, drawn against its share of all stations.
-import ../../share/mix { KindTally, Mix, Standing, Tally }
+import ../../share/mix { KindTally, Mix, Outlook, Standing, Tally }
 import ./wording { percent_text, standing_text }
 
-pub view MixChart(region: Mix) {
+// With an `outlook`, each kind also has what's under way, and a bar for its expected share.
+pub view MixChart(region: Mix, outlook: Outlook? = none) {
   // The longest bar fills the width, so that small gaps are as easy to see as they can be.
-  live scale = region.kinds.map(row => longest_bar(row.tally, region.total)).max() else 1
+  live scale = region.kinds.map(row => longest_bar(row, region.total, outlook)).max() else 1
 
-  <ul class="mix" aria-label="Shares by kind">
+  <ul class="mix" class.with-outlook={outlook is not none} aria-label="Shares by kind">
     for row in region.kinds {
-      <KindRow row={row} total={region.total} scale={max(@scale, 1)}/>
+      <KindRow row={row} total={region.total} outlook={outlook} scale={max(@scale, 1)}/>
     }
   </ul>
 }
 
-fn longest_bar(kind: Tally, total: Tally) -> Int {
-  max(mix.percent(kind.stations, total.stations), mix.percent(kind.observed, total.observed))
+fn longest_bar(row: KindTally, total: Tally, outlook: Outlook?) -> Int {
+  kind = row.tally
+  longest =
+    max(mix.percent(kind.stations, total.stations), mix.percent(kind.observed, total.observed))
+  ahead = outlook else return longest
+  max(longest, mix.percent(ahead.expected(row.kind).observed, ahead.expected_total().observed))
 }
 
-view KindRow(row: KindTally, total: Tally, scale: Int) {
+view KindRow(row: KindTally, total: Tally, outlook: Outlook?, scale: Int) {
   live standing = Standing(row.tally, total)
 
   <li class.underseen={@standing.is_underseen()}>
@@ -26,6 +31,11 @@ view KindRow(row: KindTally, total: Tally, scale: Int) {
       <small>
         "{row.tally.observed.with_commas()} of {row.tally.stations.with_commas()} observed"
       </small>
+      if outlook is some(ahead) {
+        <span class="under-way">
+          "{ahead.under_way.tally(row.kind).stations.with_commas()} under way"
+        </span>
+      }
       <span class="badge" class.warning={@standing.is_underseen()}>{standing_text(@standing)}</span>
     </div>
     <Bar
@@ -42,6 +52,15 @@ view KindRow(row: KindTally, total: Tally, scale: Int) {
       whole={total.observed}
       scale={scale}
     />
+    if outlook is some(ahead) {
+      <Bar
+        class="of-expected"
+        label="With visits under way"
+        part={ahead.expected(row.kind).observed}
+        whole={ahead.expected_total().observed}
+        scale={scale}
+      />
+    }
   </li>
 }
 

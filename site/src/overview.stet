@@ -11,14 +11,15 @@ import ./wording { percent_text, standing_text }
 
 pub view Overview() {
   live mission = Server.setup.current()
-  live region = Server.coverage.region()
+  live region = Server.coverage.outlook()
   live districts = Server.coverage.districts()
   live board = Server.watch.board()
 
   <title>"Overview"</title>
 
-  (some(settings), some(shares), some(all_districts), some(teams)) =
+  (some(settings), some(outlook), some(all_districts), some(teams)) =
     (@mission, @region, @districts, @board) else return
+  shares = outlook.mix
 
   <header>
     <hgroup>
@@ -35,7 +36,7 @@ pub view Overview() {
     <Figures region={shares} teams={teams}/>
     <section class="card stack">
       <h2>"The mix so far"</h2>
-      <MixChart region={shares}/>
+      <MixChart region={shares} outlook={if outlook.under_way.total.stations > 0 { some(outlook) } else { none }}/>
     </section>
     <section>
       <h2>"Where observers haven't been"</h2>

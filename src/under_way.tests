@@ -1,0 +1,141 @@
+// Visits that are under way: what counts as one, and who is shown it.
+import calls { Edit }
+import test_tabs { BrowserTab, css }
+import server/scenarios { becomes_true, kill, start, wait }
+import ./cast { Cast }
+import ./main { play }
+import ./moves
+import ./reports
+import ./stations { Details }
+
+with scenarios
+
+// Returns each kind's number of stations under way and its expected share, as in "1 under way,
+// 50%".
+fn outlook(overview: BrowserTab) -> List<Text> {
+  (counts, shares) =
+    (overview.texts(css(".mix .under-way")), overview.texts(css(".of-expected .bar-figure")))
+  expect counts.size == shares.size
+  List.filled_by(counts.size, row => "{counts[row]}, {shares[row]}")
+}
+
+fn expect_outlook(overview: BrowserTab, wanted: [Text]) {
+  _ = becomes_true(3s, () => outlook(overview) == wanted)
+  expect outlook(overview) == wanted
+}
+
+const one_urban: List<Text> = ["1 under way, 100%", "0 under way, 0%", "0 under way, 0%"]
+const urban_and_rural: List<Text> = ["1 under way, 50%", "1 under way, 50%", "0 under way, 0%"]
+
+test "teams that choose one after another add to the expected mix, and observe nothing"
+    with test_tabs {
+  play(() => {
+    cast = Cast()
+    office = cast.boss.open_tab("/")
+    expect_outlook(office, [])
+    cast.ann.claim_next(cast.id("School"))
+    cast.bo.claim_next(cast.id("Mill"))
+    expect_outlook(office, urban_and_rural)
+    expect office.texts(css(".of-expected .bar-label"))[0] == "With visits under way"
+    expect office.texts(css(".stats dd"))[..4] == ["0", "0% of 8", "None", "No visits yet"]
+    expect office.texts(css(".of-observed .bar-figure")) == ["0%", "0%", "0%"]
+    expect office.texts(css(".mix .badge")).all(it => it == "No visits yet")
+  })
+}
+
+test "a station that two teams hold counts once, and isn't under way once it's observed"
+    with test_tabs {
+  play(() => {
+    cast = Cast()
+    (office, mill) = (cast.boss.open_tab("/"), cast.id("Mill"))
+    cast.ann.claim_next(mill)
+    cast.bo.check_in(mill)
+    cast.cy.claim_next(cast.id("Library"))
+    expect_outlook(office, urban_and_rural)
+
+    cast.bo.client.send(Server.reports.check_out(cast.bo.team, mill))
+    expect cast.ann.route() == "- > Mill"
+    for has_arrived in [false, true] {
+      if has_arrived { cast.ann.check_in(mill) }
+      wait(3s)
+      expect_outlook(office, ["1 under way, 50%", "0 under way, 50%", "0 under way, 0%"])
+    }
+  })
+}
+
+type Ending = given_up | released | turned_away | unsafe
+
+test "a visit stops being under way when its claim ends, or the station is reported unsafe"
+    with test_tabs {
+  play(() => {
+    cast = Cast()
+    (ann, bo, school) = (cast.ann, cast.bo, cast.id("School"))
+    ann.claim_next(school)
+    office = cast.boss.open_tab("/")
+    expect_outlook(office, one_urban)
+
+    ending = each(Ending.all)
+    match ending {
+      :given_up => ann.client.send(Server.moves.release(ann.team, school))
+      :released => cast.boss.send(Server.moves.release(ann.team, school))
+      :turned_away => ann.refused_at(school)
+      :unsafe => bo.refused_at(school, :unsafe)
+    }
+
+    expect_outlook(office, [])
+
+    match ending {
+      :unsafe => bo.client.send(Server.reports.withdraw(bo.team, 1))
+      else => bo.claim_next(school)
+    }
+
+    expect_outlook(office, one_urban)
+  })
+}
+
+test "a silent team's visit stays under way, and follows its station's kind" with test_tabs {
+  play(() => {
+    cast = Cast()
+    cast.ann.claim_next(cast.id("School"))
+    wait(2h)
+    expect cast.warning("Alpha") is not none
+    if each(false, true) {
+      kill()
+      start([])
+    }
+
+    office = cast.boss.open_tab("/")
+    expect_outlook(office, one_urban)
+
+    school = Details { code: "School", name: "School", district: "North", kind: "Urban" }
+    editing = Edit.of(school, Details { ..school, kind: "Rural" })
+    _ = cast.boss.send(Server.stations.update(cast.id("School"), editing))
+
+    // School is listed first, so its new kind now leads the chart.
+    expect becomes_true(3s, () => office.texts(css(".mix h3")) == ["Rural", "Urban", "Remote"])
+    expect outlook(office) == ["1 under way, 100%", "0 under way, 0%", "0 under way, 0%"]
+  })
+}
+
+test "the third bar is drawn to the same scale, even when it's the longest" with test_tabs {
+  play(() => {
+    cast = Cast()
+    cast.ann.claim_next(cast.id("Peak"))
+    office = cast.boss.open_tab("/")
+    for (bar, width) in [("3) .of-expected", 100), ("3) .of-all", 13), ("1) .of-all", 50)] {
+      style = office.attribute(css(".mix li:nth-child({bar} .bar"), "style") else ""
+      expect style.contains(" {width}%") or style.contains(":{width}%")
+    }
+  })
+}
+
+test "a team's chart has nothing of what's under way, whoever opens it" with test_tabs {
+  play(() => {
+    cast = Cast()
+    cast.ann.claim_next(cast.id("School"))
+    (phone, office) = (cast.ann.client.open_tab("/"), cast.boss.open_tab("/teams/{cast.ann.team}"))
+    for tab in [copy phone, office] {
+      expect tab.count(css(".mix .bar")) == 6 and outlook(tab).is_empty()
+    }
+  })
+}
