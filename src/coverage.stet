@@ -88,15 +88,16 @@ export query region(user: User, db: State) -> Mix {
 
 export query outlook(_: Staff, db: State) -> Outlook { region_outlook(db) }
 
-pub data District { key name: Text, mix: Mix, team_count: Int }
+pub data District { key name: Text, outlook: Outlook, team_count: Int }
 
 export query districts(_: Staff, db: State) -> List<District> {
-  claim succeeds
-    and every district in result { describes(district.mix, db, db.stations_in(district.name)) }
+  claim succeeds and every district in result {
+    describes(district.outlook.mix, db, db.stations_in(district.name))
+  }
 
   labels.districts(db).map(name => District {
     name,
-    mix: mix_of(db, db.stations_in(name)),
+    outlook: outlook_of(db, db.stations_in(name)),
     team_count: db.team_ids_in(name).size,
   })
 }

@@ -28,9 +28,9 @@ test "a station counts once however often it's visited, and a refusal doesn't co
     expect mix.tally("Remote") == Tally { stations: 1, refused: 1 }
 
     [north, south] = cast.boss.send(Server.coverage.districts()) else panic("there should be two")
-    expect north.mix.total == Tally { stations: 5, observed: 1, refused: 1 }
+    expect north.outlook.mix.total == Tally { stations: 5, observed: 1, refused: 1 }
       and north.team_count == 2
-    expect south.mix.total == Tally { stations: 3, observed: 1 } and south.team_count == 1
+    expect south.outlook.mix.total == Tally { stations: 3, observed: 1 } and south.team_count == 1
   })
 }
 

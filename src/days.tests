@@ -263,8 +263,8 @@ fn World.compare_districts(self) {
   districts = @boss.send(Server.coverage.districts())
   expect districts.map(it => it.name) == @model.districts()
   for district in districts {
-    @compare_mix(
-      district.mix,
+    @compare_outlook(
+      district.outlook,
       @model.spots().filter(spot => @model.sites[spot].district == district.name),
     )
     expect district.team_count

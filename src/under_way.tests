@@ -3,6 +3,7 @@ import calls { Edit }
 import test_tabs { BrowserTab, css }
 import server/scenarios { becomes_true, kill, start, wait }
 import ./cast { Cast }
+import ./importing
 import ./main { play }
 import ./moves
 import ./reports
@@ -137,5 +138,54 @@ test "a team's chart has nothing of what's under way, whoever opens it" with tes
     for tab in [copy phone, office] {
       expect tab.count(css(".mix .bar")) == 6 and outlook(tab).is_empty()
     }
+  })
+}
+
+// Returns how many of North's squares there are in all, and how many are observed, under way and
+// refused.
+fn squares(overview: BrowserTab) -> List<Size> {
+  ["i", "i.observed", "i.under-way", "i.refused"].map(
+    it => overview.count(css("[aria-label=North] {it}"))
+  )
+}
+
+test "a district's card draws a station once, however it's held or was refused" with test_tabs {
+  play(() => {
+    cast = Cast()
+    (ann, bo, school) = (cast.ann, cast.bo, cast.id("School"))
+    ann.refused_at(school)
+    office = cast.boss.open_tab("/")
+    expect office.texts(css(".legend span"))
+      == ["Observed", "Under way", "Couldn't get in", "Unvisited"]
+    expect squares(office) == [5, 0, 0, 1]
+
+    bo.claim_next(school)
+    ann.check_in(school)
+    expect becomes_true(3s, () => squares(office) == [5, 0, 1, 0])
+    expect office.texts(css(".stats dd"))[4..6] == ["1", "Still not observed"]
+    expect office.texts(css(".district .count")) == ["0/2", "0/2", "0/1", "0/2", "0/1"]
+    expect office.count(css("[aria-label=South] i.under-way")) == 0
+
+    // Bo keeps the claim through both of these.
+    ann.refused_at(school, :unsafe)
+    expect becomes_true(3s, () => squares(office) == [5, 0, 0, 1])
+    ann.observe(school)
+    expect becomes_true(3s, () => squares(office) == [5, 1, 0, 0])
+  })
+}
+
+test "a kind that's drawn as one bar has a part for what's under way" with test_tabs {
+  play(() => {
+    cast = Cast()
+    rows = List.filled_by(60, n => "{n},Hut {n},South,Rural\n").join("")
+    _ = cast.boss.send(Server.importing.add_all("code,name,district,kind\n{rows}"))
+    cast.cy.refused_at(cast.id("Barn"))
+    cast.cy.claim_next(cast.id("Barn"))
+    office = cast.boss.open_tab("/")
+    expect office.attribute(css(".strip"), "aria-label")
+      == "0 observed, 1 under way, 0 refused, 60 unvisited"
+    share =
+      office.bounding_box(css(".strip .under-way")).width / office.bounding_box(css(".strip")).width
+    expect (share * 61.0).round() == 1.0
   })
 }

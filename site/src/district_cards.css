@@ -12,10 +12,11 @@
 .kind > :first-child { overflow-wrap: anywhere }
 .count { text-align: end; font-variant-numeric: tabular-nums }
 
-/* The three differ in shape as well as color. */
+/* The four differ in shape or pattern as well as color. */
 i { display: block; width: .75rem; height: .75rem; border-radius: 2px; print-color-adjust: exact }
 i:not([class]) { box-shadow: inset 0 0 0 1.5px var(--unseen) }
 i.observed { background: var(--seen) }
+i.under-way { background: var(--under-way); box-shadow: inset 0 0 0 1px var(--seen) }
 i.refused { background: var(--refused); border-radius: 50% }
 
 .squares { display: flex; flex-wrap: wrap; align-content: start; gap: 3px; padding-top: .125rem }

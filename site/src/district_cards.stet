@@ -1,6 +1,6 @@
 // A card for each district, with a square for each station that's filled in once it's observed.
 import extra/data_table { Query }
-import ../../share/mix { KindTally, Tally }
+import ../../share/mix { KindTally, Outlook }
 import ../../src/coverage { District }
 
 // A kind with more stations than this in one district is drawn as a bar.
@@ -10,6 +10,7 @@ const max_squares = 60
 pub view DistrictCards(districts: List<District>, kinds: List<KindTally>) {
   <p class="legend">
     <span><i class="observed"></i>"Observed"</span>
+    <span><i class="under-way"></i>"Under way"</span>
     <span><i class="refused"></i>"Couldn't get in"</span>
     <span><i></i>"Unvisited"</span>
   </p>
@@ -19,7 +20,7 @@ pub view DistrictCards(districts: List<District>, kinds: List<KindTally>) {
 }
 
 view DistrictCard(district: District, kinds: List<KindTally>) {
-  live total = district.mix.total
+  live total = district.outlook.mix.total
   live filter = Query {}.with_filter("details.district", district.name, true).filter
 
   <article class="card district" aria-label={district.name}>
@@ -32,31 +33,39 @@ view DistrictCard(district: District, kinds: List<KindTally>) {
       }
     </header>
     <p>"{@total.observed} of {@total.stations} observed"</p>
-    for row in kinds if district.mix.tally(row.kind).stations > 0 {
-      tally = district.mix.tally(row.kind)
+    for row in kinds {
+      tally = district.outlook.mix.tally(row.kind)
+      if tally.stations == 0 { continue }
       <div class="kind">
         <span>{row.kind}</span>
-        <Squares tally={tally}/>
+        <Squares outlook={district.outlook} kind={row.kind}/>
         <span class="count">"{tally.observed}/{tally.stations}"</span>
       </div>
     }
   </article>
 }
 
-view Squares(tally: Tally) {
-  live unvisited = tally.stations - tally.observed - tally.refused
-  live label = "{tally.observed} observed, {tally.refused} refused, {@unvisited} unvisited"
+// A station that refused a team and is being tried again is only drawn as under way.
+view Squares(outlook: Outlook, kind: Text) {
+  live tally = outlook.mix.tally(kind)
+  live under_way = outlook.under_way.tally(kind).stations
+  live refused = outlook.expected(kind).refused
+  live unvisited = @tally.stations - @tally.observed - @under_way - @refused
+  live under_way_text = if @under_way > 0 { "{@under_way} under way, " } else { "" }
+  live label = "{@tally.observed} observed, {@under_way_text}{@refused} refused, {@unvisited} unvisited"
 
-  if tally.stations <= max_squares {
+  if @tally.stations <= max_squares {
     <span class="squares" role="img" aria-label={@label}>
-      for n in 0..tally.observed { <i class="observed"></i> }
-      for n in 0..tally.refused { <i class="refused"></i> }
+      for n in 0..@tally.observed { <i class="observed"></i> }
+      for n in 0..@under_way { <i class="under-way"></i> }
+      for n in 0..@refused { <i class="refused"></i> }
       for n in 0..@unvisited { <i></i> }
     </span>
   } else {
     <span class="strip" role="img" aria-label={@label}>
-      <i class="observed" style.flex-grow="{tally.observed}"></i>
-      <i class="refused" style.flex-grow="{tally.refused}"></i>
+      <i class="observed" style.flex-grow="{@tally.observed}"></i>
+      <i class="under-way" style.flex-grow="{@under_way}"></i>
+      <i class="refused" style.flex-grow="{@refused}"></i>
       <i style.flex-grow="{@unvisited}"></i>
     </span>
   }
