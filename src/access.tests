@@ -67,8 +67,8 @@ fn set_up_users(name: Str) -> Customer {
     staff: [copy boss],
     staff_only: [
       "/_calls/people/*", "/_calls/stations/*", "/_calls/importing/*", "/_calls/teams/*",
-      "/_calls/reports/log", "/_calls/coverage/districts", "/_calls/coverage/outlook", "/_calls/setup/update",
-      "/_calls/setup/names", "/_calls/setup/rename", "/_calls/watch/board",
+      "/_calls/reports/log", "/_calls/coverage/districts", "/_calls/coverage/outlook",
+      "/_calls/setup/update", "/_calls/setup/names", "/_calls/setup/rename", "/_calls/watch/board",
       "/_calls/watch/start_all",
     ],
     refused: [(signed_out, "/_calls/account/me")],

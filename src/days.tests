@@ -347,6 +347,8 @@ fn World.compare_briefing(self, who: Who) {
   expect briefing.suggested_id == @model.suggestion(who).map(spot => @ids[spot])
   in_district = @model.spots().filter(spot => @model.is_in_district(who, spot))
   expect briefing.stations.size == in_district.size
+  choices = @model.choices(who).map(spot => @ids[spot])
+  expect briefing.stations[..choices.size].map(it => it.id) == choices
   for spot in in_district {
     expect briefing.stations.first_where(it => it.id == @ids[spot]) is some(listed)
       and listed.details == details(spot, @model.sites[spot])

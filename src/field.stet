@@ -2,7 +2,7 @@
 import fields
 import unicode
 import server/backend { User }
-import ../share/mix { Progress }
+import ../share/mix { Outlook, Progress }
 import ./access { TeamPass }
 import ./coverage
 import ./position { Position }
@@ -79,7 +79,8 @@ fn Briefing.new(db: State, pass: TeamPass) -> Briefing {
     is_best(db, pass.team_id, pass.team.district, result.suggested_id)
   }
 
-  in_district = candidates(db, pass)
+  region = coverage.region_outlook(db)
+  in_district = candidates(db, pass, region)
   current = pass.position(db)
   by_need = in_district.sorted_by(it => (it.progress is :observed, not it.is_open(), it.order()))
   Briefing {
@@ -110,20 +111,19 @@ fn refused_at(db: State, pass: TeamPass) -> Set<Text> {
   Set.of(refusals.map(((_, it)) => it.station_id))
 }
 
-fn candidates(db: State, pass: TeamPass) -> List<Candidate> {
+fn candidates(db: State, pass: TeamPass, region: Outlook) -> List<Candidate> {
+  proved require region == coverage.region_outlook(db)
   claim are_candidates(db, pass.team_id, pass.team.district, result)
 
-  region = coverage.region_mix(db)
+  total = region.expected_total()
   refused_us = refused_at(db, pass)
   prove every one: Text {
     every other: Text {
-      (mix.shortfall(region.tally(one), region.total)
-          > mix.shortfall(region.tally(other), region.total))
-        == mix.gap(region.tally(one), region.total)
-          .exceeds(mix.gap(region.tally(other), region.total))
+      (mix.shortfall(region.expected(one), total) > mix.shortfall(region.expected(other), total))
+        == mix.gap(region.expected(one), total).exceeds(mix.gap(region.expected(other), total))
     }
   } by {
-    mix.shortfalls_follow_shares(region.tally(one), region.tally(other), region.total)
+    mix.shortfalls_follow_shares(region.expected(one), region.expected(other), total)
   }
 
   db.stations_in(pass.team.district).map(((id, station)) => Candidate {
@@ -131,7 +131,7 @@ fn candidates(db: State, pass: TeamPass) -> List<Candidate> {
     progress: report.progress(db.reports, id),
     is_taken: position.is_taken(db.positions, id),
     refused_us: refused_us.has(id),
-    shortfall: mix.shortfall(region.tally(station.kind), region.total),
+    shortfall: mix.shortfall(region.expected(station.kind), total),
   })
 }
 

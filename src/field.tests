@@ -8,7 +8,7 @@ import ./stations { column }
 
 with scenarios
 
-fn suggestion(observer: Observer) -> Text? {
+pub fn suggestion(observer: Observer) -> Text? {
   briefing = observer.client.send(Server.field.briefing(observer.team))
   briefing.stations.first_where(it => it.id == briefing.suggested_id)?.details.name
 }
@@ -48,10 +48,14 @@ test "once every kind has been seen, the one that's furthest behind is suggested
 test "a station that another team has taken isn't suggested until it's given up" {
   play(() => {
     cast = Cast()
+
+    // With these seen, Urban stays the most needed even when two of its stations are under way.
+    for name in ["Mill", "Peak"] { cast.bo.observe(cast.id(name)) }
+    cast.cy.observe(cast.id("Barn"))
     cast.bo.claim_next(cast.id("School"))
     expect suggestion(cast.ann) == "Hall"
     cast.bo.check_in(cast.id("Hall"))
-    expect suggestion(cast.ann) == "Mill"
+    expect suggestion(cast.ann) == "Farm"
     cast.boss.send(Server.moves.release(cast.bo.team, cast.id("School")))
     expect suggestion(cast.ann) == "School"
   })
@@ -187,7 +191,7 @@ test "of two teams shown the same suggestion, the slower is told and given anoth
       5s,
       () => bo.has_text(css("body"), "Another team has just taken that station."),
     )
-    expect ann.texts(css(".next h2")) == ["School"] and bo.texts(css(".stop h2")) == ["Hall"]
+    expect ann.texts(css(".next h2")) == ["School"] and bo.texts(css(".stop h2")) == ["Mill"]
   })
 }
 
@@ -230,9 +234,9 @@ test "a team's list has just its district, the most needed first, and names no o
     cast.bo.refused_at(cast.id("Peak"), :unsafe)
     cast.bo.claim_next(cast.id("Mill"))
     tab = cast.ann.client.open_tab("/")
-    expect tab.texts(css("tbody small")) == ["Farm", "Hall", "Mill", "Peak", "School"]
-    expect column(tab, 3) == ["Unvisited", "Unvisited", "Unvisited", "Reported unsafe", "Observed"]
-    expect column(tab, 4) == ["Claim", "Claim", "Taken", "Claim", "Claim"]
+    expect tab.texts(css("tbody small")) == ["Hall", "Farm", "Peak", "Mill", "School"]
+    expect column(tab, 3) == ["Unvisited", "Unvisited", "Reported unsafe", "Unvisited", "Observed"]
+    expect column(tab, 4) == ["Claim", "Claim", "Claim", "Taken", "Claim"]
     expect not tab.received_text().contains("Bravo")
       and not tab.received_text().contains(cast.bo.team)
   })

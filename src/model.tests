@@ -258,20 +258,27 @@ fn Model.share(self, kind: Str, spots: [Int]) -> Int {
   whole * spots.count(spot => @sites[spot].kind == kind) / spots.size
 }
 
-fn Model.gap(self, kind: Str) -> Int {
-  @share(kind, @spots()) - @share(kind, @spots().filter(spot => @is_observed(spot)))
+fn Model.expected(self) -> List<Int> {
+  @spots().filter(spot => @is_observed(spot) or @is_under_way(spot))
 }
 
-pub fn Model.suggestion(self, who: Who) -> Int? {
-  open = @spots().filter(spot => {
-    @is_in_district(who, spot) and not (@is_taken(spot) or @is_observed(spot) or @is_unsafe(spot))
-  })
+pub fn Model.is_open(self, spot: Int) -> Bool {
+  not (@is_taken(spot) or @is_observed(spot) or @is_unsafe(spot))
+}
 
-  open.min_by(spot => {
-    tries = @lines(spot)
-    (tries.any(it => it.who == who), -@gap(@sites[spot].kind), not tries.is_empty(), spot)
+// The open stations in a team's district, the most needed first, if `counted` are those that count.
+fn Model.ranked(self, who: Who, counted: [Int]) -> List<Int> {
+  open = @spots().filter(spot => @is_in_district(who, spot) and @is_open(spot))
+  open.sorted_by(spot => {
+    (tries, kind) = (@lines(spot), copy @sites[spot].kind)
+    gap = @share(kind, @spots()) - @share(kind, counted)
+    (tries.any(it => it.who == who), -gap, not tries.is_empty(), spot)
   })
 }
+
+pub fn Model.choices(self, who: Who) -> List<Int> { @ranked(who, @expected()) }
+
+pub fn Model.suggestion(self, who: Who) -> Int? { @choices(who).first() }
 
 pub fn Model.last_reached(self, who: Who) -> Int? {
   @log.last_where(it => it.who == who and it.stands and it.refusal != :out_of_reach)?.spot

@@ -4,6 +4,7 @@ import server/scenarios { TestClient, anonymous, wait }
 import server/two_worlds
 import ./account { joined }
 import ./cast { Cast, Observer }
+import ./field
 import ./importing
 import ./main { play }
 import ./people { invited }
@@ -20,6 +21,7 @@ fn mission() -> Cast {
   cast
 }
 
+// These visits leave the order of Cy's own stations as it was.
 test "a team learns nothing of where a team in another district is" {
   set_time_limit(5m)
   two_worlds.run(play, worlds => {
@@ -31,6 +33,36 @@ test "a team learns nothing of where a team in another district is" {
     })
 
     expect cast.cy.claim_next(mill) fails e and e.kind is :forbidden
+  })
+}
+
+type Elsewhere = checked_in_at_hall | two_urban_claims | urban_and_remote_claims
+
+// Each is compared with Ann's claim on School alone. They differ in who holds what, and in how many
+// stations of each kind are under way.
+test "of visits under way in another district, a team only learns the order of its own stations" {
+  set_time_limit(5m)
+  elsewhere = each(Elsewhere.all)
+  two_worlds.run(play, worlds => {
+    cast = mission()
+    (ann, bo, school) = (cast.ann, cast.bo, cast.id("School"))
+    other = cast.id(if elsewhere is :urban_and_remote_claims { "Peak" } else { "Hall" })
+    _ = worlds.secretly_either(
+      owner: cast.boss,
+      outsiders: [cast.cy.client],
+      () => ann.client.post_call(Server.moves.claim_next(ann.team, school)),
+      () => {
+        if elsewhere is :checked_in_at_hall {
+          return bo.client.post_call(Server.moves.check_in(bo.team, other))
+        }
+
+        ann.claim_next(school)
+        bo.client.post_call(Server.moves.claim_next(bo.team, other))
+      },
+    )
+
+    listed = cast.cy.client.send(Server.field.briefing(cast.cy.team)).stations
+    expect listed.map(it => it.details.name) == ["Barn", "Library", "Depot"]
   })
 }
 

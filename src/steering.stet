@@ -1,7 +1,8 @@
 // Which station a team should go to next.
 import ../share/mix { Progress }
 
-// One of the stations in a team's district. `shortfall` is its kind's, over the whole region.
+// One of the stations in a team's district. `shortfall` is its kind's, in the whole region's
+// expected mix, so a team mustn't be sent it.
 pub data Candidate {
   station_id: Text,
   progress: Progress,
@@ -18,7 +19,7 @@ pub fn Candidate.is_open(self) -> Bool {
 }
 
 // The lowest comes first. A station that has refused this team comes last, or they'd be sent
-// straight back. Otherwise the most underseen kind leads, and within it the untried stations do.
+// straight back. Otherwise the most needed kind leads, and within it the untried stations do.
 pub fn Candidate.order(self) -> (Bool, i128, Bool) {
   (@refused_us, -@shortfall, @progress is :refused)
 }

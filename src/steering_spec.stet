@@ -23,8 +23,8 @@ pub spec fn is_best(db: State, team_id: Text, district: Str, suggested_id: Text?
   }
 }
 
-// The harm that the app is there to prevent: sending a team to a kind that has had its share, while
-// an underseen one is waiting in its district.
+// The harm that the app is there to prevent: sending a team to a kind that has its share done or
+// under way, while one that hasn't is waiting in its district.
 pub proof fn underseen_comes_first(
   db: State,
   team_id: Text,
@@ -68,8 +68,9 @@ spec fn is_open(db: State, district: Str, id: Text) -> Bool {
     and not position.is_taken(db.positions, id)
 }
 
-// How far behind this station's kind is. The claims on `region_mix` say what its figures count.
+// How far behind this station's kind is in the expected mix. The claims on `region_outlook` say
+// what its figures count.
 spec fn gap_at(db: State, id: Text) -> Fraction {
-  region = coverage.region_mix(db)
-  mix.gap(region.tally(db.stations.row(id)?.kind else ""), region.total)
+  region = coverage.region_outlook(db)
+  mix.gap(region.expected(db.stations.row(id)?.kind else ""), region.expected_total())
 }

@@ -1,13 +1,18 @@
-// Visits that are under way: what counts as one, and who is shown it.
+// Visits that are under way: what counts as one, how it steers the teams, and who is shown it.
 import calls { Edit }
+import random
 import test_tabs { BrowserTab, css }
 import server/scenarios { becomes_true, kill, start, wait }
+import ./account { signed_in }
 import ./cast { Cast }
+import ./coverage
+import ./field { suggestion }
 import ./importing
 import ./main { play }
 import ./moves
 import ./reports
 import ./stations { Details }
+import ./teams { add_team }
 
 with scenarios
 
@@ -28,14 +33,17 @@ fn expect_outlook(overview: BrowserTab, wanted: [Text]) {
 const one_urban: List<Text> = ["1 under way, 100%", "0 under way, 0%", "0 under way, 0%"]
 const urban_and_rural: List<Text> = ["1 under way, 50%", "1 under way, 50%", "0 under way, 0%"]
 
-test "teams that choose one after another add to the expected mix, and observe nothing"
+test "teams that choose one after another are sent to different kinds, and observe nothing yet"
     with test_tabs {
   play(() => {
     cast = Cast()
     office = cast.boss.open_tab("/")
     expect_outlook(office, [])
+    expect suggestion(cast.ann) == "School"
     cast.ann.claim_next(cast.id("School"))
+    expect suggestion(cast.bo) == "Mill" and suggestion(cast.cy) == "Barn"
     cast.bo.claim_next(cast.id("Mill"))
+    expect suggestion(cast.cy) == "Library"
     expect_outlook(office, urban_and_rural)
     expect office.texts(css(".of-expected .bar-label"))[0] == "With visits under way"
     expect office.texts(css(".stats dd"))[..4] == ["0", "0% of 8", "None", "No visits yet"]
@@ -58,6 +66,7 @@ test "a station that two teams hold counts once, and isn't under way once it's o
     expect cast.ann.route() == "- > Mill"
     for has_arrived in [false, true] {
       if has_arrived { cast.ann.check_in(mill) }
+      expect suggestion(cast.bo) == "Peak"
       wait(3s)
       expect_outlook(office, ["1 under way, 50%", "0 under way, 50%", "0 under way, 0%"])
     }
@@ -74,6 +83,7 @@ test "a visit stops being under way when its claim ends, or the station is repor
     ann.claim_next(school)
     office = cast.boss.open_tab("/")
     expect_outlook(office, one_urban)
+    expect suggestion(cast.cy) == "Barn"
 
     ending = each(Ending.all)
     match ending {
@@ -84,6 +94,7 @@ test "a visit stops being under way when its claim ends, or the station is repor
     }
 
     expect_outlook(office, [])
+    expect suggestion(cast.cy) == "Library"
 
     match ending {
       :unsafe => bo.client.send(Server.reports.withdraw(bo.team, 1))
@@ -91,6 +102,7 @@ test "a visit stops being under way when its claim ends, or the station is repor
     }
 
     expect_outlook(office, one_urban)
+    expect suggestion(cast.cy) == "Barn"
   })
 }
 
@@ -107,6 +119,7 @@ test "a silent team's visit stays under way, and follows its station's kind" wit
 
     office = cast.boss.open_tab("/")
     expect_outlook(office, one_urban)
+    expect suggestion(cast.cy) == "Barn"
 
     school = Details { code: "School", name: "School", district: "North", kind: "Urban" }
     editing = Edit.of(school, Details { ..school, kind: "Rural" })
@@ -115,6 +128,57 @@ test "a silent team's visit stays under way, and follows its station's kind" wit
     // School is listed first, so its new kind now leads the chart.
     expect becomes_true(3s, () => office.texts(css(".mix h3")) == ["Rural", "Urban", "Remote"])
     expect outlook(office) == ["1 under way, 100%", "0 under way, 0%", "0 under way, 0%"]
+    expect suggestion(cast.cy) == "Library"
+  })
+}
+
+test "a team's own check-in and claim count toward what it needs next" {
+  play(() => {
+    cast = Cast()
+    cast.ann.check_in(cast.id("School"))
+    expect suggestion(cast.ann) == "Mill"
+    cast.ann.claim_next(cast.id("Mill"))
+    expect suggestion(cast.ann) == "Peak"
+  })
+}
+
+type Listing = commonest_first | rarest_first | shuffled
+
+// Six districts each have 60 urban, 30 rural and 10 remote stations.
+fn sheet(listing: Listing) -> Text {
+  var rows = List.filled_by(600, n => {
+    kind = if n < 360 { "Urban" } else if n < 540 { "Rural" } else { "Remote" }
+    "{n},Hut {n},District {n % 6},{kind}\n"
+  })
+
+  var rng = random.new(7)
+  if listing is :rarest_first { rows.reverse() }
+  if listing is :shuffled { rng.shuffle(edit rows) }
+  "code,name,district,kind\n{rows.join("")}"
+}
+
+test "thirty teams that choose together observe the region's own mix in every round" {
+  set_time_limit(5m)
+  play(() => {
+    boss = signed_in("admin")
+    _ = boss.send(Server.importing.add_all(sheet(each(Listing.all))))
+    team_ids = List.filled_by(30, n => add_team(boss, "Team {n}", "District {n / 5}"))
+    for round in 1..=6 {
+      claims = team_ids.map(team => {
+        station = boss.send(Server.field.briefing(team)).suggested_id else panic("one is open")
+        boss.send(Server.moves.claim_next(team, station))
+        (copy team, station)
+      })
+
+      for (team, station) in claims {
+        boss.send(Server.moves.check_in(team, station))
+        boss.send(Server.reports.check_out(team, station))
+      }
+
+      region = boss.send(Server.coverage.region())
+      expect ["Urban", "Rural", "Remote"].map(kind => region.tally(kind).observed)
+        == [18 * round, 9 * round, 3 * round]
+    }
   })
 }
 

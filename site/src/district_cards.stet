@@ -52,7 +52,8 @@ view Squares(outlook: Outlook, kind: Text) {
   live refused = outlook.expected(kind).refused
   live unvisited = @tally.stations - @tally.observed - @under_way - @refused
   live under_way_text = if @under_way > 0 { "{@under_way} under way, " } else { "" }
-  live label = "{@tally.observed} observed, {@under_way_text}{@refused} refused, {@unvisited} unvisited"
+  live label =
+    "{@tally.observed} observed, {@under_way_text}{@refused} refused, {@unvisited} unvisited"
 
   if @tally.stations <= max_squares {
     <span class="squares" role="img" aria-label={@label}>

@@ -36,7 +36,10 @@ pub view Overview() {
     <Figures region={shares} teams={teams}/>
     <section class="card stack">
       <h2>"The mix so far"</h2>
-      <MixChart region={shares} outlook={if outlook.under_way.total.stations > 0 { some(outlook) } else { none }}/>
+      <MixChart
+        region={shares}
+        outlook={if outlook.under_way.total.stations > 0 { some(outlook) } else { none }}
+      />
     </section>
     <section>
       <h2>"Where observers haven't been"</h2>
