@@ -345,6 +345,7 @@ fn World.compare_briefing(self, who: Who) {
   expect (own is none) == @model.crew(who).is_removed
   briefing = own else return
   expect briefing.suggested_id == @model.suggestion(who).map(spot => @ids[spot])
+  expect briefing.is_swayed == @model.has_new_reason(who)
   in_district = @model.spots().filter(spot => @model.is_in_district(who, spot))
   expect briefing.stations.size == in_district.size
   choices = @model.choices(who).map(spot => @ids[spot])

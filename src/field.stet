@@ -29,7 +29,8 @@ pub data DistrictStation {
 
 pub DistrictStation is fields.Fields
 
-// `stations` are those in the team's district, with the most needed first.
+// `stations` are those in the team's district, with the most needed first. `is_swayed` says that
+// the visits under way changed which kind is suggested.
 pub data Briefing {
   team_id: Text,
   team: teams.Details,
@@ -37,6 +38,7 @@ pub data Briefing {
   speaks_for_team: Bool,
   whereabouts: Whereabouts,
   suggested_id: Text?,
+  is_swayed: Bool,
   stations: List<DistrictStation>,
 }
 
@@ -90,6 +92,7 @@ fn Briefing.new(db: State, pass: TeamPass) -> Briefing {
     speaks_for_team: pass.speaks_for_team,
     whereabouts: Whereabouts(db, pass),
     suggested_id: choose(db, pass, in_district),
+    is_swayed: steering.is_swayed(in_district, region.mix),
     stations: by_need.map(candidate => shown(db, current, candidate)),
   }
 }
@@ -128,6 +131,7 @@ fn candidates(db: State, pass: TeamPass, region: Outlook) -> List<Candidate> {
 
   db.stations_in(pass.team.district).map(((id, station)) => Candidate {
     station_id: id,
+    kind: station.kind,
     progress: report.progress(db.reports, id),
     is_taken: position.is_taken(db.positions, id),
     refused_us: refused_us.has(id),

@@ -280,6 +280,13 @@ pub fn Model.choices(self, who: Who) -> List<Int> { @ranked(who, @expected()) }
 
 pub fn Model.suggestion(self, who: Who) -> Int? { @choices(who).first() }
 
+// Whether observed stations alone would have suggested another kind.
+pub fn Model.has_new_reason(self, who: Who) -> Bool {
+  suggested = @suggestion(who) else return false
+  by_observed = @ranked(who, @spots().filter(spot => @is_observed(spot)))
+  @sites[by_observed[0]].kind != @sites[suggested].kind
+}
+
 pub fn Model.last_reached(self, who: Who) -> Int? {
   @log.last_where(it => it.who == who and it.stands and it.refusal != :out_of_reach)?.spot
 }

@@ -1,10 +1,11 @@
 // Which station a team should go to next.
-import ../share/mix { Progress }
+import ../share/mix { Mix, Progress }
 
 // One of the stations in a team's district. `shortfall` is its kind's, in the whole region's
 // expected mix, so a team mustn't be sent it.
 pub data Candidate {
   station_id: Text,
+  kind: Text,
   progress: Progress,
   is_taken: Bool,
   refused_us: Bool,
@@ -43,4 +44,15 @@ pub fn best(candidates: [Candidate]) -> Candidate? {
   }
 
   candidates.filter(it => it.is_open()).min_by(it => it.order())
+}
+
+// Whether the observed stations alone would have led to another kind. A team could work this out
+// from its chart and the order of its stations, so it gives nothing more away.
+pub fn is_swayed(candidates: [Candidate], observed: Mix) -> Bool {
+  by_observed = candidates.map(it => Candidate {
+    ..it,
+    shortfall: mix.shortfall(observed.tally(it.kind), observed.total),
+  })
+
+  best(by_observed)?.kind != best(candidates)?.kind
 }

@@ -1,5 +1,5 @@
 fn station(id: Str, shortfall: i128, progress: Progress = :unvisited) -> Candidate {
-  Candidate { station_id: id, progress, is_taken: false, refused_us: false, shortfall }
+  Candidate { station_id: id, kind: id, progress, is_taken: false, refused_us: false, shortfall }
 }
 
 fn chosen(candidates: [Candidate]) -> Text? { best(candidates)?.station_id }

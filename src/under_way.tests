@@ -142,6 +142,61 @@ test "a team's own check-in and claim count toward what it needs next" {
   })
 }
 
+fn expect_card(phone: BrowserTab, station: Str, reason: Str) {
+  _ = becomes_true(3s, () => phone.texts(css(".suggestion h2")) == [station])
+  expect phone.texts(css(".suggestion h2")) == [station] and phone.texts(css(".why")) == [reason]
+}
+
+test "the reason names the visits under way just when they changed the kind" with test_tabs {
+  play(() => {
+    cast = Cast()
+    (bo, cy) = (cast.bo.client.open_tab("/"), cast.cy.client.open_tab("/"))
+    cast.ann.claim_next(cast.id("School"))
+    swayed = "Counting the visits under way, Rural stations are the most needed here."
+    expect_card(bo, "Mill", swayed)
+    expect_card(cy, "Barn", swayed)
+    bo.click("Claim this station")
+    expect_card(
+      cy,
+      "Library",
+      "Urban stations are 50% of the region, and no station has been observed yet.",
+    )
+  })
+}
+
+test "a kind that nobody has observed can lose its turn to a visit under way" with test_tabs {
+  play(() => {
+    cast = Cast()
+    cast.ann.claim_next(cast.id("Mill"))
+    cast.cy.claim_next(cast.id("Library"))
+    cast.bo.observe(cast.id("Mill"))
+    phone = cast.bo.client.open_tab("/")
+    for has_arrived in [false, true] {
+      if has_arrived { cast.ann.check_in(cast.id("Mill")) }
+      wait(3s)
+      expect_card(
+        phone,
+        "Peak",
+        "Counting the visits under way, Remote stations are the most needed here.",
+      )
+    }
+  })
+}
+
+// Urban would lead without the visits under way, but those two stations aren't open either way.
+test "the reason stays as it was if the other kind's stations are just taken" with test_tabs {
+  play(() => {
+    cast = Cast()
+    cast.ann.check_in(cast.id("School"))
+    cast.ann.claim_next(cast.id("Hall"))
+    expect_card(
+      cast.bo.client.open_tab("/"),
+      "Mill",
+      "Rural stations are 38% of the region, and no station has been observed yet.",
+    )
+  })
+}
+
 type Listing = commonest_first | rarest_first | shuffled
 
 // Six districts each have 60 urban, 30 rural and 10 remote stations.
