@@ -11,6 +11,7 @@ import ./importing
 import ./main { play }
 import ./model { Act, Crew, Model, Site, Who }
 import ./moves
+import ./needs { MovableTeam, OpenDistrict }
 import ./people { id_of }
 import ./reports
 import ./roles { Role }
@@ -255,6 +256,7 @@ fn World.compare(self) {
   @compare_outlook(@boss.send(Server.coverage.outlook()), @model.spots())
   @compare_districts()
   @compare_board()
+  @compare_needs()
   @compare_log()
   for who in Who.all { @compare_briefing(who) }
 }
@@ -318,6 +320,25 @@ fn World.compare_board(self) {
     expect team.whereabouts.last_heard.map(minute_of) == crew.last_heard
     expect team.whereabouts.due.map(minute_of)
       == crew.quiet_since.map(since => since + @model.limit)
+  }
+}
+
+fn World.compare_needs(self) {
+  entries = @boss.send(Server.needs.list())
+  expect entries.map(it => it.kind) == @model.needed_kinds()
+  for need in entries {
+    expect need.points_behind == @model.points_behind(need.kind)
+    expect need.districts == @model.destinations(need.kind).map(name => OpenDistrict {
+      name,
+      open_stations: @model.open_count(need.kind, name),
+      team_count: @model.teams().count(who => @model.crew(who).district == name),
+    })
+
+    expect need.teams == @model.movable(need.kind).map(who => MovableTeam {
+      id: @observer(who).team,
+      name: who.name,
+      district: @model.crew(who).district,
+    })
   }
 }
 

@@ -287,6 +287,39 @@ pub fn Model.has_new_reason(self, who: Who) -> Bool {
   @sites[by_observed[0]].kind != @sites[suggested].kind
 }
 
+pub fn Model.open_count(self, kind: Str, district: Str) -> Int {
+  @spots().count(spot => {
+    @is_open(spot) and @sites[spot].kind == kind and @sites[spot].district == district
+  })
+}
+
+pub fn Model.points_behind(self, kind: Str) -> Int {
+  rounded(@share(kind, @spots())) - rounded(@share(kind, @expected()))
+}
+
+fn rounded(share: Int) -> Int { (share * 100 + whole / 2) / whole }
+
+// The teams' names are in the order of their cases.
+pub fn Model.movable(self, kind: Str) -> List<Who> {
+  @teams().filter(who => {
+    @crew(who).quiet_since is not none
+      and @silent_minutes(who) is none
+      and @open_count(kind, @crew(who).district) == 0
+  })
+}
+
+pub fn Model.destinations(self, kind: Str) -> List<Text> {
+  with_open = @districts().filter(name => @open_count(kind, name) > 0)
+  with_open.sorted_by(name => -@open_count(kind, name))[..min(with_open.size, 3)]
+}
+
+pub fn Model.needed_kinds(self) -> List<Text> {
+  if @expected().is_empty() { return [] }
+  @kinds().filter(kind => {
+    @points_behind(kind) >= 5 and not @destinations(kind).is_empty() and not @movable(kind).is_empty()
+  })
+}
+
 pub fn Model.last_reached(self, who: Who) -> Int? {
   @log.last_where(it => it.who == who and it.stands and it.refusal != :out_of_reach)?.spot
 }

@@ -7,6 +7,7 @@ import ./coverage
 import ./field
 import ./importing
 import ./moves
+import ./needs
 import ./people
 import ./reports
 import ./reset
@@ -29,6 +30,7 @@ pub fn add(edit router: backend.Router) {
   field.add_routes(edit router)
   router.with(http.Options { max_body: importing.max_bytes }, it => importing.add_routes(edit it))
   moves.add_routes(edit router)
+  needs.add_routes(edit router)
   people.add_routes(edit router)
   reports.add_routes(edit router)
   reset.add_routes(edit router)

@@ -1,0 +1,91 @@
+// Which kinds are falling behind, and which teams a coordinator could move to them. This is only
+// advice, so it changes nothing.
+import extra/text_order
+import server/backend { Now, Staff }
+import ../share/mix { Outlook }
+import ./access { TeamPass }
+import ./coverage
+import ./labels
+import ./state { State }
+
+const min_points_behind = 5
+const max_districts = 3
+
+pub data OpenDistrict { key name: Text, open_stations: Int, team_count: Int }
+pub data MovableTeam { key id: Text, name: Text, district: Text }
+
+// `districts` are those with the most open stations of this kind, and `teams` are in districts that
+// have none.
+pub data Need {
+  key kind: Text,
+  points_behind: Int,
+  districts: List<OpenDistrict>,
+  teams: List<MovableTeam>,
+}
+
+// The kinds are in the chart's order.
+export query list(staff: Staff, db: State, now: Now) -> List<Need> {
+  region = coverage.region_outlook(db)
+  if region.expected_total().observed == 0 { return [] }
+  in_touch = teams_in_touch(db, staff, now)
+  districts = labels.districts(db)
+  region.mix.kinds.filter_map(row => need_for(db, region, row.kind, districts, in_touch))
+}
+
+fn need_for(
+  db: State,
+  region: Outlook,
+  kind: Str,
+  districts: [Text],
+  in_touch: [MovableTeam],
+) -> Need? {
+  (expected, total) = (region.expected(kind), region.expected_total())
+  points_behind =
+    mix.percent(expected.stations, total.stations) - mix.percent(expected.observed, total.observed)
+  if points_behind < min_points_behind { return none }
+
+  open = open_by_district(db, kind)
+  teams = in_touch.filter(team => not open.has(team.district))
+  if open.is_empty() or teams.is_empty() { return none }
+  Need { kind, points_behind, districts: most_open(db, districts, open), teams }
+}
+
+// Counts a kind's open stations, in each district that has any.
+fn open_by_district(db: State, kind: Str) -> Map<Text, Int> {
+  var counts = Map<Text, Int>()
+  for (id, station) in db.stations_of(kind) {
+    if coverage.is_open(db, id) { counts.get_or_insert(station.district, 0) += 1 }
+  }
+
+  counts
+}
+
+// Ties keep the order of `districts`.
+fn most_open(db: State, districts: [Text], open: Map<Text, Int>) -> List<OpenDistrict> {
+  var ranked = districts.filter_map(name => OpenDistrict {
+    name,
+    open_stations: try open.get(name),
+    team_count: db.team_ids_in(name).size,
+  })
+
+  ranked.sort_by(district => -district.open_stations)
+  ranked.truncate(max_districts)
+  ranked
+}
+
+// The teams that are on duty and aren't silent, in alphabetical order.
+fn teams_in_touch(db: State, staff: Staff, now: Moment) -> List<MovableTeam> {
+  access.every_team(db, staff)
+    .filter(pass => is_in_touch(db, pass, now))
+    .map(pass => MovableTeam {
+      id: pass.team_id,
+      name: pass.team.name,
+      district: pass.team.district,
+    })
+    .sorted_by(team => text_order.sort_key(team.name))
+}
+
+fn is_in_touch(db: State, pass: TeamPass, now: Moment) -> Bool {
+  current = pass.position(db)
+  current.quiet_since is not none and current.silence(db.mission.silence_limit(), now) is none
+}

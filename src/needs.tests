@@ -1,0 +1,90 @@
+import server/scenarios
+import ./cast { Cast }
+import ./main { play }
+import ./stations { add_station }
+import ./teams { add_team }
+import ./watch
+
+with scenarios
+
+// Returns each entry as a line such as "Rural 5: North 2/2 < Charlie".
+fn entries(cast: Cast) -> List<Text> {
+  cast.boss.send(Server.needs.list()).map(need => {
+    districts = need.districts.map(it => "{it.name} {it.open_stations}/{it.team_count}")
+    "{need.kind} {need.points_behind}: {districts.join(", ")} < {need.teams.map(it => it.name).join(", ")}"
+  })
+}
+
+// The expected shares are 67%, 33% and 0%, against 50%, 38% and 13%.
+fn south_out_of_rural() -> Cast {
+  cast = Cast()
+  cast.cy.observe(cast.id("Barn"))
+  cast.ann.observe(cast.id("School"))
+  cast.bo.claim_next(cast.id("Hall"))
+  cast
+}
+
+test "no team is needed anywhere until something is observed or under way" {
+  play(() => {
+    cast = Cast()
+    cast.ann.refused_at(cast.id("Mill"))
+    expect entries(cast).is_empty()
+    cast.ann.claim_next(cast.id("Mill"))
+    expect entries(cast) == ["Remote 13: North 1/2 < Charlie"]
+  })
+}
+
+test "a kind is listed from 5 rounded points behind, while it has an open station" {
+  play(() => {
+    cast = south_out_of_rural()
+
+    // Rural is only 4.2 points behind before its shares are rounded.
+    expect entries(cast) == ["Rural 5: North 2/2 < Charlie", "Remote 13: North 1/2 < Charlie"]
+
+    // A station that refused a team is still open, unless it was unsafe.
+    cast.ann.refused_at(cast.id("Mill"))
+    cast.ann.refused_at(cast.id("Peak"), :unsafe)
+    expect entries(cast) == ["Rural 5: North 2/2 < Charlie"]
+  })
+}
+
+test "a kind that's 4 points behind isn't listed" {
+  play(() => {
+    cast = south_out_of_rural()
+
+    // Rural is then 7 of 19 stations, which is 37%.
+    for n in 0..11 {
+      _ = add_station(cast.boss, "Hut {n}", "North", if n < 4 { "Rural" } else { "Urban" })
+    }
+
+    expect entries(cast) == ["Remote 5: North 1/2 < Charlie"]
+  })
+}
+
+test "an entry has the three districts with the most open stations, and its teams by name" {
+  play(() => {
+    cast = Cast()
+    for n, district in ["Zone 10", "Zone 9", "West", "West", "east"] {
+      _ = add_station(cast.boss, "Hut {n}", district, "Remote")
+    }
+
+    for name in ["Team 10", "able", "Team 9"] { _ = add_team(cast.boss, name, "South") }
+    cast.boss.send(Server.watch.sign_off(add_team(cast.boss, "Resting", "West")))
+    cast.cy.claim_next(cast.id("Library"))
+    expect entries(cast)
+      == ["Remote 46: West 2/1, east 1/0, North 1/2 < able, Charlie, Team 9, Team 10"]
+
+    // North's teams have now run out too, including the one that holds its last.
+    cast.ann.claim_next(cast.id("Peak"))
+    cast.bo.check_in(cast.id("School"))
+    expect entries(cast).last()
+      == "Remote 13: West 2/1, east 1/0, Zone 9 1/0 < able, Alpha, Bravo, Charlie, Team 9, Team 10"
+  })
+}
+
+test "only a coordinator is told where teams are needed" {
+  play(() => {
+    cast = south_out_of_rural()
+    expect cast.cy.client.send(Server.needs.list()) fails e and e.kind is :forbidden
+  })
+}
