@@ -2,7 +2,7 @@
 import test_tabs { css }
 import server/scenarios
 import ./account { signed_in }
-import ./cast { Cast }
+import ./cast { Cast, Observer }
 import ./stations
 
 // Starts the server and runs a scene.
@@ -41,7 +41,10 @@ test "every screen fits a small phone, even with long names" with scenarios, tes
 
     cast.ann.observe(id)
     cast.ann.check_in(id)
+    cast.ann.claim_next(cast.id("Mill"))
+    _ = Observer(cast.boss, "di", "Langzeitwahlbeobachtungsgruppenleitungen", "South")
     (office, phone) = (cast.boss.open_tab("/"), cast.ann.client.open_tab("/"))
+    expect office.is_visible("Where teams are needed") and office.count(css(".of-expected")) == 4
     phone.resize(340, 700)
     expect not phone.overflows_horizontally(css("html"))
     office.resize(340, 700)

@@ -1,4 +1,6 @@
-import server/scenarios
+import calls { Edit }
+import test_tabs { css, role }
+import server/scenarios { becomes_true, wait }
 import ./cast { Cast }
 import ./main { play }
 import ./stations { add_station }
@@ -86,5 +88,59 @@ test "only a coordinator is told where teams are needed" {
   play(() => {
     cast = south_out_of_rural()
     expect cast.cy.client.send(Server.needs.list()) fails e and e.kind is :forbidden
+  })
+}
+
+// ## Through the page
+
+test "the overview says where teams are needed, and leads to a team's screen" with test_tabs {
+  play(() => {
+    cast = Cast()
+    tab = cast.boss.open_tab("/")
+    expect tab.is_visible("The mix so far") and not tab.is_visible("Where teams are needed")
+
+    cast.cy.observe(cast.id("Barn"))
+    cast.ann.observe(cast.id("School"))
+    cast.bo.claim_next(cast.id("Hall"))
+    expect becomes_true(
+      3s,
+      () => tab.texts(css(".of-expected .bar-figure")) == ["67%", "33%", "0%"],
+    )
+    expect becomes_true(3s, () => tab.texts(css(".need h3")) == ["Rural", "Remote"])
+    expect tab.is_visible("Where teams are needed")
+    expect tab.texts(css(".need .badge")) == ["5 points behind", "13 points behind"]
+    expect tab.texts(css(".open-districts li > *"))
+      == ["North", "2 open stations · 2 teams", "North", "1 open station · 2 teams"]
+    expect tab.texts(css(".movable-teams li > *")) == ["Charlie", "South", "Charlie", "South"]
+
+    cast.ann.claim_next(cast.id("Peak"))
+    expect becomes_true(
+      3s,
+      () => tab.texts(css(".need header > *")) == ["Rural", "13 points behind"],
+    )
+    tab.click(role(:link, "Charlie"))
+    expect tab.texts(css("h1")) == ["Charlie"] and tab.address() == "/teams/{cast.cy.team}"
+  })
+}
+
+type Reason = signed_off | silent | moved
+
+test "the section goes once its only team signs off, falls silent or is moved" with test_tabs {
+  play(() => {
+    cast = south_out_of_rural()
+    cast.ann.claim_next(cast.id("Peak"))
+    wait(89m)
+    tab = cast.boss.open_tab("/")
+    expect tab.texts(css(".movable-teams a")) == ["Charlie"]
+
+    charlie = teams.Details { name: "Charlie", district: "South" }
+    moving = Edit.of(charlie, teams.Details { ..charlie, district: "North" })
+    match each(Reason.all) {
+      :signed_off => cast.cy.client.send(Server.watch.sign_off(cast.cy.team))
+      :silent => wait(1m)
+      :moved => _ = cast.boss.send(Server.teams.update(cast.cy.team, moving))
+    }
+
+    expect becomes_true(5s, () => not tab.is_visible("Where teams are needed"))
   })
 }

@@ -2,10 +2,12 @@
 import icons { Icon }
 import ../../share/mix { Mix, Standing }
 import ../../src/coverage
+import ../../src/needs
 import ../../src/setup
 import ../../src/watch { WatchedTeam }
 import ./district_cards { DistrictCards }
 import ./mix_chart { MixChart }
+import ./needed_teams { NeededTeams }
 import ./silent_teams { SilentTeams }
 import ./wording { percent_text, standing_text }
 
@@ -13,6 +15,7 @@ pub view Overview() {
   live mission = Server.setup.current()
   live region = Server.coverage.outlook()
   live districts = Server.coverage.districts()
+  live needed = Server.needs.list()
   live board = Server.watch.board()
 
   <title>"Overview"</title>
@@ -41,6 +44,7 @@ pub view Overview() {
         outlook={if outlook.under_way.total.stations > 0 { some(outlook) } else { none }}
       />
     </section>
+    <NeededTeams entries={@needed else []}/>
     <section>
       <h2>"Where observers haven't been"</h2>
       <DistrictCards districts={all_districts} kinds={shares.kinds}/>
