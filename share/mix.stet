@@ -59,19 +59,36 @@ pub fn Mix.tally(self, kind: Str) -> Tally {
   @kinds.first_where(row => row.kind == kind)?.tally else Tally {}
 }
 
-// The mix so far, and the mix of just the stations that are under way. Only coordinators are sent
-// this, since it says what teams in every district are doing.
-pub data Outlook { mix: Mix, under_way: Mix }
+// `under_way` is the mix of just the stations that are under way, and `expected` is what `mix`
+// would be if all of those were observed. Only coordinators are sent this, since it says what the
+// teams in every district are doing.
+pub data Outlook { mix: Mix, under_way: Mix, expected: Mix }
 
-pub fn Outlook.expected(self, kind: Str) -> Tally {
-  @mix.tally(kind).after_visiting(@under_way.tally(kind))
+// What this mix would be if some of the stations that it has yet to observe were observed.
+pub fn Mix.after_visiting(self, visited: Mix) -> Mix {
+  claim adds_up(@total, visited.total, result.total)
+  claim every kind: Text {
+    adds_up(@tally(kind), visited.tally(kind), result.tally(kind))
+      or (@tally(kind) == Tally {} and result.tally(kind) == Tally {})
+  }
+
+  Mix {
+    total: @total.after_visiting(visited.total),
+    kinds: @kinds.map(row => KindTally {
+      ..row,
+      tally: row.tally.after_visiting(visited.tally(row.kind)),
+    }),
+  }
 }
 
-pub fn Outlook.expected_total(self) -> Tally { @mix.total.after_visiting(@under_way.total) }
-
-// What this tally would be if some of the stations that it has yet to observe were observed.
 fn Tally.after_visiting(self, visited: Tally) -> Tally {
   Tally { ..self, observed: @observed + visited.stations, refused: @refused - visited.refused }
+}
+
+pub spec fn adds_up(so_far: Tally, visited: Tally, sum: Tally) -> Bool {
+  so_far.stations == sum.stations
+    and so_far.observed + visited.stations == sum.observed
+    and so_far.refused - visited.refused == sum.refused
 }
 
 // A kind's share of all stations less its share of the observed ones, so it's above 0 if the kind

@@ -1,7 +1,7 @@
 // What has been observed, and what's under way. Teams see the region's totals of what has been
 // observed, and only coordinators see the rest.
 import server/backend { Staff, User }
-import ../share/mix { Mix, Outlook, Place, Tally }
+import ../share/mix { Mix, Outlook, Place, Tally, adds_up }
 import ./access
 import ./labels
 import ./position
@@ -20,20 +20,61 @@ pub fn region_mix(db: State) -> Mix {
   mix_of(db, db.stations.all().to_list())
 }
 
-pub fn region_outlook(db: State) -> Outlook { outlook_of(db, db.stations.all().to_list()) }
+pub fn region_outlook(db: State) -> Outlook {
+  claim foresees(result, db, db.stations.entries())
+
+  outlook_of(db, db.stations.all().to_list())
+}
 
 // This too goes by the list of stations, so one that several teams hold counts once.
 fn outlook_of(db: State, stations: [(Text, Station)]) -> Outlook {
-  under_way = stations.filter(((id, _)) => is_under_way(db, id))
-  Outlook { mix: mix_of(db, stations), under_way: mix_of(db, under_way) }
+  claim foresees(result, db, stations)
+
+  so_far = mix_of(db, stations)
+  under_way = mix_of(db, stations.filter(((id, _)) => is_under_way(db, id)))
+  ahead = so_far.after_visiting(under_way)
+  proof counts_add_up(db, stations)
+  prove every kind: Text {
+    ahead.tally(kind) == expected_of_kind(db, stations, kind)
+      and ahead.tally(kind).is_part_of(ahead.total)
+  } by {
+    kind_adds_up(db, stations, kind)
+  }
+
+  Outlook { mix: so_far, under_way, expected: ahead }
+}
+
+// No station is both observed and under way, so adding the two counts each once.
+proof fn counts_add_up(db: State, stations: [(Text, Station)]) {
+  claim adds_up(
+    counted(db, stations),
+    counted(db, stations.filter(((id, _)) => is_under_way(db, id))),
+    expected(db, stations),
+  )
+}
+
+proof fn kind_adds_up(db: State, stations: [(Text, Station)], kind: Str) {
+  spec (so_far, sum) = (counted_of_kind(db, stations, kind), expected_of_kind(db, stations, kind))
+  spec under_way = counted_of_kind(db, stations.filter(((id, _)) => is_under_way(db, id)), kind)
+  claim so_far.stations == sum.stations
+  claim so_far.observed + under_way.stations == sum.observed
+  claim so_far.refused - under_way.refused == sum.refused
+  claim sum.observed <= expected(db, stations).observed
+  claim sum.is_part_of(expected(db, stations))
 }
 
 fn is_under_way(db: State, id: Str) -> Bool {
+  claim result
+    == (position.is_taken(db.positions, id)
+      and report.progress(db.reports, id) is not :observed
+      and not report.is_unsafe(db.reports, id))
+
   position.is_taken(db.positions, id) and report.progress(db.reports, id) is :unvisited | :refused
 }
 
 pub fn is_open(db: State, id: Str) -> Bool {
-  not position.is_taken(db.positions, id) and report.progress(db.reports, id) is :unvisited | :refused
+  not position.is_taken(db.positions, id)
+    and report.progress(db.reports, id) is :unvisited | :refused
 }
 
 fn mix_of(db: State, stations: [(Text, Station)]) -> Mix {
@@ -63,6 +104,37 @@ spec fn describes(mix: Mix, db: State, stations: [(Text, Station)]) -> Bool {
     and every row in mix.kinds { row.tally == counted_of_kind(db, stations, row.kind) }
 }
 
+// Whether an outlook has the right figures for these stations. What's observed takes no account of
+// what's under way, and a station counts once toward the expected mix, even if it's held again.
+spec fn foresees(outlook: Outlook, db: State, stations: [(Text, Station)]) -> Bool {
+  describes(outlook.mix, db, stations)
+    and describes(outlook.under_way, db, stations.filter(((id, _)) => is_under_way(db, id)))
+    and outlook.expected.total == expected(db, stations)
+    and (every kind: Text {
+      outlook.expected.tally(kind).is_part_of(outlook.expected.total)
+    })
+    and every kind: Text {
+      outlook.expected.tally(kind) == expected_of_kind(db, stations, kind)
+    }
+}
+
+spec fn expected(db: State, stations: [(Text, Station)]) -> Tally {
+  Tally {
+    stations: stations.size,
+    observed: stations.count(
+      ((id, _)) => report.progress(db.reports, id) is :observed or is_under_way(db, id)
+    ),
+    refused: stations.count(
+      ((id, _)) => report.progress(db.reports, id) is :refused | :unsafe
+        and not is_under_way(db, id)
+    ),
+  }
+}
+
+spec fn expected_of_kind(db: State, stations: [(Text, Station)], kind: Str) -> Tally {
+  expected(db, stations.filter(((_, station)) => station.kind == kind))
+}
+
 spec fn counted(db: State, stations: [(Text, Station)]) -> Tally {
   Tally {
     stations: stations.size,
@@ -90,13 +162,17 @@ export query region(user: User, db: State) -> Mix {
   region_mix(db)
 }
 
-export query outlook(_: Staff, db: State) -> Outlook { region_outlook(db) }
+export query outlook(_: Staff, db: State) -> Outlook {
+  claim succeeds and foresees(result, db, db.stations.entries())
+
+  region_outlook(db)
+}
 
 pub data District { key name: Text, outlook: Outlook, team_count: Int }
 
 export query districts(_: Staff, db: State) -> List<District> {
   claim succeeds and every district in result {
-    describes(district.outlook.mix, db, db.stations_in(district.name))
+    foresees(district.outlook, db, db.stations_in(district.name))
   }
 
   labels.districts(db).map(name => District {

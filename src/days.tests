@@ -300,6 +300,19 @@ fn World.compare_mix(self, mix: Mix, spots: [Int]) {
 fn World.compare_outlook(self, outlook: Outlook, spots: [Int]) {
   @compare_mix(outlook.mix, spots)
   @compare_mix(outlook.under_way, spots.filter(spot => @model.is_under_way(spot)))
+  expect outlook.expected.total == @expected_tally(spots)
+  for row in outlook.mix.kinds {
+    expect outlook.expected.tally(row.kind)
+      == @expected_tally(spots.filter(spot => @model.sites[spot].kind == row.kind))
+  }
+}
+
+fn World.expected_tally(self, spots: [Int]) -> Tally {
+  Tally {
+    stations: spots.size,
+    observed: spots.count(spot => @model.is_observed(spot) or @model.is_under_way(spot)),
+    refused: @tally(spots.filter(spot => not @model.is_under_way(spot))).refused,
+  }
 }
 
 fn World.compare_board(self) {

@@ -2,7 +2,7 @@
 import fields
 import unicode
 import server/backend { User }
-import ../share/mix { Outlook, Progress }
+import ../share/mix { Mix, Progress }
 import ./access { TeamPass }
 import ./coverage
 import ./position { Position }
@@ -81,8 +81,8 @@ fn Briefing.new(db: State, pass: TeamPass) -> Briefing {
     is_best(db, pass.team_id, pass.team.district, result.suggested_id)
   }
 
-  region = coverage.region_outlook(db)
-  in_district = candidates(db, pass, region)
+  outlook = coverage.region_outlook(db)
+  in_district = candidates(db, pass, outlook.expected)
   current = pass.position(db)
   by_need = in_district.sorted_by(it => (it.progress is :observed, not it.is_open(), it.order()))
   Briefing {
@@ -92,7 +92,7 @@ fn Briefing.new(db: State, pass: TeamPass) -> Briefing {
     speaks_for_team: pass.speaks_for_team,
     whereabouts: Whereabouts(db, pass),
     suggested_id: choose(db, pass, in_district),
-    is_swayed: steering.is_swayed(in_district, region.mix),
+    is_swayed: steering.is_swayed(in_district, outlook.mix),
     stations: by_need.map(candidate => shown(db, current, candidate)),
   }
 }
@@ -114,19 +114,21 @@ fn refused_at(db: State, pass: TeamPass) -> Set<Text> {
   Set.of(refusals.map(((_, it)) => it.station_id))
 }
 
-fn candidates(db: State, pass: TeamPass, region: Outlook) -> List<Candidate> {
-  proved require region == coverage.region_outlook(db)
+fn candidates(db: State, pass: TeamPass, region: Mix) -> List<Candidate> {
+  proved require region == coverage.region_outlook(db).expected
+  proved require every kind: Text { region.tally(kind).is_part_of(region.total) }
   claim are_candidates(db, pass.team_id, pass.team.district, result)
 
-  total = region.expected_total()
   refused_us = refused_at(db, pass)
   prove every one: Text {
     every other: Text {
-      (mix.shortfall(region.expected(one), total) > mix.shortfall(region.expected(other), total))
-        == mix.gap(region.expected(one), total).exceeds(mix.gap(region.expected(other), total))
+      (mix.shortfall(region.tally(one), region.total)
+          > mix.shortfall(region.tally(other), region.total))
+        == mix.gap(region.tally(one), region.total)
+          .exceeds(mix.gap(region.tally(other), region.total))
     }
   } by {
-    mix.shortfalls_follow_shares(region.expected(one), region.expected(other), total)
+    mix.shortfalls_follow_shares(region.tally(one), region.tally(other), region.total)
   }
 
   db.stations_in(pass.team.district).map(((id, station)) => Candidate {
@@ -135,7 +137,7 @@ fn candidates(db: State, pass: TeamPass, region: Outlook) -> List<Candidate> {
     progress: report.progress(db.reports, id),
     is_taken: position.is_taken(db.positions, id),
     refused_us: refused_us.has(id),
-    shortfall: mix.shortfall(region.expected(station.kind), total),
+    shortfall: mix.shortfall(region.tally(station.kind), region.total),
   })
 }
 

@@ -13,7 +13,10 @@ import server/http
 import server/private_rows
 import server/saved_state
 import ./access
+import ./coverage
+import ./field
 import ./moves
+import ./needs
 import ./people
 import ./position
 import ./routes
@@ -31,6 +34,14 @@ claim never uses private_rows.read_as except [
 // The store's rule on silence can't tell which button was pressed. This says that a coordinator can
 // only mark a team as heard from with "We reached them".
 claim never uses position.Position.heard except [moves.save, watch.all_well]
+
+// What's under way is only counted for coordinators, and to rank the stations in a team's briefing.
+claim never uses coverage.outlook_of except [
+  coverage.outlook,
+  coverage.districts,
+  needs.list,
+  field.Briefing.new,
+]
 
 fn main() {
   system.private_file_modes()  // so that this machine's other users can't read what it saves

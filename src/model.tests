@@ -316,7 +316,9 @@ pub fn Model.destinations(self, kind: Str) -> List<Text> {
 pub fn Model.needed_kinds(self) -> List<Text> {
   if @expected().is_empty() { return [] }
   @kinds().filter(kind => {
-    @points_behind(kind) >= 5 and not @destinations(kind).is_empty() and not @movable(kind).is_empty()
+    @points_behind(kind) >= 5
+      and not @destinations(kind).is_empty()
+      and not @movable(kind).is_empty()
   })
 }
 

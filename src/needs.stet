@@ -26,7 +26,7 @@ pub data Need {
 // The kinds are in the chart's order.
 export query list(staff: Staff, db: State, now: Now) -> List<Need> {
   region = coverage.region_outlook(db)
-  if region.expected_total().observed == 0 { return [] }
+  if region.expected.total.observed == 0 { return [] }
   in_touch = teams_in_touch(db, staff, now)
   districts = labels.districts(db)
   region.mix.kinds.filter_map(row => need_for(db, region, row.kind, districts, in_touch))
@@ -39,7 +39,7 @@ fn need_for(
   districts: [Text],
   in_touch: [MovableTeam],
 ) -> Need? {
-  (expected, total) = (region.expected(kind), region.expected_total())
+  (expected, total) = (region.expected.tally(kind), region.expected.total)
   points_behind =
     mix.percent(expected.stations, total.stations) - mix.percent(expected.observed, total.observed)
   if points_behind < min_points_behind { return none }

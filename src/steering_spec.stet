@@ -71,6 +71,10 @@ spec fn is_open(db: State, district: Str, id: Text) -> Bool {
 // How far behind this station's kind is in the expected mix. The claims on `region_outlook` say
 // what its figures count.
 spec fn gap_at(db: State, id: Text) -> Fraction {
-  region = coverage.region_outlook(db)
-  mix.gap(region.expected(db.stations.row(id)?.kind else ""), region.expected_total())
+  opaque
+
+  claim result.bottom > 0
+
+  region = coverage.region_outlook(db).expected
+  mix.gap(region.tally(db.stations.row(id)?.kind else ""), region.total)
 }

@@ -49,7 +49,7 @@ view DistrictCard(district: District, kinds: List<KindTally>) {
 view Squares(outlook: Outlook, kind: Text) {
   live tally = outlook.mix.tally(kind)
   live under_way = outlook.under_way.tally(kind).stations
-  live refused = outlook.expected(kind).refused
+  live refused = outlook.expected.tally(kind).refused
   live unvisited = @tally.stations - @tally.observed - @under_way - @refused
   live under_way_text = if @under_way > 0 { "{@under_way} under way, " } else { "" }
   live label =

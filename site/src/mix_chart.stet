@@ -19,7 +19,7 @@ fn longest_bar(row: KindTally, total: Tally, outlook: Outlook?) -> Int {
   longest =
     max(mix.percent(kind.stations, total.stations), mix.percent(kind.observed, total.observed))
   ahead = outlook else return longest
-  max(longest, mix.percent(ahead.expected(row.kind).observed, ahead.expected_total().observed))
+  max(longest, mix.percent(ahead.expected.tally(row.kind).observed, ahead.expected.total.observed))
 }
 
 view KindRow(row: KindTally, total: Tally, outlook: Outlook?, scale: Int) {
@@ -56,8 +56,8 @@ view KindRow(row: KindTally, total: Tally, outlook: Outlook?, scale: Int) {
       <Bar
         class="of-expected"
         label="With visits under way"
-        part={ahead.expected(row.kind).observed}
-        whole={ahead.expected_total().observed}
+        part={ahead.expected.tally(row.kind).observed}
+        whole={ahead.expected.total.observed}
         scale={scale}
       />
     }

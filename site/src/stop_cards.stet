@@ -111,7 +111,9 @@ view SuggestionCard(briefing: Briefing, station: DistrictStation, region: Mix?) 
   <article class="card stop suggestion">
     <p class="eyebrow"><Icon name={icons.compass}/>"Suggested next"</p>
     <StationHeading station={station.details}/>
-    if region is some(shares) { <p class="why">{why(shares, station.details.kind, briefing.is_swayed)}</p> }
+    if region is some(shares) {
+      <p class="why">{why(shares, station.details.kind, briefing.is_swayed)}</p>
+    }
     <Caution station={station}/>
     <div class="actions">
       <button
@@ -125,7 +127,9 @@ view SuggestionCard(briefing: Briefing, station: DistrictStation, region: Mix?) 
 }
 
 fn why(region: Mix, kind: Str, is_swayed: Bool) -> Text {
-  if is_swayed { return "Counting the visits under way, {kind} stations are the most needed here." }
+  if is_swayed {
+    return "Counting the visits under way, {kind} stations are the most needed here."
+  }
 
   (tally, total) = (region.tally(kind), region.total)
   share = "{kind} stations are {percent_text(tally.stations, total.stations)} of the region"
