@@ -1,11 +1,14 @@
 // Which kinds are falling behind, and which teams a coordinator could move to them. This is only
 // advice, so it changes nothing.
+import unicode
 import extra/text_order
 import server/backend { Now, Staff }
 import ../share/mix { Outlook }
 import ./access { TeamPass }
 import ./coverage
 import ./labels
+import ./position
+import ./report
 import ./state { State }
 
 const min_points_behind = 5
@@ -25,11 +28,49 @@ pub data Need {
 
 // The kinds are in the chart's order.
 export query list(staff: Staff, db: State, now: Now) -> List<Need> {
+  // The office is never advised to move a team that's off duty or silent, or that could do the same
+  // good where it is.
+  claim if succeeds {
+    every need in result {
+      every team in need.teams {
+        can_be_asked(db, team, now) and not has_open(db, team.district, need.kind)
+      }
+    }
+  }
+
+  // Nor is it advised to send one where it would find nothing of that kind to do.
+  claim if succeeds {
+    every need in result {
+      every district in need.districts { has_open(db, district.name, need.kind) }
+    }
+  }
+
   region = coverage.region_outlook(db)
   if region.expected.total.observed == 0 { return [] }
   in_touch = teams_in_touch(db, staff, now)
   districts = labels.districts(db)
   region.mix.kinds.filter_map(row => need_for(db, region, row.kind, districts, in_touch))
+}
+
+spec fn can_be_asked(db: State, team: MovableTeam, now: Moment) -> Bool {
+  since = position.of_team(db.positions, team.id)?.quiet_since else return false
+  db.teams.row(team.id)?.district == team.district
+    and now - since <= 1m * db.mission.silence_minutes
+}
+
+spec fn has_open(db: State, district: Str, kind: Str) -> Bool {
+  any id: Text {
+    db.stations.row(id) is some(station)
+      and station.district == district
+      and unicode.name_key(station.kind) == unicode.name_key(kind)
+      and is_waiting(db, id)
+  }
+}
+
+spec fn is_waiting(db: State, id: Text) -> Bool {
+  report.progress(db.reports, id) is not :observed
+    and not report.is_unsafe(db.reports, id)
+    and not position.is_taken(db.positions, id)
 }
 
 fn need_for(
@@ -39,6 +80,14 @@ fn need_for(
   districts: [Text],
   in_touch: [MovableTeam],
 ) -> Need? {
+  claim if result is some(need) {
+    need.kind == kind
+      and (every team in need.teams {
+        in_touch.has(team) and not has_open(db, team.district, kind)
+      })
+      and every district in need.districts { has_open(db, district.name, kind) }
+  }
+
   (expected, total) = (region.expected.tally(kind), region.expected.total)
   points_behind =
     mix.percent(expected.stations, total.stations) - mix.percent(expected.observed, total.observed)
@@ -52,8 +101,16 @@ fn need_for(
 
 // Counts a kind's open stations, in each district that has any.
 fn open_by_district(db: State, kind: Str) -> Map<Text, Int> {
+  claim every district: Text { result.has(district) == has_open(db, district, kind) }
+
   var counts = Map<Text, Int>()
-  for (id, station) in db.stations_of(kind) {
+  of_kind = db.stations_of(kind)
+  for at, (id, station) in of_kind {
+    invariant every district: Text {
+      counts.has(district)
+        == of_kind[..at].any(it => it.1.district == district and is_waiting(db, it.0))
+    }
+
     if coverage.is_open(db, id) { counts.get_or_insert(station.district, 0) += 1 }
   }
 
@@ -62,6 +119,8 @@ fn open_by_district(db: State, kind: Str) -> Map<Text, Int> {
 
 // Ties keep the order of `districts`.
 fn most_open(db: State, districts: [Text], open: Map<Text, Int>) -> List<OpenDistrict> {
+  claim every district in result { open.has(district.name) }
+
   var ranked = districts.filter_map(name => OpenDistrict {
     name,
     open_stations: try open.get(name),
@@ -75,6 +134,10 @@ fn most_open(db: State, districts: [Text], open: Map<Text, Int>) -> List<OpenDis
 
 // The teams that are on duty and aren't silent, in alphabetical order.
 fn teams_in_touch(db: State, staff: Staff, now: Moment) -> List<MovableTeam> {
+  claim if succeeds {
+    every team in result { can_be_asked(db, team, now) }
+  }
+
   access.every_team(db, staff)
     .filter(pass => is_in_touch(db, pass, now))
     .map(pass => MovableTeam {
