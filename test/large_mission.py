@@ -72,18 +72,36 @@ def sheet():
     return "\n".join(["code,name,district,kind,address"] + rows)
 
 
-def visit_suggestion(team_id):
-    """Claims the suggested station, asking again if another team got there first, and visits it."""
+def claim_suggestion(team_id):
+    """Claims the suggested station, asking again if another team got there first."""
     while True:
         stop = {"team_id": team_id}
         stop["station_id"] = call("field/briefing", team_id=team_id)["suggested_id"]
         try:
             call("moves/claim_next", **stop)
-            break
+            return stop
         except urllib.error.HTTPError as refusal:
             assert b"Another team has just taken" in refusal.read(), refusal
+
+
+def visit(stop):
     call("moves/check_in", **stop)
     call("reports/check_out", **stop)
+
+
+def visit_suggestion(team_id):
+    visit(claim_suggestion(team_id))
+
+
+def choose_together(pool, teams):
+    """Every team claims a station before any of them gets there."""
+    stops = timed("a round of claims", lambda: list(pool.map(claim_suggestion, teams)))
+    outlook = timed("outlook", lambda: call("coverage/outlook"))
+    assert outlook["under_way"]["total"]["stations"] == TEAMS, outlook
+    assert outlook["expected"]["total"]["observed"] == outlook["mix"]["total"]["observed"] + TEAMS
+    districts = timed("districts", lambda: call("coverage/districts"))
+    assert sum(it["outlook"]["under_way"]["total"]["stations"] for it in districts) == TEAMS
+    list(pool.map(visit, stops))
 
 
 def tidy_up(team_id):
@@ -104,13 +122,14 @@ def run_mission():
     with ThreadPoolExecutor(8) as pool:
         for _ in range(3):
             timed("a round of visits", lambda: list(pool.map(visit_suggestion, teams)))
+        choose_together(pool, teams)
 
     timed("tidying up", lambda: list(map(tidy_up, teams)))
     timed("briefing", lambda: call("field/briefing", team_id=teams[0]))
     assert all(team["lead"] for team in timed("board", lambda: call("watch/board")))
     timed("signing off", lambda: [call("watch/sign_off", team_id=team_id) for team_id in teams])
     timed("putting all on duty", lambda: call("watch/start_all"))
-    assert len(timed("log", lambda: call("reports/log"))) == 3 * TEAMS
+    assert len(timed("log", lambda: call("reports/log"))) == 4 * TEAMS
 
     # Teams that follow their suggestions end up with a sample that's shaped like the region.
     region = call("coverage/region")
@@ -129,6 +148,11 @@ def import_widest_sheet():
     assert call("importing/preview", sheet=widest)["added"] == STATIONS
     assert timed("widest import", lambda: call("importing/add_all", sheet=widest)) == STATIONS
     assert len(timed("stations", lambda: call("stations/list"))) == 2 * STATIONS
+
+    # Half of the region is now of a new kind, in a district that has no team.
+    [need] = timed("needs", lambda: call("needs/list"))
+    assert need["points_behind"] == 50 and len(need["teams"]) == TEAMS + 1, need
+    assert [(it["open_stations"], it["team_count"]) for it in need["districts"]] == [(STATIONS, 0)]
 
 
 def mailed_code():
@@ -167,7 +191,7 @@ def flood_with_reports():
         timed("flood", lambda: list(pool.map(report, [5000] * 8)))
 
     assert len(timed("board", lambda: call("watch/board"))) == TEAMS + 1
-    assert len(timed("log", lambda: call("reports/log"))) == 3 * TEAMS + 1000
+    assert len(timed("log", lambda: call("reports/log"))) == 4 * TEAMS + 1000
     timed("briefing", lambda: call("field/own_briefing", phone))
 
     # The team's work goes on through the coordinator.
