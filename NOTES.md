@@ -1,13 +1,13 @@
 # Notes
 
 ## Open questions
-There are none.
+- **Should "Sign all off" also sign off a silent team that has set out?** Its ticket only makes an exception for a team that's at a station. But that would take a team that may be missing out of the warning, and erase its claim or lead, which the Safety rules below forbid. So for now such a team stays just as it is, and is named under "Still on duty". The office reaches it, presses "We reached them", and signs it off then.
 
 ## Rules that always hold
 Who sees and does what:
 - A **visitor** sees only the sign-in form. Anyone can join, but sees nothing of the mission until a coordinator puts them on a team.
 - An **observer** is on at most one team. They see and report for that team alone, and see their district's stations and the region's totals for each kind.
-- A **coordinator** sees everything. Only a coordinator can list stations, form teams, manage people or change the mission's settings.
+- A **coordinator** sees everything. Only a coordinator can list stations, form teams, sign them all off, manage people or change the mission's settings.
 - Only a coordinator sees every team's whereabouts. A team is never told which other team is at a station, has claimed it or has reported on it. Nor is it told whether another is on duty or silent, or when that was last heard.
 - A team is told which stations in its own district are taken, observed or have refused a team, but not since when, or whether anyone has arrived. What it can work out from that is accepted, such as where the only other team in the district is working.
 - Of visits under way in other districts, a team is told nothing but the order in which its own stations are needed. What it can work out from that order is accepted. An observer is never sent an expected share, or a count of visits under way beyond their district.
@@ -35,6 +35,7 @@ Safety:
 - Word from a team comes only from one of its observers, or by "We reached them". Nothing else that a coordinator does counts, even if they're on the team.
 - While a team stays on duty, only word restarts its time. On duty or off, only word changes when it was last heard.
 - Only a sign-off takes a team off duty.
+- "Sign all off" never ends a check-in, and never adds or changes a report. Its message counts just the teams that this press signed off, and names every team that it left on duty.
 - Unless the limit is changed, a silent team that has set out leaves the warning only by word. A team has *set out* once it has been heard from, or any claim, check-in or report has been recorded for it, even one that was later undone.
 - A team that has claimed a station or is at one is always on duty.
 - When a coordinator releases a team's claim, undoes its check-in or changes its district, they're never left without a place to start looking, if the board had one.
@@ -57,7 +58,7 @@ The overview:
 Claims and visits:
 - A team has at most one claim and one check-in, and can claim its next station before it checks out. A station that another team is at can't be claimed.
 - A claim doesn't bar another team from checking in or reporting a refusal there.
-- A claim doesn't expire. It ends when the team checks in or is refused there, gives it up, claims another, signs off or changes district. A coordinator can release it too. Signing off or claiming another is refused if the screen didn't show the claim.
+- A claim doesn't expire. It ends when the team checks in or is refused there, gives it up, claims another, signs off or changes district. A coordinator can release it too. Signing one team off, or claiming another station, is refused if the screen didn't show the claim.
 - A refusal can be reported with or without a check-in, and doesn't undo an earlier completed visit. A check-in can be undone, and then leaves no report.
 - Times are the server's, from when each press arrived.
 - The coordinator's log is read whole, with every team's reports.
@@ -69,6 +70,11 @@ Silence:
 - A team that an earlier release saved with no word, claim, check-in or report is taken never to have set out.
 - An observer's claims, check-ins, check-outs, refusals and "We're OK" all count as word from the team. So do giving up a claim, undoing a check-in and going on or off duty, but withdrawing a report doesn't.
 - An observer who is made a coordinator stays on their team, and gets the same screen for it as for any other. They speak for it again if they're made an observer again.
+
+Signing all the teams off:
+- The Teams screen has "Sign all off" while any team is on duty, and it asks first. It goes by how things stand when the press arrives, so it also gives up a claim that the screen didn't show.
+- It signs off each team that's on duty, except one that's at a station, or is silent and has set out. Those stay just as they are, with any claim or lead, and don't hold up the rest. A silent team that has never set out is signed off.
+- The message has the number signed off, and then the teams that are still on duty, in alphabetical order. It describes that press, and doesn't follow later changes. It stays until it's dismissed, the next press is answered, or the coordinator leaves or reloads the screen.
 
 Where to start looking:
 - When a coordinator releases a team's claim, or ends it by changing the team's district, the team shows "Was heading to Peak". When they undo a check-in, it shows "Was at Peak". That's its *lead*. Only the latest is kept, whether or not the team is silent yet.
