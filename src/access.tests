@@ -69,7 +69,7 @@ fn set_up_users(name: Str) -> Customer {
       "/_calls/people/*", "/_calls/stations/*", "/_calls/importing/*", "/_calls/teams/*",
       "/_calls/reports/log", "/_calls/coverage/districts", "/_calls/coverage/outlook",
       "/_calls/setup/update", "/_calls/setup/names", "/_calls/setup/rename", "/_calls/watch/board",
-      "/_calls/watch/start_all", "/_calls/needs/*",
+      "/_calls/watch/start_all", "/_calls/watch/sign_all_off", "/_calls/needs/*",
     ],
     refused: [(signed_out, "/_calls/account/me")],
     leavers: [(leaver, boss.new_call(Server.people.set_disabled(leaver_id, true)))],

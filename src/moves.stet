@@ -79,9 +79,13 @@ pub fn check_claim_was_shown(db: State, current: Position, shown_id: Text?) {
 }
 
 // Signing a silent team off or removing it would end the warning, though nobody had reached it.
-pub fn check_may_stand_down(db: State, tx: Tx, pass: TeamPass) {
+pub fn must_be_reached(db: State, tx: Tx, pass: TeamPass) -> Bool {
   is_silent = pass.position(db).silence(db.mission.silence_limit(), tx.now) is not none
-  if is_silent and has_set_out(db, pass) and not pass.speaks_for_team {
+  is_silent and has_set_out(db, pass) and not pass.speaks_for_team
+}
+
+pub fn check_may_stand_down(db: State, tx: Tx, pass: TeamPass) {
+  if must_be_reached(db, tx, pass) {
     fail calls.invalid(
       "{pass.team.name} has been silent too long. Reach the team, and press “We reached them” first."
     )

@@ -1,4 +1,5 @@
 // Keeping watch over the teams: who is on duty, and who has been silent too long.
+import extra/text_order
 import server/backend { Now, Staff, Tx }
 import ./access { TeamPass }
 import ./moves
@@ -44,7 +45,32 @@ export mutation sign_off(edit db: State, edit tx: Tx, team_id: Text, giving_up: 
   current = pass.position(db)
   moves.check_not_at_station(db, current)
   moves.check_claim_was_shown(db, current, giving_up)
-  had_set_out = moves.has_set_out(db, pass)
+  go_off_duty(edit db, tx, pass)
+}
+
+// What one press of "Sign all off" did. The names are in alphabetical order.
+pub data SignOffs { count: Int, still_on_duty: List<Text> }
+
+// For the end of the day. A team that a coordinator couldn't sign off by itself is left as it is.
+export mutation sign_all_off(_: Staff, edit db: State, edit tx: Tx) -> SignOffs {
+  var count = 0, still_on_duty = List<Text>()
+  for team_id in db.teams.all().keys() {
+    pass = access.to_write(db, tx, team_id)
+    current = pass.position(db)
+    if current.quiet_since is none { continue }
+    if current.at is not none or moves.must_be_reached(db, tx, pass) {
+      still_on_duty.push(pass.team.name)
+    } else {
+      go_off_duty(edit db, tx, pass)
+      count += 1
+    }
+  }
+
+  SignOffs { count, still_on_duty: still_on_duty.sorted_by(name => text_order.sort_key(name)) }
+}
+
+fn go_off_duty(edit db: State, tx: Tx, pass: TeamPass) {
+  (current, had_set_out) = (pass.position(db), moves.has_set_out(db, pass))
   off_duty = Position { ..current, quiet_since: none, next: none, lead: none, had_set_out }
   moves.save(edit db, tx, pass, off_duty, signs_off: true)
 }
