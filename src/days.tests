@@ -18,7 +18,7 @@ import ./roles { Role }
 import ./setup { Settings }
 import ./stations
 import ./teams
-import ./watch { ShownLead }
+import ./watch { ShownLead, SignOffs }
 
 with scenarios
 
@@ -72,6 +72,7 @@ type Step =
   | pause(Pause)
   | change(Change)
   | start_all
+  | sign_all_off
   | set_limit(is_short: Bool)
 
 type Day = List<Step> where it.size <= 40
@@ -130,6 +131,11 @@ fn World.take_step(edit self, step: Step) {
     :start_all => {
       @boss.send(Server.watch.start_all())
       @model.start_all()
+    }
+    :sign_all_off => {
+      (count, left) = @model.sign_all_off()
+      expect @boss.send(Server.watch.sign_all_off())
+        == SignOffs { count, still_on_duty: left.map(who => Text(who.name)) }
     }
     :set_limit(is_short) => {
       @model.limit = if is_short { 30 } else { 90 }
@@ -457,7 +463,7 @@ test "nothing that's pressed on an old screen ends a claim that it didn't show" 
 }
 
 // Few generated days leave a team silent for long, so here the office sets to work on one that is.
-type OfficeStep = record(Act, Target) | change(Change) | start_all
+type OfficeStep = record(Act, Target) | change(Change) | start_all | sign_all_off
 type OfficeWork = List<OfficeStep> where it.size <= 12
 
 test "whatever the office does short of reaching a silent team, the warning keeps it" (
@@ -477,6 +483,7 @@ test "whatever the office does short of reaching a silent team, the warning keep
         :record(act, target) => :phone_in(:ann, act, target)
         :change(change) => :change(change)
         :start_all => :start_all
+        :sign_all_off => :sign_all_off
       })
 
       world.compare_board()

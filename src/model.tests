@@ -127,6 +127,15 @@ pub fn Model.start_all(edit self) {
   }
 }
 
+// Returns how many teams were signed off, and those that are still on duty.
+pub fn Model.sign_all_off(edit self) -> (Int, List<Who>) {
+  were_on_duty = @on_duty()
+  for who in were_on_duty { _ = @act(who, :sign_off, 0, is_phoned_in: true) }
+  (were_on_duty.size - @on_duty().size, @on_duty())
+}
+
+fn Model.on_duty(self) -> List<Who> { @teams().filter(who => @crew(who).quiet_since is not none) }
+
 // ## The coordinator's changes to the plan
 // Those that return a Bool say whether they're allowed.
 

@@ -6,7 +6,7 @@ import extra/data_table { DataTable }
 import widgets/dialog
 import widgets/relative_time { RelativeTime }
 import ../../src/teams
-import ../../src/watch { WatchedTeam }
+import ../../src/watch { SignOffs, WatchedTeam }
 import ./layout { Shell }
 import ./silent_teams { SilentTeams }
 import ./team_forms { NewTeamDialog }
@@ -16,11 +16,20 @@ view TeamsScreen() at "/teams" in Shell {
   live board = await Server.watch.board()
   live districts = await Server.teams.districts()
   var is_adding = false
+  var sign_offs: SignOffs? = none
 
   fn start_all() {
     detail = "Any that you don't hear from in time will be flagged as silent."
     if await dialog.confirm("Put every team on duty?", detail: detail, accept: "Put on duty") {
       await Server.watch.start_all()
+    }
+  }
+
+  fn sign_all_off() {
+    detail =
+      "Their claims will be given up. A team stays on duty if it's at a station, or has set out and been silent too long."
+    if await dialog.confirm("Sign every team off?", detail: detail, accept: "Sign off") {
+      @sign_offs = await Server.watch.sign_all_off()
     }
   }
 
@@ -30,11 +39,17 @@ view TeamsScreen() at "/teams" in Shell {
     if @board.any(team => team.whereabouts.due is none) {
       <button on.click={await start_all()}>"Put all on duty"</button>
     }
+    if @board.any(team => team.whereabouts.due is not none) {
+      <button on.click={await sign_all_off()}>"Sign all off"</button>
+    }
     <button class="primary" disabled={@districts.is_empty()} on.click={@is_adding = true}>
       <Icon name={icons.plus}/>
       "New team"
     </button>
   </header>
+  if @sign_offs is some(sign_offs) {
+    <SignOffNotice sign_offs={sign_offs} on.dismiss={@sign_offs = none}/>
+  }
   if @districts.is_empty() {
     <p class="alert">
       <span>
@@ -47,6 +62,23 @@ view TeamsScreen() at "/teams" in Shell {
   if @is_adding {
     <NewTeamDialog districts={@districts} on.close={@is_adding = false}/>
   }
+}
+
+// The office works from this, so it isn't a toast, which would fade or follow them to other screens.
+view SignOffNotice(sign_offs: SignOffs, on.dismiss) {
+  SignOffs { count, still_on_duty } = sign_offs
+
+  <div class="alert sign-offs" class.warning={not still_on_duty.is_empty()}>
+    <p role="alert">
+      if count == 0 {
+        "No team was signed off."
+      } else {
+        "{count.with_noun("team", "teams")} signed off."
+      }
+      if not still_on_duty.is_empty() { " Still on duty: {still_on_duty.join(", ")}." }
+    </p>
+    <button class="ghost small" on.click={on.dismiss()}>"Dismiss"</button>
+  </div>
 }
 
 // A team, flattened so that the table can sort, search and filter it.
