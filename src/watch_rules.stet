@@ -1,5 +1,5 @@
-// How a change may affect the watch on a team. The store's rules use this, and the mutations don't,
-// so that one slip can't change both.
+// How a change may affect the watch on a team. The store's rules and a mutation's claims use this,
+// and the mutations' code doesn't, so that one slip can't change both.
 import server/private_rows
 import ./position { Position, Stop }
 import ./state { State }
@@ -97,13 +97,13 @@ pub fn Move.remembers_setting_out(self, before: State, after: State) -> Bool {
   not has_set_out(before, @team_id, @was) or has_set_out(after, @team_id, @moved)
 }
 
-fn is_silent(db: State, saved: Position, now: Moment) -> Bool {
+pub fn is_silent(db: State, saved: Position, now: Moment) -> Bool {
   since = saved.quiet_since else return false
   limit = 1m * db.mission.silence_minutes
   now - since > limit or since - now > limit
 }
 
-fn has_set_out(db: State, team_id: Str, saved: Position) -> Bool {
+pub fn has_set_out(db: State, team_id: Str, saved: Position) -> Bool {
   saved.had_set_out
     or saved.last_heard is not none
     or has_place(saved)

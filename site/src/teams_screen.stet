@@ -26,8 +26,7 @@ view TeamsScreen() at "/teams" in Shell {
   }
 
   fn sign_all_off() {
-    detail =
-      "Their claims will be given up. A team stays on duty if it's at a station, or has set out and been silent too long."
+    detail = "Their claims will be given up. A team stays on duty if it's at a station, or has set out and been silent too long."
     if await dialog.confirm("Sign every team off?", detail: detail, accept: "Sign off") {
       @sign_offs = await Server.watch.sign_all_off()
     }
@@ -64,7 +63,8 @@ view TeamsScreen() at "/teams" in Shell {
   }
 }
 
-// The office works from this, so it isn't a toast, which would fade or follow them to other screens.
+// The office works from this, so it isn't a toast, which would fade or follow them to other
+// screens.
 view SignOffNotice(sign_offs: SignOffs, on.dismiss) {
   SignOffs { count, still_on_duty } = sign_offs
 
