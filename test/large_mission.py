@@ -112,6 +112,17 @@ def tidy_up(team_id):
         call(f"moves/{export}", **stop)
 
 
+def end_the_day(pool, teams):
+    """Every team has claimed a station, and every tenth has got there."""
+    stops = list(pool.map(claim_suggestion, teams))
+    for stop in stops[::10]:
+        call("moves/check_in", **stop)
+    answer = timed("signing all off", lambda: call("watch/sign_all_off"))
+    at_stations = [f"Team {n}" for n in range(0, TEAMS, 10)]
+    assert answer == {"count": TEAMS - len(at_stations), "still_on_duty": at_stations}, answer
+    assert call("coverage/outlook")["under_way"]["total"]["stations"] == len(at_stations)
+
+
 def run_mission():
     call("account/sign_in", email=ADMIN["ADMIN_EMAIL"], password=PASSWORD)
     assert timed("import", lambda: call("importing/add_all", sheet=sheet())) == STATIONS
@@ -128,6 +139,9 @@ def run_mission():
     timed("briefing", lambda: call("field/briefing", team_id=teams[0]))
     assert all(team["lead"] for team in timed("board", lambda: call("watch/board")))
     timed("signing off", lambda: [call("watch/sign_off", team_id=team_id) for team_id in teams])
+    timed("putting all on duty", lambda: call("watch/start_all"))
+    with ThreadPoolExecutor(8) as pool:
+        end_the_day(pool, teams)
     timed("putting all on duty", lambda: call("watch/start_all"))
     assert len(timed("log", lambda: call("reports/log"))) == 4 * TEAMS
 
