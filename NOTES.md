@@ -72,7 +72,7 @@ Silence:
 - An observer who is made a coordinator stays on their team, and gets the same screen for it as for any other. They speak for it again if they're made an observer again.
 
 Signing all the teams off:
-- The Teams screen has "Sign all off" while any team is on duty, and it asks first. It goes by how things stand when the press arrives, so it also gives up a claim that the screen didn't show.
+- The Teams screen has "Sign all off" while any team is on duty, and it asks first. If the last team goes off duty meanwhile, the question is withdrawn, with a notice. It goes by how things stand when the press arrives, so it also gives up a claim that the screen didn't show.
 - It signs off each team that's on duty, except one that's at a station, or is silent and has set out. Those stay just as they are, with any claim or lead, and don't hold up the rest. A silent team that has never set out is signed off.
 - The message has the number signed off, and then the teams that are still on duty, in alphabetical order. It describes that press, and doesn't follow later changes. It stays until it's dismissed, the next press is answered, or the coordinator leaves or reloads the screen.
 
