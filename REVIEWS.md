@@ -50,3 +50,60 @@ README.md or NOTES.md allows each of these. I tried them, and they could hurt so
 - **The page:** the silence warning through an outage and a restart, a check-out while offline, and the links of districts with punctuation in their names.
 
 The page was tried in scenes and by screenshots, and not by hand in a browser.
+
+## 2027-01-09, a second look
+I looked where the review above didn't: the page in a real browser, the tables' searching and sorting, accounts, and the data folder. I found five more bugs, and saw each in Chromium against the built server. The code hasn't changed, so the four above are still open.
+
+### Bugs, worst first
+
+**5. Silent teams keep swapping places in the warning, so "We reached them" can clear the wrong one.**
+- *Input:* set the limit to 5 minutes. Bo claims Peak, and 30 seconds later Ann claims Mill. Neither is heard from again, and a coordinator keeps the overview open.
+- *Right answer:* Bravo stays above Alpha. README.md says that "the longest silent first" is proved, but that's only so to the whole minute.
+- *What it did:* the two rows swapped every 30 seconds, with nobody doing anything. Alpha came first whenever both showed the same number of minutes.
+- *The harm:* I aimed at Alpha's "We reached them", and clicked half a second after a swap. It said "Bravo is marked as heard from.", and Bravo left the warning, though nobody had reached it. That press doesn't ask first, and can't be undone.
+
+**6. Searching Teams or Reports for a number finds rows that don't show it.**
+- *Input:* form Team 1 to Team 30, and press "We reached them" for each. Search Teams for `Team 27`. Then record a refusal for teams 2, 7, 12 and 20, and search Reports for `Team 7`.
+- *Right answer:* just Team 27, and just Team 7's report. No other row on Teams shows a 27.
+- *What it did:* Teams still listed Team 1, Team 2, Team 3 and so on, as it did for `Team 2` and `Team 7`. So the office can't search for the team that's on the phone. Reports listed all four, with Team 20's first. On Teams, `20` also found Bravo, which had been heard from, but not Alpha, which hadn't.
+
+**7. An import adds a repeated header as a station.**
+- *Input:* paste two districts' sheets together.
+
+      code,name,district,kind,address
+      1,School A,East,Urban,
+      2,School B,East,Rural,
+      code,name,district,kind,address
+      3,School C,West,Urban,
+
+- *Right answer:* three stations, or a refusal that names line 4.
+- *What it did:* it added four. One is called "name", in the district "district", of the kind "kind", and it counts in the region's shares. The preview does list those two as new, so a careful coordinator could catch it.
+
+**8. People can't be sorted by team.**
+- *Input:* in the small mission, form a team called Aardvark and put someone on it. On People, press the heading "Team".
+- *Right answer:* Aardvark, Alpha, Bravo, Charlie.
+- *What it did:* it gave Bravo, Alpha, Charlie, Aardvark.
+
+**9. The overview can say "Every kind is in proportion" when its chart says otherwise.**
+- *Input:* list 100 stations of each of three kinds. Observe 34 urban, 33 rural and 33 remote.
+- *Right answer:* the two agree.
+- *What it did:* it said that under "Most underseen", while the chart had Urban as "1 point over".
+
+### For the owner to decide
+README.md and NOTES.md allow each of these, or don't say. I tried them, and they could hurt someone.
+- **A second click on "We reached them" clears the next team too,** since its row moves up under the pointer. A click 0.4 seconds after the first was ignored, and one 0.5 to 1 second after was saved. Should it ask first, or have an undo?
+- **A lead doesn't say which station, if two have the same name.** South has a "Primary School" in town and another on a high pass. Cy claims the second, the office releases the claim, and Charlie goes silent. The warning says "Was heading to Primary School", with no code or address, and the team's own screen doesn't name it.
+- **A team can be removed while it's on its way to a station,** if it isn't silent yet. With Charlie heading to Barn, the question only said "Its members will be left without a team." Charlie then left the board, and Cy's screen just said to wait for a team.
+- **Giving up a team's claim closes the report that it's writing.** Ann has chosen "Unsafe to enter" for Peak, and is typing the details, when the office presses "Sign all off". Her dialog closes, a notice quotes her text, and nothing is reported. She has to find Peak in the list and start again.
+- **An import skips a different station that has a listed code.** If each district numbers its own from 1, the second sheet loses every row whose number is taken. The preview counts them as "already listed", and doesn't name them. A corrected kind or address is skipped in the same way.
+- **Team names can differ just in their spaces.** `Team 1` was accepted three times: with one space, with two, and with a no-break space.
+
+### What else I tried, and found right
+- **Accounts:** inviting someone who has an account, and using the link of a disabled or withdrawn invitation. Also starting with ADMIN_EMAIL set to an observer's address, an invited one and a new one.
+- **Open screens:** five of a coordinator's, as they were demoted, promoted again and disabled. Back after a sign-out, and the next person at that phone, showed nothing of the first. An observer who reused a coordinator's request key was refused.
+- **Typing and tapping:** a note was put back or quoted after a reload or a teammate's check-out, and never landed in another station's form. Quick double taps on claiming, checking in and checking out each counted once.
+- **Files:** the reports' download with formulas, quotes and line breaks, and imports with a repeated column or a row of totals.
+- **The data folder:** a second server on it, and a journal that was cut short, were both refused. Data saved by the release at 13a30cc opened with the same board, log and people.
+- **Size:** with 50,000 stations in 300 districts, each import, merge and rename took under half a second.
+
+I didn't open the downloads in a spreadsheet, or try a browser other than Chromium.
