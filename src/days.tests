@@ -116,6 +116,8 @@ fn World.spot(self, who: Who, target: Target) -> Int {
 }
 
 fn World.take_step(edit self, step: Step) {
+  wait(1ms)
+  @model.turn += 1
   match step {
     :act(who, act, target) => @act(who, act, @spot(who, target), is_phoned_in: false)
     :phone_in(who, act, target) => @act(who, act, @spot(who, target), is_phoned_in: true)
@@ -323,7 +325,7 @@ fn World.expected_tally(self, spots: [Int]) -> Tally {
 
 fn World.compare_board(self) {
   board = @boss.send(Server.watch.board())
-  longest_first = @model.teams().sorted_by(who => -(@model.silent_minutes(who) else 0))
+  longest_first = @model.board()
   expect board.map(team => team.id) == longest_first.map(who => @observer(who).team)
   for index, who in longest_first {
     (team, crew) = (board[index], @model.crew(who))
@@ -412,6 +414,10 @@ fn play_day(plan: [Typed], day: [Step]) {
       world.take_step(step)
       world.compare()
     }
+
+    // Every team that's still on duty then goes silent, so that each day has a warning to order.
+    world.take_step(:pause(:long))
+    world.compare_board()
   })
 }
 

@@ -22,12 +22,14 @@ pub data Site { district: Text, kind: Text, is_removed: Bool = false }
 // What a coordinator last took away from a team.
 pub type Trace = was_heading_to(Int) | was_at(Int)
 
-// Times are minutes since the day began. `is_promoted` says that its one member is a coordinator.
+// Times are minutes since the day began, and `quiet_turn` orders those within a minute.
+// `is_promoted` says that its one member is a coordinator.
 pub data Crew {
   district: Text,
   at: Int? = none,
   next: Int? = none,
   quiet_since: Int? = 0,
+  quiet_turn: Int = 0,
   last_heard: Int? = none,
   trace: Trace? = none,
   has_set_out: Bool = false,
@@ -35,14 +37,18 @@ pub data Crew {
   is_removed: Bool = false,
 }
 
+fn Crew.start_time(edit self, now: Int, turn: Int) { (@quiet_since, @quiet_turn) = (now, turn) }
+
 // `refusal` is none for a completed visit.
 pub data Line { who: Who, spot: Int, refusal: Reason?, stands: Bool = true }
 
+// Each step of a day is a `turn`, and is a little later than the one before.
 pub data Model {
   sites: List<Site> = [],
   crews: List<Crew> = [],
   log: List<Line> = [],
   now: Int = 0,
+  turn: Int = 0,
   limit: Int = 90,
 }
 
@@ -97,13 +103,13 @@ pub fn Model.act(edit self, who: Who, act: Act, spot: Int, is_phoned_in: Bool) -
 
   if act is :release | :check_in | :be_refused(_) and crew.next == spot { crew.next = none }
   if act is :claim_next | :check_in | :be_refused(_) | :start_duty and crew.quiet_since is none {
-    crew.quiet_since = @now
+    crew.start_time(@now, @turn)
   }
 
   if act is :all_well or not by_office {
     crew.last_heard = @now
     crew.has_set_out = true
-    if crew.quiet_since is not none { crew.quiet_since = @now }
+    if crew.quiet_since is not none { crew.start_time(@now, @turn) }
   }
 
   @crews[Int(who)] = crew
@@ -123,7 +129,7 @@ fn Model.withdraw(edit self, who: Who, is_first: Bool) -> Bool {
 
 pub fn Model.start_all(edit self) {
   for edit crew in @crews {
-    if crew.quiet_since is none { crew.quiet_since = @now }
+    if crew.quiet_since is none { crew.start_time(@now, @turn) }
   }
 }
 
@@ -338,4 +344,11 @@ pub fn Model.last_reached(self, who: Who) -> Int? {
 pub fn Model.silent_minutes(self, who: Who) -> Int? {
   quiet = @now - try @crew(who).quiet_since
   if quiet > @limit { quiet } else { none }
+}
+
+// The silent teams, the longest silent first, and then the rest. Ties keep the order of the teams'
+// cases, which is that of their names.
+pub fn Model.board(self) -> List<Who> {
+  silent = @teams().filter(who => @silent_minutes(who) is not none)
+  silent.sorted_by(who => @crew(who).quiet_turn) + @teams().filter(who => not silent.has(who))
 }

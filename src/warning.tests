@@ -1,11 +1,13 @@
 // The order of the warning about silent teams, and which team its "We reached them" clears.
+import calls { Edit }
 import test_tabs { BrowserTab, css }
 import time
 import server/scenarios { wait }
-import ./cast { Cast }
+import ./cast { Cast, Observer }
+import ./model { Who }
 import ./main { play }
 import ./teams { add_team }
-import ./watch
+import ./watch { WatchedTeam }
 
 with scenarios, test_tabs
 
@@ -94,5 +96,77 @@ test "if the team gets in touch while the question is open, no other is cleared 
     wait(3s)
     expect listed(tab) == ["Alpha"] and tab.count(css("dialog")) == 0
     expect cast.ann.whereabouts().last_heard?.round_down(1s) == today_at("09:00:40")
+  })
+}
+
+// Each of these can move, remove or reword a row of the warning.
+type Upset = word(Who) | sign_off(Who) | rename(Who) | pause(seconds: u8) | fall_silent
+type Upsets = List<Upset> where it.size <= 5
+
+fn observer(cast: Cast, who: Who) -> Observer {
+  match who {
+    :ann => cast.ann
+    :bo => cast.bo
+    :cy => cast.cy
+  }
+}
+
+fn watched(cast: Cast, who: Who) -> WatchedTeam {
+  cast.boss.send(Server.watch.board()).first_where(it => it.id == observer(cast, who).team)
+    else panic("every team is on the board")
+}
+
+fn cause(cast: Cast, upset: Upset) {
+  match upset {
+    :word(who) => observer(cast, who).client.send(Server.watch.all_well(observer(cast, who).team))
+    :sign_off(who) =>
+      observer(cast, who).client.send(Server.watch.sign_off(observer(cast, who).team))
+    :rename(who) => {
+      WatchedTeam { id, details, .. } = watched(cast, who)
+      renamed = teams.Details { ..details, name: "A {details.name}" }
+      _ = cast.boss.send(Server.teams.update(id, Edit.of(details, renamed)))
+    }
+    :pause(seconds) => wait(1s * Int(seconds))
+    :fall_silent => wait(91m)
+  }
+}
+
+fn last_heard(cast: Cast) -> List<Moment?> {
+  Who.all.map(who => watched(cast, who).whereabouts.last_heard)
+}
+
+test "whatever the rows do meanwhile, only the team that was asked about is marked, and only by a yes" (
+  named: Who,
+  upsets: Upsets,
+  is_confirmed: Bool,
+) {
+  set_time_limit(2m)
+  play(() => {
+    cast = Cast()
+    for it in [copy cast.ann, copy cast.bo, copy cast.cy] {
+      it.client.send(Server.watch.sign_off(it.team))
+    }
+
+    cast.boss.send(Server.watch.start_all())
+    wait(2h)
+    tab = cast.boss.open_tab("/")
+    (name, at_first) = (watched(cast, named).details.name, last_heard(cast))
+    tab.click("We reached {name}")
+    expect last_heard(cast) == at_first
+    for upset in upsets { cause(cast, upset) }
+    wait(3s)
+
+    // The question may only go if its team has been in touch.
+    before = last_heard(cast)
+    is_open = tab.is_visible("Did you reach {name}?")
+    expect is_open or before[Int(named)] != at_first[Int(named)]
+    if is_open {
+      tab.click(if is_confirmed { "Yes, we reached them" } else { "Cancel" })
+    }
+
+    after = last_heard(cast)
+    for who in Who.all {
+      expect (after[Int(who)] != before[Int(who)]) == (who == named and is_open and is_confirmed)
+    }
   })
 }

@@ -190,10 +190,11 @@ export query board(staff: Staff, db: State, now: Now) -> List<WatchedTeam> {
     every team in result { shows_silence(db, team, now) and shows_lead(db, team) }
   }
 
-  // So a silent team can't be pushed down a long list by those that are fine.
+  // So a silent team can't be pushed down a long list by those that are fine, and two silent teams
+  // don't change places as the minutes turn over.
   claim if succeeds {
-    every i in 1..result.size {
-      (result[i - 1].silent_minutes else 0) >= (result[i].silent_minutes else 0)
+    every below in 0..result.size {
+      every above in 0..below { may_be_above(db, result[above], result[below], now) }
     }
   }
 
@@ -201,12 +202,27 @@ export query board(staff: Staff, db: State, now: Now) -> List<WatchedTeam> {
   all.sorted_by(team => -(team.silent_minutes else 0))
 }
 
-// Whether a row of the board says just how long its team has been silent, if that's too long. A
-// saved time that's still to come counts as a silence of that length.
+// This is none for a team that's off duty. A saved time that's still to come counts as a silence of
+// that length.
+spec fn time_quiet(db: State, team_id: Str, now: Moment) -> Duration? {
+  since = try position.of_team(db.positions, team_id)?.quiet_since
+  if since <= now { now - since } else { since - now }
+}
+
+// A silent team is only ever below another that has been silent for longer, or for just as long and
+// whose name doesn't come after its own.
+spec fn may_be_above(db: State, above: WatchedTeam, below: WatchedTeam, now: Moment) -> Bool {
+  if below.silent_minutes is none { return true }
+  (some(first), some(second)) = (time_quiet(db, above.id, now), time_quiet(db, below.id, now))
+    else return false
+  if first != second { return first > second }
+  text_order.sort_key(above.details.name) <= text_order.sort_key(below.details.name)
+}
+
+// Whether a row of the board says just how long its team has been silent, if that's too long.
 spec fn shows_silence(db: State, team: WatchedTeam, now: Moment) -> Bool {
-  saved = position.of_team(db.positions, team.id) else return false
-  since = saved.quiet_since else return team.silent_minutes is none
-  quiet = if since <= now { now - since } else { since - now }
+  if position.of_team(db.positions, team.id) is none { return false }
+  quiet = time_quiet(db, team.id, now) else return team.silent_minutes is none
   if quiet > 1m * db.mission.silence_minutes {
     team.silent_minutes is some(minutes) and minutes == quiet.ms() / 60_000
   } else {
