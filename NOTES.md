@@ -1,8 +1,5 @@
 # Notes
 
-## Open questions
-- **Should "Sign all off" also sign off a silent team that has set out?** Its ticket only makes an exception for a team that's at a station. But that would take a team that may be missing out of the warning, and erase its claim or lead, which the Safety rules below forbid. So for now such a team stays just as it is, and is named under "Still on duty". The office reaches it, presses "We reached them", and signs it off then.
-
 ## Rules that always hold
 Who sees and does what:
 - A **visitor** sees only the sign-in form. Anyone can join, but sees nothing of the mission until a coordinator puts them on a team.
@@ -32,6 +29,8 @@ Steering:
 
 Safety:
 - A team that's on duty, and hasn't been heard from for longer than the limit, is always shown to the coordinator as silent.
+- The warning never lists a team below one that has been silent for less time, however small the difference.
+- A press only ever marks the team that it named as heard from.
 - Word from a team comes only from one of its observers, or by "We reached them". Nothing else that a coordinator does counts, even if they're on the team.
 - While a team stays on duty, only word restarts its time. On duty or off, only word changes when it was last heard.
 - Only a sign-off takes a team off duty.
@@ -65,6 +64,8 @@ Claims and visits:
 
 Silence:
 - The limit starts at 90 minutes. A coordinator may change it at any time, even if that takes a team out of the warning.
+- Teams that have been silent for exactly as long, as after "Put all on duty", are listed in alphabetical order.
+- In the warning, "We reached them" first asks "Did you reach Bravo?". If that team leaves the warning meanwhile, the question is withdrawn, with a notice. On a team's own screen it's one press, as is "We're OK".
 - A new team starts on duty, so one that's never heard from is flagged too. Claiming, checking in or reporting a refusal puts a team back on duty. It can't sign off while it's at a station.
 - A coordinator can't sign off or remove a silent team that has set out, whatever their screen showed. They're told to reach it and press "We reached them" first, before any other reason for refusing. Its own observers can sign it off when it's overdue.
 - A team that an earlier release saved with no word, claim, check-in or report is taken never to have set out.

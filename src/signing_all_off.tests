@@ -277,6 +277,7 @@ test "a team that goes silent while the question is open stays in the warning, a
     expect message(tab) == "2 teams signed off. Still on duty: Alpha."
     expect tab.texts(css(".silent li small")) == ["North · Heading to Peak"]
     tab.click("We reached Alpha")
+    tab.click("Yes, we reached them")
     expect press(tab) == "1 team signed off."
   })
 }

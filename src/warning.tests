@@ -6,6 +6,7 @@ import server/scenarios { wait }
 import ./cast { Cast, Observer }
 import ./model { Who }
 import ./main { play }
+import ./setup { Settings }
 import ./teams { add_team }
 import ./watch { WatchedTeam }
 
@@ -18,6 +19,10 @@ fn today_at(clock: Str) -> Moment {
 fn wait_until(clock: Str) { wait(today_at(clock) - Clock.now()) }
 
 fn listed(tab: BrowserTab) -> List<Text> { tab.texts(css(".silent li p a")) }
+
+fn is_asking_about(tab: BrowserTab, name: Str) -> Bool {
+  tab.texts(css("dialog h2")) == ["Did you reach {name}?"]
+}
 
 // Bravo was last heard 30 seconds before Alpha, and it's 10:35.
 fn two_silent_teams() -> Cast {
@@ -61,7 +66,7 @@ test "“We reached them” asks first, and clears just the team that it named" 
   play(() => {
     tab = two_silent_teams().boss.open_tab(each("/", "/teams"))
     tab.click("We reached Bravo")
-    expect tab.is_visible("Did you reach Bravo?")
+    expect is_asking_about(tab, "Bravo")
     tab.click("Cancel")
     wait(3s)
     expect listed(tab) == ["Bravo", "Alpha"]
@@ -76,11 +81,11 @@ test "a second press on the top row doesn't clear the team that has moved up to 
     tab = two_silent_teams().boss.open_tab("/")
     top_button = css(".silent li:first-child button")
     tab.click(top_button)
-    if tab.is_visible("Did you reach Bravo?") { tab.click("Yes, we reached them") }
+    tab.click("Yes, we reached them")
     wait(600ms)
     tab.click(top_button)
     wait(3s)
-    expect listed(tab) == ["Alpha"] and tab.is_visible("Did you reach Alpha?")
+    expect listed(tab) == ["Alpha"] and is_asking_about(tab, "Alpha")
   })
 }
 
@@ -89,10 +94,10 @@ test "if the team gets in touch while the question is open, no other is cleared 
     cast = two_silent_teams()
     tab = cast.boss.open_tab(each("/", "/teams"))
     tab.click("We reached Bravo")
-    expect tab.is_visible("Did you reach Bravo?")
+    expect is_asking_about(tab, "Bravo")
     cast.bo.client.open_tab("/").click("We're OK")
     wait(each(0s, 3s))
-    if tab.is_visible("Did you reach Bravo?") { tab.click("Yes, we reached them") }
+    if is_asking_about(tab, "Bravo") { tab.click("Yes, we reached them") }
     wait(3s)
     expect listed(tab) == ["Alpha"] and tab.count(css("dialog")) == 0
     expect cast.ann.whereabouts().last_heard?.round_down(1s) == today_at("09:00:40")
@@ -127,7 +132,7 @@ fn cause(cast: Cast, upset: Upset) {
       _ = cast.boss.send(Server.teams.update(id, Edit.of(details, renamed)))
     }
     :pause(seconds) => wait(1s * Int(seconds))
-    :fall_silent => wait(91m)
+    :fall_silent => wait(6m)
   }
 }
 
@@ -147,8 +152,11 @@ test "whatever the rows do meanwhile, only the team that was asked about is mark
       it.client.send(Server.watch.sign_off(it.team))
     }
 
+    // Time is slow to pass with a tab open, so this uses the shortest limit.
+    seen = cast.boss.send(Server.setup.current())
+    _ = cast.boss.send(Server.setup.update(Edit.of(seen, Settings { ..seen, silence_minutes: 5 })))
     cast.boss.send(Server.watch.start_all())
-    wait(2h)
+    wait(6m)
     tab = cast.boss.open_tab("/")
     (name, at_first) = (watched(cast, named).details.name, last_heard(cast))
     tab.click("We reached {name}")
@@ -158,7 +166,7 @@ test "whatever the rows do meanwhile, only the team that was asked about is mark
 
     // The question may only go if its team has been in touch.
     before = last_heard(cast)
-    is_open = tab.is_visible("Did you reach {name}?")
+    is_open = is_asking_about(tab, name)
     expect is_open or before[Int(named)] != at_first[Int(named)]
     if is_open {
       tab.click(if is_confirmed { "Yes, we reached them" } else { "Cancel" })

@@ -176,7 +176,7 @@ pub data WatchedTeam {
   silent_minutes: Int?,
 }
 
-// Every team, with those that have been silent longest first.
+// Every team, with those that have been silent longest first, and exact ties in alphabetical order.
 export query board(staff: Staff, db: State, now: Now) -> List<WatchedTeam> {
   // Every team is listed once, and no silence or lead is left out or made up.
   claim if succeeds {
@@ -198,8 +198,14 @@ export query board(staff: Staff, db: State, now: Now) -> List<WatchedTeam> {
     }
   }
 
-  all = access.every_team(db, staff).map(pass => watched(db, pass, now))
-  all.sorted_by(team => -(team.silent_minutes else 0))
+  passes = access.every_team(db, staff).sorted_by(pass => board_order(db, pass, now))
+  passes.map(pass => watched(db, pass, now))
+}
+
+// Teams that aren't silent all tie, and so stay in the order that they were formed.
+fn board_order(db: State, pass: TeamPass, now: Moment) -> (Int, Text) {
+  silence = pass.position(db).silence(db.mission.silence_limit(), now) else return (0, "")
+  (-silence.micros(), text_order.sort_key(pass.team.name))
 }
 
 // This is none for a team that's off duty. A saved time that's still to come counts as a silence of
@@ -213,8 +219,8 @@ spec fn time_quiet(db: State, team_id: Str, now: Moment) -> Duration? {
 // whose name doesn't come after its own.
 spec fn may_be_above(db: State, above: WatchedTeam, below: WatchedTeam, now: Moment) -> Bool {
   if below.silent_minutes is none { return true }
-  (some(first), some(second)) = (time_quiet(db, above.id, now), time_quiet(db, below.id, now))
-    else return false
+  (some(first), some(second)) =
+    (time_quiet(db, above.id, now), time_quiet(db, below.id, now)) else return false
   if first != second { return first > second }
   text_order.sort_key(above.details.name) <= text_order.sort_key(below.details.name)
 }

@@ -147,6 +147,7 @@ test "an open board shows a team going silent, until the coordinator reaches it"
 
     wait(1s)
     tab.click("We reached Alpha")
+    tab.click("Yes, we reached them")
     expect tab.count(css(".silent, nav .badge")) == 0
   })
 }
