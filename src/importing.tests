@@ -32,6 +32,52 @@ test "a quote that's left open can't swallow the next station" {
   expect problem(header + rows).contains("can't be read")
 }
 
+fn left_open(line: Int) -> Text { "Line {line} can't be read: a quote isn't closed." }
+
+fn four_stations(names: [Str], addresses: [Str], separator: Str) -> Text {
+  lines: List<Text> = [
+    "code|name|district|kind|address",
+    "1|{names[0]}|North|Urban|2 Mill Road",
+    "2|{names[1]}|North|Urban|{addresses[0]}",
+    "3|{names[2]}|North|Urban|{addresses[1]}",
+    "4|Farm 2|North|Rural|Lane",
+  ]
+  lines.join("\n").replace("|", separator)
+}
+
+test "a quote isn't closed by one on a later line, so nothing is added and its line is named"
+    with test_tabs {
+  play(() => {
+    separator: Str = each("\t", ",")
+    (sheet, line) = each(
+      (four_stations(["School A", "School B", "School C"], [`"`, `"`], separator), 3),
+      (four_stations([`"Sunrise School`, "Hall 2", `School „Botev"`], ["", ""], separator), 2),
+    )
+
+    boss = signed_in("admin")
+    tab = boss.open_tab("/stations")
+    tab.click("Import")
+    tab.paste("Rows to import", sheet)
+    tab.click("Check")
+    expect tab.has_text(css("dialog"), left_open(line))
+    expect boss.send(Server.importing.add_all(sheet)) fails e and e.message == left_open(line)
+    expect boss.send(Server.stations.list()).is_empty()
+  })
+}
+
+test "a quoted address may have a comma in it, but not a line break" {
+  lines: List<Text> = [
+    "code,name,district,kind,address",
+    `1,"Sunrise" School,North,Urban,"2 Mill Road, Flat 3"`,
+    "",
+    `2,School "Levski",North,Rural,Lane`,
+  ]
+  sheet = lines.join("\n")
+  expect read_rows(sheet).map(row => "{row.name}|{row.address}")
+    == [`"Sunrise" School|2 Mill Road, Flat 3`, `School "Levski"|Lane`]
+  expect problem(sheet.replace("Road,", "Road\n")) == left_open(2)
+}
+
 test "a mistake is reported with its line" {
   expect problem("") == "The first line has to name the columns, and “code” isn't there."
   expect problem("code,name,kind\n1,Mill,Rural")
