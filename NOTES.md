@@ -18,6 +18,7 @@ Coverage:
 - A kind's *expected share* is its share of the region's stations that are observed or under way, or 0 while there are none. A station counts at most once toward that, and one that's only under way never counts as observed.
 - A check-out or a refusal ends the team's check-in at that station, so one check-in gives one report at most.
 - Each kind and each district has one saved spelling.
+- An import that succeeds has added, or counted as skipped, one station for each row after the first that isn't blank. Each has the cells of its own line.
 - A report is never edited or deleted. It can be withdrawn, and then stays in the log and counts for nothing.
 - Once a team has 1,000 reports, including withdrawn ones, only a coordinator can add more.
 
@@ -88,5 +89,5 @@ Stations, teams and people:
 - Changing a station's kind or district takes its visits along. A station can't change district while a team has taken it, and can't be removed then or once it has any report.
 - A team can't be removed once it has any report, and has to check out before it's removed or changes district.
 - A phone number gets a button that dials it only if it's plainly one number. Anything else is shown as it was typed.
-- An import has up to 5,000 rows and 10 MB. It skips codes that are already listed, and adds nothing if any row is wrong.
+- An import has up to 5,000 rows and 10 MB. It skips codes that are already listed, and adds nothing if any row is wrong. A line on which a cell starts with a quote that isn't closed is wrong, even in the first line or in a column that isn't imported.
 - Someone who joins a team sees its earlier reports, and someone who leaves no longer does. Disabling an account takes it off its team.

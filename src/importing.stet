@@ -16,6 +16,9 @@ pub const max_bytes = 10 << 20
 
 const needed_columns: List<Text> = ["code", "name", "district", "kind"]
 
+const separators: List<csv.Separator> = [',', ';', '\t', '|']
+const line_breaks = ascii_set("\r\n")
+
 // What an import would do. The new names are listed so that a misspelled one is caught.
 pub data Preview { added: Int, skipped: Int, new_districts: List<Text>, new_kinds: List<Text> }
 
@@ -42,13 +45,35 @@ fn is_listed(db: State, row: Details) -> Bool {
 }
 
 fn read_rows(sheet: Str) -> List<Details> {
-  separator = csv.guess_separator(sheet)
+  separator = separator_of(sheet)
 
   // A spreadsheet doesn't escape the quotes in cells that are copied from it.
   repaired = csv.repair(sheet, separator, csv.Leniency { quotes: :allow_stray })
-  read_table(repaired, separator) catch csv.ParseError(e) {
+  read_table(cut_at_open_quote(repaired), separator) catch csv.ParseError(e) {
     fail calls.invalid("Line {e.line} can't be read: {e.kind.message()}.")
   }
+}
+
+// This is whichever sets "code" apart in the first line. A guess from the rows would be misled by
+// an open quote, and the first line would then get the blame for it.
+fn separator_of(sheet: Str) -> csv.Separator {
+  text = sheet.trim_prefix("\u{feff}").trim_start()
+  heading = text[..text.find_in(line_breaks) else text.size].replace(`"`, "")
+  separators.first_where(it => heading.split(it).any(name => unicode.name_key(name) == "code"))
+    else ','
+}
+
+// Each station is on one line, but CSV lets a quote run on until the next, over any stations in
+// between. So the text is cut off at a line break that's inside quotes, and the reader then refuses
+// that line for its unclosed quote. Once the text is repaired, its other quotes come in pairs.
+fn cut_at_open_quote(repaired: Str) -> Str {
+  var is_in_quotes = false
+  for at, byte in repaired.bytes {
+    if byte == '"' { is_in_quotes = not is_in_quotes }
+    if is_in_quotes and line_breaks.has(byte) { return repaired[..at] }
+  }
+
+  repaired
 }
 
 fn read_table(text: Str, separator: csv.Separator) -> List<Details> {

@@ -65,6 +65,12 @@ test "a quote isn't closed by one on a later line, so nothing is added and its l
   })
 }
 
+test "an open quote's line is named, even if the rows below it have commas between their tabs" {
+  rows = "1|\"Mill, upper|North|Rural\n2|Farm, old|North|Rural\n3|Hall, new|North|Urban"
+  sheet = each("", "\u{feff}\r\n") + "code|name|district|kind\n" + rows
+  expect problem(sheet.replace("|", each("\t", ";"))) == left_open(sheet.lines().size - 2)
+}
+
 test "a quoted address may have a comma in it, but not a line break" {
   lines: List<Text> = [
     "code,name,district,kind,address",

@@ -7,7 +7,7 @@ import ../../src/stations { Details, ListedStation }
 
 pub view DownloadButton(...button) {<button ...><Icon name={icons.download}/>"Download"</button>}
 
-// This can be imported again as it is.
+// This can be imported again as it is, unless a station has a line break in it.
 pub fn download_stations(listed: [ListedStation]) {
   rows =
     listed.map(it => station_cells(it.details) + [copy it.details.address, Text(it.progress.label)])
