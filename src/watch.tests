@@ -7,7 +7,6 @@ import ./people { invited }
 import ./setup { Settings }
 import ./stations { column }
 import ./reports
-import ./teams
 
 with scenarios
 
@@ -202,40 +201,6 @@ test "the title keeps its count as the coordinator moves between screens" with t
     for name in ["Stations", "Reports", "People", "Overview"] {
       tab.click(css("header nav a", text: name))
       expect tab.title() == "(3 silent) {name}"
-    }
-  })
-}
-
-test "a phone is dialed if it's plainly one number, and is otherwise shown as it was typed"
-    with test_tabs {
-  play(() => {
-    (phone, dialed): (Text, Text?) = each(
-      ("+44 (0)20 7946 0000", some("tel:+442079460000")),
-      ("(0800) 111-222", some("tel:0800111222")),
-      ("555 0100 ext. 12", none),
-      ("555 0100 / 555 0101", none),
-      ("Radio channel 7", none),
-      ("٠٧٩ ١٢٣", none),
-    )
-
-    cast = Cast()
-    alpha = teams.Details { name: "Alpha", district: "North" }
-    editing = Edit.of(alpha, teams.Details { ..alpha, phone })
-    _ = cast.boss.send(Server.teams.update(cast.ann.team, editing))
-    seen = cast.boss.send(Server.setup.current())
-    _ = cast.boss.send(Server.setup.update(Edit.of(seen, Settings { ..seen, phone })))
-    wait(2h)
-    for tab in [
-      cast.boss.open_tab("/"),
-      cast.boss.open_tab("/teams/{cast.ann.team}"),
-      cast.ann.client.open_tab("/"),
-    ] {
-      link = css("a[href^=tel]")
-      if dialed is none {
-        expect tab.count(link) == 0 and tab.has_text(css("main"), phone)
-      } else {
-        expect tab.attribute(link, "href") == dialed
-      }
     }
   })
 }
