@@ -88,6 +88,6 @@ Stations, teams and people:
 - Station codes and team names are unique. Those, districts and kinds ignore case, and a district or a kind keeps its first spelling until it's renamed in Settings. Any run of whitespace in a new district or kind is saved as one space. There can be up to 20 kinds.
 - Changing a station's kind or district takes its visits along. A station can't change district while a team has taken it, and can't be removed then or once it has any report.
 - A team can't be removed once it has any report, and has to check out before it's removed or changes district.
-- A phone number gets a button that dials it only if it's plainly one number. Anything else is shown as it was typed.
+- The office's or a team's phone is always shown as it was typed. It also gets a button that dials it if it has up to 15 digits as typed, and otherwise just spaces, dashes, dots, parentheses and a leading +.
 - An import has up to 5,000 rows and 10 MB. It skips codes that are already listed, and adds nothing if any row is wrong. A line on which a cell starts with a quote that isn't closed is wrong, even in the first line or in a column that isn't imported.
 - Someone who joins a team sees its earlier reports, and someone who leaves no longer does. Disabling an account takes it off its team.
