@@ -61,3 +61,79 @@ test "a refusal at another station doesn't take the visit's note" {
     expect notes(cast) == ["Farm: ", "Mill: Ballot box unsealed"] and not doubts_a_save(tab)
   })
 }
+
+table Words | text: Str {
+  nothing   | ""
+  short     | "Queue"
+  longer    | "Queue of 80, and one booth"
+  two_lines | "Seal broken\nChair told"
+}
+
+// `Words?` is what's typed over the details, if anything is.
+type Step =
+  | write(Words)
+  | think_better_of_refusal(Words?, by_escape: Bool)
+  | report_farm(Words?)
+  | reload
+  | check_out
+  | be_refused(Words?)
+  | undo_check_in
+
+type Steps = List<Step> where it.size <= 8
+
+fn type_details(tab: BrowserTab, words: Words?) {
+  if words is some(typed) { tab.type(details_box(), typed.text) }
+}
+
+test "each report has the note that was typed for its visit, as it was last left" (steps: Steps) {
+  set_time_limit(2m)
+  play(() => {
+    cast = Cast()
+    tab = at_mill_with_a_note(cast)
+    var note = "Ballot box unsealed", expected = List<Text>()
+    for step in steps + [Step.be_refused(none)] {
+      match step {
+        :write(words) => {
+          tab.type(note_box, words.text)
+          note = words.text
+        }
+        :think_better_of_refusal(words, by_escape) => {
+          start_refusal(tab)
+          type_details(tab, words)
+          if by_escape { tab.press("escape") } else { tab.click("Cancel") }
+        }
+        :report_farm(words) => {
+          tab.click("More for Farm")
+          tab.click("Couldn't get in…")
+          type_details(tab, words)
+          send_refusal(tab)
+          expected.push("Farm: {words?.text else ""}")
+        }
+        :reload => tab.reload()
+        :check_out => {
+          tab.click("Check out")
+          expected.push("Mill: {note}")
+        }
+        :be_refused(words) => {
+          start_refusal(tab)
+          type_details(tab, words)
+          send_refusal(tab)
+          expected.push("Mill: {words?.text else note}")
+        }
+        :undo_check_in => {
+          tab.click("Wrong station")
+          tab.click("Undo check-in")
+        }
+      }
+
+      // The team goes back in, and that's a new visit with no note.
+      if step is :check_out | :be_refused(_) | :undo_check_in {
+        cast.ann.check_in(cast.id("Mill"))
+        note = ""
+      }
+
+      wait(3s)
+      expect notes(cast) == expected and tab.value(note_box) == note
+    }
+  })
+}
