@@ -19,6 +19,7 @@ Coverage:
 - A check-out or a refusal ends the team's check-in at that station, so one check-in gives one report at most.
 - Each kind and each district has one saved spelling.
 - An import that succeeds has added, or counted as skipped, one station for each row after the first that isn't blank. Each has the cells of its own line.
+- A visit's report has the note that its sender typed for that visit, as they last left it.
 - A report is never edited or deleted. It can be withdrawn, and then stays in the log and counts for nothing.
 - Once a team has 1,000 reports, including withdrawn ones, only a coordinator can add more.
 
@@ -60,6 +61,7 @@ Claims and visits:
 - A claim doesn't bar another team from checking in or reporting a refusal there.
 - A claim doesn't expire. It ends when the team checks in or is refused there, gives it up, claims another, signs off or changes district. A coordinator can release it too. Signing one team off, or claiming another station, is refused if the screen didn't show the claim.
 - A refusal can be reported with or without a check-in, and doesn't undo an earlier completed visit. A check-in can be undone, and then leaves no report.
+- When a team that's checked in presses "Couldn't get in", the details start with that visit's note. Canceling puts the note back as it was, without any changes that were made in the dialog. The details of any other refusal start empty.
 - Times are the server's, from when each press arrived.
 - The coordinator's log is read whole, with every team's reports.
 

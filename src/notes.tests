@@ -62,6 +62,30 @@ test "a refusal at another station doesn't take the visit's note" {
   })
 }
 
+test "a note that was sent with a refusal isn't called unsaved, whatever the network does" {
+  play(() => {
+    cast = Cast()
+    tab = at_mill_with_a_note(cast)
+    start_refusal(tab)
+    tab.set_network(each(:lost_request(1), :lost_reply(1), :late_reply(5s)))
+    send_refusal(tab)
+    wait(20s)
+    expect notes(cast) == ["Mill: Ballot box unsealed"] and not doubts_a_save(tab)
+  })
+}
+
+test "if someone else ends the visit first, the note is quoted, whichever box it's in" {
+  play(() => {
+    cast = Cast()
+    tab = at_mill_with_a_note(cast)
+    start_refusal(tab)
+    if each(false, true) { tab.click("Cancel") }
+    cast.boss.send(Server.reports.check_out(cast.ann.team, cast.id("Mill")))
+    wait(3s)
+    expect doubts_a_save(tab) and tab.has_text(css("body"), "You had typed: “Ballot box unsealed”")
+  })
+}
+
 table Words | text: Str {
   nothing   | ""
   short     | "Queue"
@@ -90,7 +114,7 @@ test "each report has the note that was typed for its visit, as it was last left
   play(() => {
     cast = Cast()
     tab = at_mill_with_a_note(cast)
-    var note = "Ballot box unsealed", expected = List<Text>()
+    var note = "Ballot box unsealed", expected = List<Text>(), has_shown_more = false
     for step in steps + [Step.be_refused(none)] {
       match step {
         :write(words) => {
@@ -109,7 +133,18 @@ test "each report has the note that was typed for its visit, as it was last left
           send_refusal(tab)
           expected.push("Farm: {words?.text else ""}")
         }
-        :reload => tab.reload()
+        :reload => {
+          tab.reload()
+
+          // Once a toast or a question has been shown, Stet may quote typing and not put it back.
+          if has_shown_more and tab.value(note_box) != note {
+            expect tab.value(note_box) == ""
+              and tab.has_text(css("body"), "You had typed: “{note}”")
+            note = ""
+          }
+
+          has_shown_more = false
+        }
         :check_out => {
           tab.click("Check out")
           expected.push("Mill: {note}")
@@ -124,6 +159,10 @@ test "each report has the note that was typed for its visit, as it was last left
           tab.click("Wrong station")
           tab.click("Undo check-in")
         }
+      }
+
+      if step is :report_farm(_) | :check_out | :be_refused(_) | :undo_check_in {
+        has_shown_more = true
       }
 
       // The team goes back in, and that's a new visit with no note.

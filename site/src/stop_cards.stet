@@ -1,4 +1,5 @@
 // The station that a team is at, the one that it has claimed, and the one that's suggested.
+import form_state
 import icons { Icon }
 import locale
 import widgets/dialog
@@ -32,7 +33,22 @@ pub view StopCards(briefing: Briefing, region: Mix?) {
 view VisitCard(briefing: Briefing, stop: ShownStop) {
   live team_id = briefing.team_id
   live is_unsafe = briefing.stations.any(it => it.id == stop.station_id and it.is_unsafe)
-  var is_refusing = false
+  var note = ""
+
+  // The page warns of typing that's left in a form when that goes. So the note is moved to the
+  // refusal's dialog and not copied, and this keeps it to put back.
+  var moved_note: Text? = none
+
+  fn start_refusal() {
+    @moved_note = @note
+    await form_state.enter("visit", "note", "")
+  }
+
+  fn end_refusal(is_sent: Bool) {
+    text = @moved_note else return
+    @moved_note = none
+    if not is_sent { await form_state.enter("visit", "note", text) }
+  }
 
   fn undo() {
     detail = "Nothing is reported, and the visit won't count."
@@ -48,26 +64,28 @@ view VisitCard(briefing: Briefing, stop: ShownStop) {
     <StationHeading station={stop.station}/>
     if @is_unsafe { <UnsafeWarning/> }
     <form
+      id="visit"
       on.submit={
         name = copy stop.station.name
         await Server.reports.check_out(@team_id, stop.station_id, form)
         toasts.show("{name} counts as observed.", kind: :success)
       }
     >
-      <label>"Notes for the coordinator (optional)" <textarea name="note"></textarea></label>
+      <label>"Notes for the coordinator (optional)" <textarea name="note" on.input={@note = value}></textarea></label>
       <div class="actions">
         <button class="primary">"Check out"</button>
-        <button type="button" on.click={@is_refusing = true}>"Couldn't get in"</button>
+        <button type="button" on.click={await start_refusal()}>"Couldn't get in"</button>
         <button type="button" class="ghost" on.click={await undo()}>"Wrong station"</button>
       </div>
     </form>
-    if @is_refusing {
+    if @moved_note is some(text) {
       <RefusalDialog
         briefing={briefing}
         station_id={stop.station_id}
         name={stop.station.name}
         is_checked_in={true}
-        on.close={@is_refusing = false}
+        note={text}
+        on.close={await end_refusal(is_sent: value)}
       />
     }
   </article>
