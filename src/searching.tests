@@ -1,5 +1,6 @@
 // Searching the teams' table and the tables of reports.
 import test_tabs { BrowserTab, css }
+import text_search
 import server/scenarios { wait }
 import ./cast { Cast }
 import ./main { play }
@@ -60,5 +61,100 @@ test "a numbered team's report is found by its name, and the table still sorts b
     expect found(tab, "Turned away") == ["Team 20", "Team 12", "Team 7", "Team 2"]
     tab.click(css("th button", text: "When"))
     expect team_names(tab) == ["Team 2", "Team 7", "Team 12", "Team 20"]
+  })
+}
+
+// All that a row shows, apart from its button. `times` has its times, dates and durations.
+data Shown { texts: List<Text>, times: List<Text> = [] }
+
+// Tries every word in the table, and the numbers that a date or a time could bring with it.
+fn expect_searchable(tab: BrowserTab, rows: [Shown]) {
+  whole_rows = tab.texts(css("tbody tr"))
+  expect whole_rows.size == rows.size
+  var words = Set.of(List.filled_by(10, digit => "{digit}") + ["2027", "March"])
+  for index, row in rows {
+    // Nothing may be left over, so text that's added to a row has to be listed here too.
+    var rest = whole_rows[index].trim_suffix("Withdraw").replace("\u{202f}", " ")
+    for piece in row.times + row.texts {
+      expect rest.contains(piece)
+      rest = rest.replace(piece, "")
+      for word in piece.split(' ') { words.add(word) }
+    }
+
+    expect rest.trim_chars(ascii_set(" ,.")) == ""
+  }
+
+  first_cells = css("tbody tr:has(.status) > :first-child")
+  names = tab.texts(first_cells)
+  for word in words {
+    var expected = List<Text>()
+    for index, row in rows {
+      if row.texts.any(it => text_search.contains(it, word)) { expected.push(names[index]) }
+    }
+
+    search(tab, word)
+    expect (word, tab.texts(first_cells)) == (word, expected)
+  }
+}
+
+test "on Teams, a word finds just the rows that show it, outside their times" {
+  set_time_limit(2m)
+  play(() => {
+    cast = Cast()
+    cast.boss.send(Server.watch.sign_off(add_team(cast.boss, "Team 4", "South")))
+    cast.bo.claim_next(cast.id("Peak"))
+    wait(75m)
+    cast.ann.check_in(cast.id("Mill"))
+    cast.ann.claim_next(cast.id("Farm"))
+    wait(17m)
+    expect_searchable(cast.boss.open_tab("/teams"), [
+      Shown {
+        texts: ["Alpha", "ann", "North", "At Mill", "Since", "then Farm"],
+        times: ["10:15 AM", "17 minutes ago"],
+      },
+      Shown {
+        texts: ["Bravo", "bo", "North", "Heading to Peak", "Since", "Silent"],
+        times: ["9:00 AM", "1 hour ago"],
+      },
+      Shown { texts: ["Charlie", "cy", "South", "Not heard from yet", "Never", "Silent"] },
+      Shown { texts: ["Team 4", "No members yet", "South", "Off duty", "Never"] },
+    ])
+  })
+}
+
+test "in both tables of reports, a word finds just the rows that show it, outside their times" {
+  set_time_limit(2m)
+  play(() => {
+    cast = Cast()
+    (ann, boss) = (cast.ann, cast.boss)
+    ann.check_in(cast.id("Mill"))
+    wait(25m)
+    ann.client.send(Server.reports.check_out(ann.team, cast.id("Mill"), "Queue of 84"))
+    ann.check_in(cast.id("Hall"))
+    wait(13m)
+    boss.send(Server.reports.check_out(ann.team, cast.id("Hall")))
+    ann.client.send(Server.reports.withdraw(ann.team, 2))
+    wait(8m)
+    ann.refused_at(cast.id("Peak"))
+    var rows = [
+      Shown {
+        texts: ["Remote · Peak", "Peak", "Couldn't get in", "Turned away", "ann"],
+        times: ["9:46 AM", "Mar 1, 2027"],
+      },
+      Shown {
+        texts: ["Urban · Hall", "Hall", "Withdrawn by ann", "Withdrawn", "Stayed", "Coordinator"],
+        times: ["9:38 AM", "Mar 1, 2027", "13 min"],
+      },
+      Shown {
+        texts: ["Rural · Mill", "Mill", "Observed", "Stayed", "ann", "Queue of 84"],
+        times: ["9:25 AM", "Mar 1, 2027", "25 min"],
+      },
+    ]
+
+    phone = ann.client.open_tab("/")
+    phone.click("Team's reports")
+    expect_searchable(phone, rows)
+    for edit row in rows { row.texts.push("Alpha") }
+    expect_searchable(boss.open_tab("/reports"), rows)
   })
 }
