@@ -92,4 +92,5 @@ Stations, teams and people:
 - A team can't be removed once it has any report, and has to check out before it's removed or changes district.
 - The office's or a team's phone is always shown as it was typed. It also gets a button that dials it if it has up to 15 digits as typed, and otherwise just spaces, dashes, dots, parentheses and a leading +.
 - An import has up to 5,000 rows and 10 MB. It skips codes that are already listed, and adds nothing if any row is wrong. A line on which a cell starts with a quote that isn't closed is wrong, even in the first line or in a column that isn't imported.
+- On Teams and in both tables of reports, a search ignores times, dates and durations. It finds all the other text that a row shows, such as "Silent" or "Never", but not a button's label. A row has to have each word, which may be part of a longer one, so "Team 7" also finds Team 17.
 - Someone who joins a team sees its earlier reports, and someone who leaves no longer does. Disabling an account takes it off its team.

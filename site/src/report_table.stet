@@ -13,7 +13,8 @@ table Status.label(self) -> Str {
   :withdrawn => "Withdrawn"
 }
 
-// An entry, flattened so that the table can sort, search and filter it.
+// An entry, flattened so that the table can sort, search and filter it. The search reads
+// `detail_words`, which has no duration, since its digits would be taken for a team's number.
 data Row {
   team_id: Text,
   number: Int,
@@ -24,6 +25,7 @@ data Row {
   place: Text,
   outcome: Text,
   detail: Text,
+  detail_words: Text,
   note: Text,
   status: Status,
 }
@@ -31,7 +33,7 @@ data Row {
 Row is fields.Fields
 
 fn Row.new(entry: Entry) -> Row {
-  (status, detail) = describe(entry)
+  (status, detail, detail_words) = describe(entry)
   Row {
     team_id: entry.team_id,
     number: entry.number,
@@ -42,34 +44,36 @@ fn Row.new(entry: Entry) -> Row {
     place: "{entry.station.kind} · {entry.station.code}",
     outcome: status.label(),
     detail,
+    detail_words,
     note: entry.note,
     status,
   }
 }
 
-fn describe(entry: Entry) -> (Status, Text) {
-  (status, detail): (Status, Text) = match entry.outcome {
-    :completed(arrived) => (:observed, "Stayed {(entry.at - arrived).ms() / 60_000} min")
-    :refused(reason) => (:refused, reason.label)
+// Returns the detail with its duration, and without.
+fn describe(entry: Entry) -> (Status, Text, Text) {
+  (status, words, duration): (Status, Text, Text) = match entry.outcome {
+    :completed(arrived) => (:observed, "Stayed", " {(entry.at - arrived).ms() / 60_000} min")
+    :refused(reason) => (:refused, reason.label, "")
   }
 
   if entry.withdrawn_by is some(name) {
-    (:withdrawn, "{detail}. Withdrawn by {name}")
+    (:withdrawn, "{words}{duration}. Withdrawn by {name}", "{words}. Withdrawn by {name}")
   } else {
-    (status, detail)
+    (status, "{words}{duration}", words)
   }
 }
 
 pub view ReportTable(entries: List<Entry>?, shows_team: Bool) {
   live columns = [
     data_table.column("station", "Station", also_shows: ["place"]),
-    data_table.column("outcome", "Outcome", filter: true, also_shows: ["detail"]),
+    data_table.column("outcome", "Outcome", filter: true, also_shows: ["detail_words"]),
     if shows_team {
       data_table.column("team", "Team", filter: true, also_shows: ["author"])
     } else {
       data_table.column("author", "By")
     },
-    data_table.column("at", "When"),
+    data_table.column("at", "When", searchable: false),
     data_table.column("note", "Notes", sortable: false, cell_class: "wrap"),
     data_table.actions_column("Withdraw", width: 110),
   ]

@@ -81,7 +81,8 @@ view SignOffNotice(sign_offs: SignOffs, on.dismiss) {
   </div>
 }
 
-// A team, flattened so that the table can sort, search and filter it.
+// A team, flattened so that the table can sort, search and filter it. The search reads the `_words`
+// in place of any text that has a time in it, whose digits would be taken for a team's number.
 data Row {
   id: Text,
   name: Text,
@@ -89,7 +90,9 @@ data Row {
   district: Text,
   place: Text,
   place_detail: Text,
+  place_words: Text,
   last_heard: Moment?,
+  last_heard_words: Text,
   is_on_duty: Bool,
   is_at_station: Bool,
   is_silent: Bool,
@@ -99,18 +102,27 @@ Row is fields.Fields
 
 fn Row.new(team: WatchedTeam) -> Row {
   now = team.whereabouts
+  (place_detail, place_words): (Text, Text) = match (now.at, now.next) {
+    (some(at), some(next)) => (
+      "Since {locale.moment_time(at.since)}, then {next.station.name}",
+      "Since, then {next.station.name}",
+    )
+    (some(stop), none) | (none, some(stop)) => ("Since {locale.moment_time(stop.since)}", "Since")
+    (none, none) => ("", "")
+  }
+
+  never_word = if now.last_heard is none { "Never" } else { "" }
+  silent_word = if team.silent_minutes is none { "" } else { "Silent" }
   Row {
     id: team.id,
     name: team.details.name,
     members: members_text(team.members),
     district: team.details.district,
     place: place_text(team),
-    place_detail: match (now.at, now.next) {
-      (some(at), some(next)) => "Since {locale.moment_time(at.since)}, then {next.station.name}"
-      (some(stop), none) | (none, some(stop)) => "Since {locale.moment_time(stop.since)}"
-      (none, none) => ""
-    },
+    place_detail,
+    place_words,
     last_heard: now.last_heard,
+    last_heard_words: "{never_word} {silent_word}",
     is_on_duty: now.due is not none,
     is_at_station: now.at is not none,
     is_silent: team.silent_minutes is not none,
@@ -121,8 +133,8 @@ view TeamTable(board: List<WatchedTeam>) {
   live columns = [
     data_table.column("name", "Team", also_shows: ["members"]),
     data_table.column("district", "District", filter: true, cell_class: "card-top"),
-    data_table.column("place", "Whereabouts", also_shows: ["place_detail"]),
-    data_table.column("last_heard", "Last heard"),
+    data_table.column("place", "Whereabouts", also_shows: ["place_words"]),
+    data_table.column("last_heard", "Last heard", searchable: false, also_shows: ["last_heard_words"]),
   ]
   live rows = board.map(team => Row(team))
   live table = data_table.table(@rows, row => row.id, @columns, default_sort: "name")
