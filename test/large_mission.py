@@ -153,6 +153,18 @@ def run_mission():
         assert abs(of_observed - row["tally"]["stations"] / STATIONS) < 0.05, region
 
 
+def refuse_ditto_marks(sheet):
+    """The last two addresses are ditto marks, which would otherwise quote the last station."""
+    lines = sheet.split("\n")
+    lines[-2:] = [line.rsplit(",", 1)[0] + ',"' for line in lines[-2:]]
+    try:
+        call("importing/add_all", sheet="\n".join(lines))
+    except urllib.error.HTTPError as refusal:
+        assert f"Line {STATIONS} can't be read".encode() in refusal.read(), refusal
+    else:
+        raise SystemExit("a sheet with ditto marks was imported")
+
+
 def import_widest_sheet():
     """Every cell is as long as it may be, in letters that take four bytes each."""
     letter = "\N{ADLAM SMALL LETTER ALIF}"
@@ -160,6 +172,7 @@ def import_widest_sheet():
     rows = [f"{letter * 16}{n:04},{cells}" for n in range(STATIONS)]
     widest = "\n".join(["code,name,district,kind,address"] + rows)
     assert call("importing/preview", sheet=widest)["added"] == STATIONS
+    timed("ditto marks", lambda: refuse_ditto_marks(widest))
     assert timed("widest import", lambda: call("importing/add_all", sheet=widest)) == STATIONS
     assert len(timed("stations", lambda: call("stations/list"))) == 2 * STATIONS
 
