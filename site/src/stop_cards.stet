@@ -71,7 +71,10 @@ view VisitCard(briefing: Briefing, stop: ShownStop) {
         toasts.show("{name} counts as observed.", kind: :success)
       }
     >
-      <label>"Notes for the coordinator (optional)" <textarea name="note" on.input={@note = value}></textarea></label>
+      <label>
+        "Notes for the coordinator (optional)"
+        <textarea name="note" on.input={@note = value}></textarea>
+      </label>
       <div class="actions">
         <button class="primary">"Check out"</button>
         <button type="button" on.click={await start_refusal()}>"Couldn't get in"</button>

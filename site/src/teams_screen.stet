@@ -134,7 +134,9 @@ view TeamTable(board: List<WatchedTeam>) {
     data_table.column("name", "Team", also_shows: ["members"]),
     data_table.column("district", "District", filter: true, cell_class: "card-top"),
     data_table.column("place", "Whereabouts", also_shows: ["place_words"]),
-    data_table.column("last_heard", "Last heard", searchable: false, also_shows: ["last_heard_words"]),
+    data_table.column("last_heard", "Last heard", searchable: false, also_shows: [
+      "last_heard_words",
+    ]),
   ]
   live rows = board.map(team => Row(team))
   live table = data_table.table(@rows, row => row.id, @columns, default_sort: "name")
