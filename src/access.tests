@@ -3,16 +3,17 @@ import test_tabs { css }
 import server/access_test { Customer }
 import server/request_search
 import server/scenarios { TestClient, becomes_true }
-import ./account { joined, signed_in }
 import ./cast { Cast, Observer }
-import ./main { play }
-import ./people { id_of, invited }
-import ./stations { add_station }
-import ./teams
 import ./field
+import ./importing
+import ./main { play }
+import ./office { add_station }
+import ./people
 import ./reports
 import ./setup
-import ./importing
+import ./stations
+import ./teams
+import ./users { id_of, invited, joined, signed_in }
 
 // This fails if a team can see or change what's another's, or use what's only for coordinators. It
 // finds each export by itself.

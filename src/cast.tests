@@ -2,14 +2,13 @@
 import test_tabs { css }
 import server/scenarios { TestClient }
 import ../share/refusal { Reason }
-import ./account { signed_in }
-import ./people { invited }
-import ./reports
-import ./stations { add_station }
-import ./teams { add_team }
-import ./whereabouts { Whereabouts }
-import ./moves
 import ./field
+import ./moves
+import ./office { add_station, add_team }
+import ./reports
+import ./screens { places, team_names }
+import ./users { invited, signed_in }
+import ./whereabouts { Whereabouts }
 
 // An observer who is signed in, and their team's id.
 pub data Observer { client: TestClient, team: Text }
@@ -54,9 +53,9 @@ pub fn Cast.warning(self, team_name: Str) -> Text? {
 // Returns where the teams' table says that this team is.
 pub fn Cast.place(self, team_name: Str) -> Text? {
   tab = @boss.open_tab("/teams")
-  (names, places) = (tab.texts(css("tbody .row-link")), tab.texts(css("tbody .status")))
+  (names, shown) = (team_names(tab), places(tab))
   tab.close()
-  places[try names.find_where(it => it == team_name)]
+  shown[try names.find_where(it => it == team_name)]
 }
 
 // Forms a team with one member.
@@ -90,4 +89,10 @@ pub fn Observer.whereabouts(self) -> Whereabouts {
 pub fn Observer.route(self) -> Text {
   now = @whereabouts()
   "{now.at?.station.name else "-"} > {now.next?.station.name else "-"}"
+}
+
+// Returns the name of the station that the team is being sent to.
+pub fn Observer.suggestion(self) -> Text? {
+  briefing = @client.send(Server.field.briefing(@team))
+  briefing.stations.first_where(it => it.id == briefing.suggested_id)?.details.name
 }

@@ -1,12 +1,12 @@
 import test_tabs { css, role }
 import server/scenarios { becomes_true }
 import ../share/mix { Tally }
-import ./account { joined, signed_in }
 import ./cast { Cast }
-import ./main { play }
-import ./stations { column }
-import ./watch
 import ./importing
+import ./main { play }
+import ./screens { column }
+import ./users { joined, signed_in }
+import ./watch
 
 with scenarios
 

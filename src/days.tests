@@ -3,7 +3,6 @@ import calls { Edit, Seen }
 import time
 import server/scenarios { TestClient, wait }
 import ../share/mix { Mix, Outlook, Progress, Tally }
-import ./account { signed_in }
 import ./cast { Observer }
 import ./coverage
 import ./field { Hold }
@@ -12,12 +11,13 @@ import ./main { play }
 import ./model { Act, Crew, Model, Site, Who }
 import ./moves
 import ./needs { MovableTeam, OpenDistrict }
-import ./people { id_of }
+import ./people
 import ./reports
 import ./roles { Role }
 import ./setup { Settings }
 import ./stations
 import ./teams
+import ./users { id_of, signed_in }
 import ./watch { ShownLead, SignOffs }
 
 with scenarios

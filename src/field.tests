@@ -1,17 +1,12 @@
 import test_tabs { css, role }
 import server/scenarios { becomes_true, wait }
-import ./cast { Cast, Observer }
+import ./cast { Cast }
 import ./main { play }
 import ./moves
 import ./reports
-import ./stations { column }
+import ./screens { column }
 
 with scenarios
-
-pub fn suggestion(observer: Observer) -> Text? {
-  briefing = observer.client.send(Server.field.briefing(observer.team))
-  briefing.stations.first_where(it => it.id == briefing.suggested_id)?.details.name
-}
 
 test "a team is steered by the whole region's gaps, to a station in its own district" {
   play(() => {
@@ -19,18 +14,18 @@ test "a team is steered by the whole region's gaps, to a station in its own dist
     (ann, cy) = (cast.ann, cast.cy)
 
     // Urban is 4 of the 8 stations, Rural 3 and Remote 1.
-    expect suggestion(ann) == "School" and suggestion(cy) == "Library"
+    expect ann.suggestion() == "School" and cy.suggestion() == "Library"
 
     // A visit in the south changes what the north needs.
     cy.observe(cast.id("Library"))
-    expect suggestion(ann) == "Mill" and suggestion(cy) == "Barn"
+    expect ann.suggestion() == "Mill" and cy.suggestion() == "Barn"
 
     // Urban is now even, Rural is over and Remote is unseen, though the south has none of those.
     cy.observe(cast.id("Barn"))
-    expect suggestion(ann) == "Peak" and suggestion(cy) == "Depot"
+    expect ann.suggestion() == "Peak" and cy.suggestion() == "Depot"
 
     cy.observe(cast.id("Depot"))
-    expect suggestion(cy) is none
+    expect cy.suggestion() is none
   })
 }
 
@@ -41,7 +36,7 @@ test "once every kind has been seen, the one that's furthest behind is suggested
     for name in ["School", "Peak"] { cast.bo.observe(cast.id(name)) }
 
     // Urban has 60% of the visits for 50% of the stations, and Rural has 20% for 38%.
-    expect suggestion(cast.ann) == "Mill"
+    expect cast.ann.suggestion() == "Mill"
   })
 }
 
@@ -53,11 +48,11 @@ test "a station that another team has taken isn't suggested until it's given up"
     for name in ["Mill", "Peak"] { cast.bo.observe(cast.id(name)) }
     cast.cy.observe(cast.id("Barn"))
     cast.bo.claim_next(cast.id("School"))
-    expect suggestion(cast.ann) == "Hall"
+    expect cast.ann.suggestion() == "Hall"
     cast.bo.check_in(cast.id("Hall"))
-    expect suggestion(cast.ann) == "Farm"
+    expect cast.ann.suggestion() == "Farm"
     cast.boss.send(Server.moves.release(cast.bo.team, cast.id("School")))
-    expect suggestion(cast.ann) == "School"
+    expect cast.ann.suggestion() == "School"
   })
 }
 
@@ -66,14 +61,14 @@ test "after a refusal another team is sent there, unless it was unsafe" {
     cast = Cast()
     for name in ["Library", "Barn"] { cast.cy.observe(cast.id(name)) }
     cast.ann.refused_at(cast.id("Peak"))
-    expect suggestion(cast.ann) == "School" and suggestion(cast.bo) == "Peak"
+    expect cast.ann.suggestion() == "School" and cast.bo.suggestion() == "Peak"
     cast.ann.refused_at(cast.id("Peak"), :unsafe)
-    expect suggestion(cast.bo) == "School"
+    expect cast.bo.suggestion() == "School"
     for number in 1..=2 {
       cast.ann.client.send(Server.reports.withdraw(cast.ann.team, number))
     }
 
-    expect suggestion(cast.ann) == "Peak"
+    expect cast.ann.suggestion() == "Peak"
   })
 }
 

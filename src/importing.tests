@@ -1,8 +1,9 @@
 import test_tabs { css }
 import server/scenarios
-import ./account { signed_in }
 import ./main { play }
-import ./stations { add_station, column }
+import ./office { add_station }
+import ./screens { column }
+import ./users { signed_in }
 
 with scenarios
 

@@ -1,9 +1,9 @@
 // Draws sheets with every sort of quote in them, and checks that each line is one station.
 import server/scenarios
-import ./account { signed_in }
 import ./importing
 import ./main { play }
 import ./stations { Details }
+import ./users { signed_in }
 
 with scenarios
 

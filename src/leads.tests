@@ -4,14 +4,15 @@ import tasks
 import test_tabs { css }
 import server/scenarios { kill, start, wait }
 import ./cast { Cast }
+import ./field
 import ./main { play }
 import ./moves
-import ./people { invited }
+import ./people
 import ./reports
 import ./stations
 import ./teams
+import ./users { invited }
 import ./watch
-import ./field
 
 with scenarios, test_tabs
 

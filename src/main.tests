@@ -1,9 +1,9 @@
 // Scenes run the real main on a simulated network, disk and clock.
 import test_tabs { css }
 import server/scenarios
-import ./account { signed_in }
 import ./cast { Cast, Observer }
 import ./stations
+import ./users { signed_in }
 
 // Starts the server and runs a scene.
 pub fn play(scene: fn()) {

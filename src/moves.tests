@@ -1,12 +1,12 @@
 import calls { Edit, Seen }
 import tasks
 import server/scenarios { anonymous, kill, start }
-import ./account { joined }
 import ./cast { Cast, Observer }
+import ./field
 import ./main { play }
 import ./stations
 import ./teams
-import ./field
+import ./users { joined }
 
 with scenarios
 

@@ -3,8 +3,8 @@ import test_tabs { css, role }
 import server/scenarios { becomes_true, wait }
 import ./cast { Cast }
 import ./main { play }
-import ./stations { add_station }
-import ./teams { add_team }
+import ./office { add_station, add_team }
+import ./teams
 import ./watch
 
 with scenarios

@@ -1,25 +1,12 @@
 import test_tabs
-import server/scenarios { TestClient, anonymous, checkpoint, wait }
-import ./account { joined, mailed_code, signed_in }
+import server/scenarios { anonymous, checkpoint, wait }
 import ./main { play }
+import ./office { add_station, add_team }
 import ./people
 import ./reset
-import ./roles { Role }
-import ./stations { add_station, column }
-import ./teams { add_team }
-
-// Returns someone whom the coordinator has invited, and their account's id.
-pub fn invited(name: Str, role: Role = :observer, team_id: Text? = none) -> (TestClient, Text) {
-  (admin, since) = (signed_in("admin"), checkpoint())
-  admin.send(Server.people.invite(name, "{name}@example.com", role, team_id))
-  anonymous().send(Server.reset.set_password(mailed_code(name, since), "a-password"))
-  (signed_in(name), id_of(admin, name))
-}
-
-pub fn id_of(boss: TestClient, name: Str) -> Text {
-  everyone = boss.send(Server.people.list())
-  copy (everyone.first_where(it => it.email == "{name}@example.com") else panic("not listed")).id
-}
+import ./screens { column }
+import ./teams
+import ./users { id_of, invited, joined, mailed_code, signed_in }
 
 test "a coordinator invites another, demotes them, and disables them" with scenarios, test_tabs {
   play(() => {

@@ -5,7 +5,7 @@ import test_tabs { css }
 import server/scenarios { kill, start, wait }
 import ./cast { Cast }
 import ./main { play }
-import ./stations { column }
+import ./screens { column, team_names }
 import ./teams
 
 with scenarios
@@ -155,7 +155,7 @@ test "a team sees and withdraws its own reports, and the coordinator sees everyo
     expect tab.texts(css(".mix small")) == ["0 of 4 observed", "1 of 3 observed", "0 of 1 observed"]
 
     office = cast.boss.open_tab("/reports")
-    expect office.texts(css("tbody a")) == ["Alpha", "Bravo", "Alpha"]
+    expect team_names(office) == ["Alpha", "Bravo", "Alpha"]
     expect office.texts(css("tbody .status")) == ["Withdrawn", "Couldn't get in", "Observed"]
     expect office.texts(css("tbody .status + small"))
       == ["Stayed 0 min. Withdrawn by ann", "Couldn't get there", "Stayed 25 min"]

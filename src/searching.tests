@@ -5,23 +5,12 @@ import server/scenarios { wait }
 import ./cast { Cast }
 import ./main { play }
 import ./moves
+import ./office { add_team }
 import ./reports
-import ./teams { add_team }
+import ./screens { found, search, team_names }
 import ./watch
 
 with scenarios, test_tabs
-
-fn search(tab: BrowserTab, words: Str) {
-  tab.type(css("input[type=search]"), words)
-  wait(1s)
-}
-
-fn team_names(tab: BrowserTab) -> List<Text> { tab.texts(css("tbody a")) }
-
-fn found(tab: BrowserTab, words: Str) -> List<Text> {
-  search(tab, words)
-  team_names(tab)
-}
 
 // Team 30 was heard from first, and Team 1 last.
 fn thirty_teams() -> Cast {

@@ -2,14 +2,14 @@
 // including any that's added later, and the test fails if a reply differs between the two.
 import server/scenarios { TestClient, anonymous, wait }
 import server/two_worlds
-import ./account { joined }
 import ./cast { Cast, Observer }
 import ./field
 import ./importing
 import ./main { play }
-import ./people { invited }
 import ./moves
+import ./people
 import ./reports
+import ./users { invited, joined }
 import ./watch
 
 with scenarios

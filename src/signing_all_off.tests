@@ -2,17 +2,16 @@
 import tasks
 import test_tabs { BrowserTab, css }
 import server/scenarios { anonymous, becomes_true, kill, start, wait }
-import ./account { joined }
 import ./cast { Cast }
+import ./coverage
+import ./field
 import ./main { play }
 import ./moves
-import ./people { invited }
+import ./office { add_team }
 import ./reports
-import ./stations { column }
-import ./teams { add_team }
+import ./screens { column, places }
+import ./users { invited, joined }
 import ./watch { SignOffs }
-import ./field
-import ./coverage
 
 with scenarios, test_tabs
 
@@ -127,8 +126,6 @@ fn press(tab: BrowserTab) -> Text? {
   tab.click("Sign off")
   message(tab)
 }
-
-fn places(tab: BrowserTab) -> List<Text> { tab.texts(css("tbody .status")) }
 
 fn is_open(cast: Cast, station: Str) -> Bool {
   listed = cast.ann.client.send(Server.field.briefing(cast.ann.team)).stations

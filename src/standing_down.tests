@@ -6,9 +6,10 @@ import server/scenarios { TestClient, wait }
 import ./cast { Cast }
 import ./main { play }
 import ./moves
-import ./people { invited }
+import ./office { add_team }
 import ./reports
-import ./teams { add_team }
+import ./teams
+import ./users { invited }
 import ./watch
 
 with scenarios, test_tabs

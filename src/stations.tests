@@ -1,15 +1,12 @@
-import test_tabs { BrowserTab, css, role }
+import test_tabs { role }
 import server/scenarios { TestClient }
-import ./account { joined, signed_in }
 import ./main { play }
+import ./office { add_station }
+import ./screens { column }
 import ./setup
+import ./users { joined, signed_in }
 
 with scenarios
-
-// Adds a station whose code is its name, and returns its id.
-pub fn add_station(boss: TestClient, name: Str, district: Str, kind: Str) -> Text {
-  boss.send(Server.stations.add(Details { code: name, name, district, kind }))
-}
 
 test "a district or a kind keeps its first spelling" {
   play(() => {
@@ -89,11 +86,6 @@ test "a station isn't edited or removed from a screen that's out of date" {
 }
 
 // ## Through the page
-
-// Returns the text of one column of the table, counting from 1.
-pub fn column(tab: BrowserTab, number: Int) -> List<Text> {
-  tab.texts(css("tbody tr > :nth-child({number})"))
-}
 
 test "the coordinator adds several stations, edits one and removes another" with test_tabs {
   play(() => {

@@ -1,15 +1,12 @@
 import test_tabs { css, role }
-import server/scenarios { TestClient }
-import ./account { signed_in }
+import server/scenarios
 import ./main { play }
-import ./people { invited }
-import ./stations { add_station, column }
+import ./office { add_station, add_team }
+import ./people
+import ./screens { column }
+import ./users { invited, signed_in }
 
 with scenarios
-
-pub fn add_team(boss: TestClient, name: Str, district: Str) -> Text {
-  boss.send(Server.teams.add(Details { name, district }))
-}
 
 test "a team needs a name of its own, and a district that has been listed" {
   play(() => {

@@ -3,16 +3,16 @@ import calls { Edit }
 import random
 import test_tabs { BrowserTab, css }
 import server/scenarios { becomes_true, kill, start, wait }
-import ./account { signed_in }
 import ./cast { Cast }
 import ./coverage
-import ./field { suggestion }
+import ./field
 import ./importing
 import ./main { play }
 import ./moves
+import ./office { add_team }
 import ./reports
 import ./stations { Details }
-import ./teams { add_team }
+import ./users { signed_in }
 
 with scenarios
 
@@ -39,11 +39,11 @@ test "teams that choose one after another are sent to different kinds, and obser
     cast = Cast()
     office = cast.boss.open_tab("/")
     expect_outlook(office, [])
-    expect suggestion(cast.ann) == "School"
+    expect cast.ann.suggestion() == "School"
     cast.ann.claim_next(cast.id("School"))
-    expect suggestion(cast.bo) == "Mill" and suggestion(cast.cy) == "Barn"
+    expect cast.bo.suggestion() == "Mill" and cast.cy.suggestion() == "Barn"
     cast.bo.claim_next(cast.id("Mill"))
-    expect suggestion(cast.cy) == "Library"
+    expect cast.cy.suggestion() == "Library"
     expect_outlook(office, urban_and_rural)
     expect office.texts(css(".of-expected .bar-label"))[0] == "With visits under way"
     expect office.texts(css(".stats dd"))[..4] == ["0", "0% of 8", "None", "No visits yet"]
@@ -66,7 +66,7 @@ test "a station that two teams hold counts once, and isn't under way once it's o
     expect cast.ann.route() == "- > Mill"
     for has_arrived in [false, true] {
       if has_arrived { cast.ann.check_in(mill) }
-      expect suggestion(cast.bo) == "Peak"
+      expect cast.bo.suggestion() == "Peak"
       wait(3s)
       expect_outlook(office, ["1 under way, 50%", "0 under way, 50%", "0 under way, 0%"])
     }
@@ -83,7 +83,7 @@ test "a visit stops being under way when its claim ends, or the station is repor
     ann.claim_next(school)
     office = cast.boss.open_tab("/")
     expect_outlook(office, one_urban)
-    expect suggestion(cast.cy) == "Barn"
+    expect cast.cy.suggestion() == "Barn"
 
     ending = each(Ending.all)
     match ending {
@@ -94,7 +94,7 @@ test "a visit stops being under way when its claim ends, or the station is repor
     }
 
     expect_outlook(office, [])
-    expect suggestion(cast.cy) == "Library"
+    expect cast.cy.suggestion() == "Library"
 
     match ending {
       :unsafe => bo.client.send(Server.reports.withdraw(bo.team, 1))
@@ -102,7 +102,7 @@ test "a visit stops being under way when its claim ends, or the station is repor
     }
 
     expect_outlook(office, one_urban)
-    expect suggestion(cast.cy) == "Barn"
+    expect cast.cy.suggestion() == "Barn"
   })
 }
 
@@ -119,7 +119,7 @@ test "a silent team's visit stays under way, and follows its station's kind" wit
 
     office = cast.boss.open_tab("/")
     expect_outlook(office, one_urban)
-    expect suggestion(cast.cy) == "Barn"
+    expect cast.cy.suggestion() == "Barn"
 
     school = Details { code: "School", name: "School", district: "North", kind: "Urban" }
     editing = Edit.of(school, Details { ..school, kind: "Rural" })
@@ -128,7 +128,7 @@ test "a silent team's visit stays under way, and follows its station's kind" wit
     // School is listed first, so its new kind now leads the chart.
     expect becomes_true(3s, () => office.texts(css(".mix h3")) == ["Rural", "Urban", "Remote"])
     expect outlook(office) == ["1 under way, 100%", "0 under way, 0%", "0 under way, 0%"]
-    expect suggestion(cast.cy) == "Library"
+    expect cast.cy.suggestion() == "Library"
   })
 }
 
@@ -136,9 +136,9 @@ test "a team's own check-in and claim count toward what it needs next" {
   play(() => {
     cast = Cast()
     cast.ann.check_in(cast.id("School"))
-    expect suggestion(cast.ann) == "Mill"
+    expect cast.ann.suggestion() == "Mill"
     cast.ann.claim_next(cast.id("Mill"))
-    expect suggestion(cast.ann) == "Peak"
+    expect cast.ann.suggestion() == "Peak"
   })
 }
 

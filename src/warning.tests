@@ -4,10 +4,11 @@ import test_tabs { BrowserTab, css }
 import time
 import server/scenarios { wait }
 import ./cast { Cast, Observer }
-import ./model { Who }
 import ./main { play }
+import ./model { Who }
+import ./office { add_team }
 import ./setup { Settings }
-import ./teams { add_team }
+import ./teams
 import ./watch { WatchedTeam }
 
 with scenarios, test_tabs

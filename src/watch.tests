@@ -3,10 +3,11 @@ import test_tabs { css }
 import server/scenarios { becomes_true, kill, start, wait }
 import ./cast { Cast }
 import ./main { play }
-import ./people { invited }
-import ./setup { Settings }
-import ./stations { column }
+import ./people
 import ./reports
+import ./screens { column, places }
+import ./setup { Settings }
+import ./users { invited }
 
 with scenarios
 
@@ -235,19 +236,19 @@ test "the coordinator sees where every team is, and an observer is turned away" 
     cast.boss.send(Server.watch.sign_off(cast.cy.team))
     wait(10m)
     tab = cast.boss.open_tab("/teams")
-    expect tab.texts(css("tbody .status")) == ["At Mill", "Heading to Peak", "Off duty"]
+    expect places(tab) == ["At Mill", "Heading to Peak", "Off duty"]
     expect tab.texts(css("tbody .status + small"))[0].ends_with(", then Farm")
     expect column(tab, 4) == ["10 minutes ago", "10 minutes ago", "Never"]
     tab.click("Put all on duty")
     tab.click("Put on duty")
-    expect tab.texts(css("tbody .status"))[2] == "Not heard from yet"
+    expect places(tab)[2] == "Not heard from yet"
 
     tab.click("Alpha")
     tab.click("Check out")
     expect cast.boss.send(Server.reports.log())[0].author == "Coordinator"
     cast.ann.refused_at(cast.id("Farm"), :out_of_reach)
     tab.visit("/teams")
-    expect tab.texts(css("tbody .status"))[0] == "Last at Mill"
+    expect places(tab)[0] == "Last at Mill"
 
     spy = cast.cy.client.open_tab("/")
     for path in ["/teams", "/teams/{cast.bo.team}", "/reports", "/stations", "/people"] {
