@@ -8,6 +8,7 @@ import ./office { add_station, add_team }
 import ./reports
 import ./screens { places, team_names }
 import ./users { invited, signed_in }
+import ./watch
 import ./whereabouts { Whereabouts }
 
 // An observer who is signed in, and their team's id.
@@ -58,6 +59,11 @@ pub fn Cast.place(self, team_name: Str) -> Text? {
   shown[try names.find_where(it => it == team_name)]
 }
 
+// Each team signs itself off.
+pub fn Cast.sign_each_off(self) {
+  for observer in [copy @ann, copy @bo, copy @cy] { observer.sign_off() }
+}
+
 // Forms a team with one member.
 pub fn Observer.new(boss: TestClient, name: Str, team_name: Str, district: Str) -> Observer {
   team = add_team(boss, team_name, district)
@@ -79,6 +85,13 @@ pub fn Observer.observe(self, station_id: Str) {
 
 pub fn Observer.refused_at(self, station_id: Str, reason: Reason = :turned_away) {
   @client.send(Server.reports.report_refusal(@team, station_id, false, reason))
+}
+
+pub fn Observer.all_well(self) { @client.send(Server.watch.all_well(@team)) }
+
+// This gives up any claim, as it would from a screen that's up to date.
+pub fn Observer.sign_off(self) {
+  @client.send(Server.watch.sign_off(@team, @whereabouts().next?.station_id))
 }
 
 pub fn Observer.whereabouts(self) -> Whereabouts {

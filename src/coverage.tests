@@ -6,7 +6,6 @@ import ./importing
 import ./main { play }
 import ./screens { column }
 import ./users { joined, signed_in }
-import ./watch
 
 with scenarios
 
@@ -53,7 +52,7 @@ fn morning() -> Cast {
   cast.cy.observe(cast.id("Barn"))
   cast.ann.refused_at(cast.id("Peak"))
   cast.bo.check_in(cast.id("Mill"))
-  cast.cy.client.send(Server.watch.sign_off(cast.cy.team))
+  cast.cy.sign_off()
   cast
 }
 

@@ -1,6 +1,5 @@
 // Plays generated days against the real server, and compares it with model.tests after each step.
 import calls { Edit, Seen }
-import time
 import server/scenarios { TestClient, wait }
 import ../share/mix { Mix, Outlook, Progress, Tally }
 import ./cast { Observer }
@@ -11,10 +10,12 @@ import ./main { play }
 import ./model { Act, Crew, Model, Site, Who }
 import ./moves
 import ./needs { MovableTeam, OpenDistrict }
+import ./office { edit_settings }
 import ./people
 import ./reports
 import ./roles { Role }
-import ./setup { Settings }
+import ./scene_clock { minute_of }
+import ./setup
 import ./stations
 import ./teams
 import ./users { id_of, signed_in }
@@ -141,9 +142,7 @@ fn World.take_step(edit self, step: Step) {
     }
     :set_limit(is_short) => {
       @model.limit = if is_short { 30 } else { 90 }
-      seen = @boss.send(Server.setup.current())
-      wanted = Settings { ..seen, silence_minutes: @model.limit }
-      _ = @boss.send(Server.setup.update(Edit.of(seen, wanted)))
+      edit_settings(@boss, it => { it.silence_minutes = @model.limit })
     }
   }
 }
@@ -338,6 +337,8 @@ fn World.compare_board(self) {
     })
 
     expect team.whereabouts.last_reported == @model.last_reached(who).map(spot => "S{spot}")
+
+    // A day's requests take less than a minute in all.
     expect team.whereabouts.last_heard.map(minute_of) == crew.last_heard
     expect team.whereabouts.due.map(minute_of)
       == crew.quiet_since.map(since => since + @model.limit)
@@ -361,11 +362,6 @@ fn World.compare_needs(self) {
       district: @model.crew(who).district,
     })
   }
-}
-
-// A scene starts at 09:00, and a day's requests take less than a minute in all.
-fn minute_of(moment: Moment) -> Int {
-  (moment - (time.parse("2027-03-01T09:00:00Z") else panic("that's a time"))).ms() / 60_000
 }
 
 fn World.compare_log(self) {

@@ -7,20 +7,14 @@ import ./cast { Cast }
 import ./field
 import ./main { play }
 import ./moves
+import ./office { edit_team }
 import ./people
 import ./reports
 import ./stations
-import ./teams
 import ./users { invited }
 import ./watch
 
 with scenarios, test_tabs
-
-fn send_alpha_south(cast: Cast) {
-  seen = teams.Details { name: "Alpha", district: "North" }
-  editing = Edit.of(seen, teams.Details { ..seen, district: "South" })
-  _ = cast.boss.send(Server.teams.update(cast.ann.team, editing))
-}
 
 test "a promoted observer who releases their team's claim leaves its silence and where it was going" {
   play(() => {
@@ -88,7 +82,7 @@ test "a team that's sent to another district is still watched, and so is where i
     cast.ann.claim_next(cast.id("Peak"))
     at_nine = cast.ann.whereabouts()
     wait(1h)
-    send_alpha_south(cast)
+    edit_team(cast.boss, cast.ann.team, it => { it.district = "South" })
     moved = cast.ann.whereabouts()
     expect moved.due == at_nine.due and moved.last_heard == at_nine.last_heard
     wait(1h)
@@ -107,7 +101,7 @@ test "where a team was going outlasts a check-out, a late release, a move and a 
     cast.boss.send(Server.moves.release(team, cast.id("Peak")))
     cast.boss.send(Server.reports.check_out(team, mill))
     cast.boss.send(Server.moves.release(team, cast.id("Farm")))
-    send_alpha_south(cast)
+    edit_team(cast.boss, cast.ann.team, it => { it.district = "South" })
     expect cast.place("Alpha") == "Was heading to Peak"
     seen = stations.Details { code: "Peak", name: "Peak", district: "North", kind: "Remote" }
     renaming = Edit.of(seen, stations.Details { ..seen, name: "Summit", district: "South" })

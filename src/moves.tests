@@ -4,6 +4,7 @@ import server/scenarios { anonymous, kill, start }
 import ./cast { Cast, Observer }
 import ./field
 import ./main { play }
+import ./office { edit_team }
 import ./stations
 import ./teams
 import ./users { joined }
@@ -151,16 +152,15 @@ test "a team that's sent to another district loses its claim, and has to check o
   play(() => {
     cast = Cast()
     (ann, mill) = (cast.ann, cast.id("Mill"))
-    seen = teams.Details { name: "Alpha", district: "North" }
-    moving =
-      Server.teams.update(ann.team, Edit.of(seen, teams.Details { ..seen, district: "South" }))
     ann.check_in(mill)
     ann.claim_next(cast.id("Farm"))
-    expect cast.boss.send(moving) fails e and e.kind is :invalid
+    expect edit_team(cast.boss, ann.team, it => { it.district = "South" }) fails e
+      and e.kind is :invalid
+    seen = teams.Details { name: "Alpha", district: "North" }
     expect cast.boss.send(Server.teams.remove(ann.team, Seen.of(seen))) fails e
       and e.kind is :invalid
     ann.client.send(Server.moves.undo_check_in(ann.team, mill))
-    _ = cast.boss.send(moving)
+    edit_team(cast.boss, ann.team, it => { it.district = "South" })
     expect ann.route() == "- > -"
   })
 }

@@ -1,10 +1,8 @@
-import calls { Edit }
 import test_tabs { css, role }
 import server/scenarios { becomes_true, wait }
 import ./cast { Cast }
 import ./main { play }
-import ./office { add_station, add_team }
-import ./teams
+import ./office { add_station, add_team, edit_team }
 import ./watch
 
 with scenarios
@@ -133,12 +131,10 @@ test "the section goes once its only team signs off, falls silent or is moved" w
     tab = cast.boss.open_tab("/")
     expect tab.texts(css(".movable-teams a")) == ["Charlie"]
 
-    charlie = teams.Details { name: "Charlie", district: "South" }
-    moving = Edit.of(charlie, teams.Details { ..charlie, district: "North" })
     match each(Reason.all) {
-      :signed_off => cast.cy.client.send(Server.watch.sign_off(cast.cy.team))
+      :signed_off => cast.cy.sign_off()
       :silent => wait(1m)
-      :moved => _ = cast.boss.send(Server.teams.update(cast.cy.team, moving))
+      :moved => edit_team(cast.boss, cast.cy.team, it => { it.district = "North" })
     }
 
     expect becomes_true(5s, () => not tab.is_visible("Where teams are needed"))

@@ -1,22 +1,17 @@
 // How the office's phone and a team's are offered.
-import calls { Edit }
 import test_tabs { BrowserTab, css }
 import server/scenarios { wait }
 import ./cast { Cast }
 import ./main { play }
-import ./setup { Settings }
-import ./teams
+import ./office { edit_settings, edit_team }
 
 with scenarios, test_tabs
 
 // Gives this phone to the office and to Alpha, and opens each screen that offers one.
 fn screens_with(phone: Text) -> List<BrowserTab> {
   cast = Cast()
-  alpha = teams.Details { name: "Alpha", district: "North" }
-  editing = Edit.of(alpha, teams.Details { ..alpha, phone })
-  _ = cast.boss.send(Server.teams.update(cast.ann.team, editing))
-  seen = cast.boss.send(Server.setup.current())
-  _ = cast.boss.send(Server.setup.update(Edit.of(seen, Settings { ..seen, phone })))
+  edit_team(cast.boss, cast.ann.team, it => { it.phone = phone })
+  edit_settings(cast.boss, it => { it.phone = phone })
   wait(2h)
   paths: List<Text> = ["/", "/teams", "/teams/{cast.ann.team}"]
   paths.map(path => cast.boss.open_tab(path)) + [cast.ann.client.open_tab("/")]

@@ -9,6 +9,7 @@ import ./main { play }
 import ./moves
 import ./office { add_team }
 import ./reports
+import ./scene_clock { today_at }
 import ./screens { column, places }
 import ./users { invited, joined }
 import ./watch { SignOffs }
@@ -174,7 +175,7 @@ test "a team that's at a station keeps its check-in, its claim and its time, unt
     tab = cast.boss.open_tab("/teams")
     expect press(tab) == "2 teams signed off. Still on duty: Bravo."
     expect cast.bo.whereabouts() == bravo and cast.bo.route() == "Mill > Farm"
-    expect clock_time(bravo.due) == "10:30"
+    expect bravo.due?.round_down(1m) == today_at("10:30:00")
     expect is_open(cast, "Peak") and cast.boss.send(Server.reports.log()).is_empty()
     expect tab.is_visible("Put all on duty")
 
@@ -186,12 +187,10 @@ test "a team that's at a station keeps its check-in, its claim and its time, unt
   })
 }
 
-fn clock_time(moment: Moment?) -> Text? { moment.map(it => Text("{it}"[11..16])) }
-
 test "a press may sign nobody off, and its message stays until it's dismissed or the screen is left" {
   play(() => {
     cast = Cast()
-    cast.cy.client.send(Server.watch.sign_off(cast.cy.team))
+    cast.cy.sign_off()
     cast.bo.check_in(cast.id("Mill"))
     cast.ann.check_in(cast.id("School"))
     board = cast.boss.send(Server.watch.board())
@@ -232,12 +231,13 @@ test "a team sees that it's been signed off, which isn't word from it, and can g
     tab = each(copy cast.boss, di).open_tab("/teams")
     expect press(tab) == "3 teams signed off."
     expect becomes_true(3s, () => phone.is_visible("Off duty"))
-    expect clock_time(cast.ann.whereabouts().last_heard) == "09:10"
+    expect cast.ann.whereabouts().last_heard?.round_down(1m) == today_at("09:10:00")
     expect column(tab, 4) == ["20 minutes ago", "Never", "Never"]
 
     wait(10m)
     cast.ann.claim_next(cast.id("Hall"))
-    expect on_duty(cast) == ["Alpha"] and clock_time(cast.ann.whereabouts().due) == "11:10"
+    expect on_duty(cast) == ["Alpha"]
+      and cast.ann.whereabouts().due?.round_down(1m) == today_at("11:10:00")
     expect becomes_true(3s, () => tab.is_visible("Sign all off"))
   })
 }

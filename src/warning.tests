@@ -1,23 +1,14 @@
 // The order of the warning about silent teams, and which team its "We reached them" clears.
-import calls { Edit }
 import test_tabs { BrowserTab, css }
-import time
 import server/scenarios { wait }
 import ./cast { Cast, Observer }
 import ./main { play }
 import ./model { Who }
-import ./office { add_team }
-import ./setup { Settings }
-import ./teams
+import ./office { add_team, edit_settings, edit_team }
+import ./scene_clock { today_at, wait_until }
 import ./watch { WatchedTeam }
 
 with scenarios, test_tabs
-
-fn today_at(clock: Str) -> Moment {
-  time.parse("2027-03-01T{clock}Z") else panic("that's a time")
-}
-
-fn wait_until(clock: Str) { wait(today_at(clock) - Clock.now()) }
 
 fn listed(tab: BrowserTab) -> List<Text> { tab.texts(css(".silent li p a")) }
 
@@ -28,7 +19,7 @@ fn is_asking_about(tab: BrowserTab, name: Str) -> Bool {
 // Bravo was last heard 30 seconds before Alpha, and it's 10:35.
 fn two_silent_teams() -> Cast {
   cast = Cast()
-  cast.cy.client.send(Server.watch.sign_off(cast.cy.team))
+  cast.cy.sign_off()
   wait_until("09:00:10")
   cast.bo.claim_next(cast.id("Peak"))
   wait_until("09:00:40")
@@ -51,10 +42,7 @@ test "two teams that went silent within a minute of each other never swap places
 test "teams that went on duty together are listed in alphabetical order" {
   play(() => {
     cast = Cast()
-    for it in [copy cast.ann, copy cast.bo, copy cast.cy] {
-      it.client.send(Server.watch.sign_off(it.team))
-    }
-
+    cast.sign_each_off()
     cast.boss.send(Server.watch.sign_off(add_team(cast.boss, "Aardvark", "North")))
     cast.boss.send(Server.watch.start_all())
     wait(2h)
@@ -124,14 +112,10 @@ fn watched(cast: Cast, who: Who) -> WatchedTeam {
 
 fn cause(cast: Cast, upset: Upset) {
   match upset {
-    :word(who) => observer(cast, who).client.send(Server.watch.all_well(observer(cast, who).team))
-    :sign_off(who) =>
-      observer(cast, who).client.send(Server.watch.sign_off(observer(cast, who).team))
-    :rename(who) => {
-      WatchedTeam { id, details, .. } = watched(cast, who)
-      renamed = teams.Details { ..details, name: "A {details.name}" }
-      _ = cast.boss.send(Server.teams.update(id, Edit.of(details, renamed)))
-    }
+    :word(who) => observer(cast, who).all_well()
+    :sign_off(who) => observer(cast, who).sign_off()
+    :rename(who) =>
+      edit_team(cast.boss, observer(cast, who).team, it => { it.name = "A {it.name}" })
     :pause(seconds) => wait(1s * Int(seconds))
     :fall_silent => wait(6m)
   }
@@ -149,13 +133,10 @@ test "whatever the rows do meanwhile, only the team that was asked about is mark
   set_time_limit(2m)
   play(() => {
     cast = Cast()
-    for it in [copy cast.ann, copy cast.bo, copy cast.cy] {
-      it.client.send(Server.watch.sign_off(it.team))
-    }
+    cast.sign_each_off()
 
     // Time is slow to pass with a tab open, so this uses the shortest limit.
-    seen = cast.boss.send(Server.setup.current())
-    _ = cast.boss.send(Server.setup.update(Edit.of(seen, Settings { ..seen, silence_minutes: 5 })))
+    edit_settings(cast.boss, it => { it.silence_minutes = 5 })
     cast.boss.send(Server.watch.start_all())
     wait(6m)
     tab = cast.boss.open_tab("/")

@@ -1,12 +1,12 @@
-import calls { Edit }
 import test_tabs { css }
 import server/scenarios { becomes_true, kill, start, wait }
 import ./cast { Cast }
 import ./main { play }
+import ./office { edit_settings }
 import ./people
 import ./reports
 import ./screens { column, places }
-import ./setup { Settings }
+import ./setup
 import ./users { invited }
 
 with scenarios
@@ -33,7 +33,7 @@ test "teams are listed as silent after 90 minutes, the longest first, even if th
     start([])
     wait(20m)
     expect silent(cast) == ["Charlie 111", "Bravo 101", "Alpha 91"]
-    cast.bo.client.send(Server.watch.all_well(cast.bo.team))
+    cast.bo.all_well()
     cast.ann.refused_at(cast.id("Farm"))
     expect silent(cast) == ["Charlie 111"]
   })
@@ -78,10 +78,7 @@ test "a team that has signed off isn't watched until it's back on duty" {
   play(() => {
     cast = Cast()
     cast.ann.claim_next(cast.id("Mill"))
-    for it in [copy cast.ann, copy cast.bo, copy cast.cy] {
-      it.client.send(Server.watch.sign_off(it.team, it.whereabouts().next?.station_id))
-    }
-
+    cast.sign_each_off()
     wait(10h)
     expect silent(cast).is_empty()
 
@@ -114,10 +111,10 @@ test "only a coordinator can change the limit, which applies at once" {
   play(() => {
     cast = Cast()
     wait(31m)
-    seen = cast.ann.client.send(Server.setup.current())
-    shortening = Server.setup.update(Edit.of(seen, Settings { ..seen, silence_minutes: 30 }))
-    expect cast.ann.client.send(shortening) fails e and e.kind is :forbidden
-    _ = cast.boss.send(shortening)
+    expect cast.ann.client.send(Server.setup.current()).silence_minutes == 90
+    expect edit_settings(cast.ann.client, it => { it.silence_minutes = 30 }) fails e
+      and e.kind is :forbidden
+    edit_settings(cast.boss, it => { it.silence_minutes = 30 })
     expect silent(cast).size == 3
   })
 }
@@ -129,7 +126,7 @@ test "an open board shows a team going silent, until the coordinator reaches it"
     cast = Cast()
     cast.ann.check_in(cast.id("Mill"))
     wait(89m)
-    for it in [copy cast.bo, copy cast.cy] { it.client.send(Server.watch.all_well(it.team)) }
+    for it in [copy cast.bo, copy cast.cy] { it.all_well() }
     tab = cast.boss.open_tab(each("/", "/teams"))
     expect tab.count(css(".silent")) == 0
     is_hidden = each(false, true)
@@ -188,7 +185,7 @@ test "a coordinator's hidden tab counts the silent teams in its title, on every 
     tab.hide()
     wait(150s)
     expect tab.title() == "(2 silent) {section}"
-    for it in [copy cast.bo, copy cast.cy] { it.client.send(Server.watch.all_well(it.team)) }
+    for it in [copy cast.bo, copy cast.cy] { it.all_well() }
     wait(1m)
     expect tab.title() == usual
   })
