@@ -42,6 +42,13 @@ pub fn Cast.new() -> Cast {
 
 pub fn Cast.id(self, station: Str) -> Text { @ids.get(station) else panic("no such station") }
 
+// Returns the board's silent teams in order, with their minutes, as in "Alpha 91".
+pub fn Cast.silent(self) -> List<Text> {
+  @boss.send(Server.watch.board()).filter_map(team => {
+    team.silent_minutes.map(minutes => "{team.details.name} {minutes}")
+  })
+}
+
 // Returns what the coordinator's warning says of this team, if it's in that.
 pub fn Cast.warning(self, team_name: Str) -> Text? {
   tab = @boss.open_tab("/")

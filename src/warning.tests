@@ -1,20 +1,165 @@
-// The order of the warning about silent teams, and which team its "We reached them" clears.
+// The warning about silent teams: who is in it, how it's shown, its order, and what clears a team.
 import test_tabs { BrowserTab, css }
-import server/scenarios { wait }
+import server/scenarios { kill, start, wait }
 import ./cast { Cast, Observer }
 import ./main { play }
 import ./model { Who }
+import ./moves
 import ./office { add_team, edit_settings, edit_team }
+import ./people
+import ./reports
 import ./scene_clock { today_at, wait_until }
+import ./screens { column }
+import ./setup
+import ./users { invited }
 import ./watch { WatchedTeam }
 
 with scenarios, test_tabs
 
-fn listed(tab: BrowserTab) -> List<Text> { tab.texts(css(".silent li p a")) }
+// ## Who is in it
 
-fn is_asking_about(tab: BrowserTab, name: Str) -> Bool {
-  tab.texts(css("dialog h2")) == ["Did you reach {name}?"]
+test "teams are listed as silent after 90 minutes, the longest first, even if they never set out" {
+  play(() => {
+    cast = Cast()
+    wait(10m)
+    cast.bo.claim_next(cast.id("Mill"))
+    wait(10m)
+    cast.ann.check_in(cast.id("Farm"))
+    wait(69m)
+    expect cast.silent().is_empty()
+    wait(2m)
+    expect cast.silent() == ["Charlie 91"]
+
+    kill()
+    start([])
+    wait(20m)
+    expect cast.silent() == ["Charlie 111", "Bravo 101", "Alpha 91"]
+    cast.bo.all_well()
+    cast.ann.refused_at(cast.id("Farm"))
+    expect cast.silent() == ["Charlie 111"]
+  })
 }
+
+test "only a coordinator can change the limit, which applies at once" {
+  play(() => {
+    cast = Cast()
+    wait(31m)
+    expect cast.ann.client.send(Server.setup.current()).silence_minutes == 90
+    expect edit_settings(cast.ann.client, it => { it.silence_minutes = 30 }) fails e
+      and e.kind is :forbidden
+    edit_settings(cast.boss, it => { it.silence_minutes = 30 })
+    expect cast.silent().size == 3
+  })
+}
+
+test "a coordinator only ends a team's silence by saying that they've reached it" {
+  play(() => {
+    cast = Cast()
+    (boss, team, mill) = (cast.boss, cast.ann.team, cast.id("Mill"))
+    cast.ann.claim_next(cast.id("Farm"))
+    wait(2h)
+    boss.send(Server.moves.release(team, cast.id("Farm")))
+    boss.send(Server.moves.check_in(team, mill))
+    boss.send(Server.reports.check_out(team, mill))
+    boss.send(Server.watch.start_duty(team))
+    boss.send(Server.watch.start_all())
+    expect cast.silent().has("Alpha 120")
+    boss.send(Server.watch.all_well(team))
+    expect cast.silent() == ["Bravo 120", "Charlie 120"]
+  })
+}
+
+test "an observer who is made a coordinator doesn't speak for their team until they're one again" {
+  play(() => {
+    cast = Cast()
+    (team, peak) = (cast.ann.team, cast.id("Peak"))
+    (di, di_id) = invited("di", team_id: team)
+    di.send(Server.moves.claim_next(team, peak))
+    heard_at_nine = cast.ann.whereabouts().last_heard
+    cast.boss.send(Server.people.set_role(di_id, :coordinator))
+    wait(2h)
+    di.send(Server.moves.release(team, peak))
+    expect cast.silent().has("Alpha 120") and cast.ann.whereabouts().last_heard == heard_at_nine
+
+    cast.boss.send(Server.people.set_role(di_id, :observer))
+    di.send(Server.moves.claim_next(team, peak))
+    expect cast.silent() == ["Bravo 120", "Charlie 120"]
+  })
+}
+
+// ## Where it's shown
+
+test "an open board shows a team going silent, until the coordinator reaches it" {
+  play(() => {
+    cast = Cast()
+    cast.ann.check_in(cast.id("Mill"))
+    wait(89m)
+    for it in [copy cast.bo, copy cast.cy] { it.all_well() }
+    tab = cast.boss.open_tab(each("/", "/teams"))
+    expect tab.count(css(".silent")) == 0
+    is_hidden = each(false, true)
+    if is_hidden { tab.hide() }
+    wait(150s)
+    expect tab.title().starts_with("(1 silent)")
+    if is_hidden { tab.show() }
+    expect tab.texts(css(".silent h2")) == ["1 team has been silent too long"]
+    expect tab.texts(css(".silent li p")) == ["Alpha, silent for 1h 31m"]
+    expect tab.texts(css(".silent li small")) == ["North · At Mill"]
+    expect tab.has_text(css("nav .badge"), "1")
+    if tab.address() == "/teams" {
+      expect column(tab, 4).map(it => it.ends_with("Silent")) == [true, false, false]
+    }
+
+    wait(1s)
+    tab.click("We reached Alpha")
+    tab.click("Yes, we reached them")
+    expect tab.count(css(".silent, nav .badge")) == 0
+  })
+}
+
+test "a coordinator's hidden tab counts the silent teams in its title, on every screen" {
+  play(() => {
+    cast = Cast()
+    wait(89m)
+    cast.ann.check_in(cast.id("Mill"))
+    (path, section): (Text, Text) = each(
+      ("/", "Overview"),
+      ("/teams", "Teams"),
+      ("/teams/{cast.ann.team}", "Teams"),
+      ("/stations", "Stations"),
+      ("/reports", "Reports"),
+      ("/people", "People"),
+      ("/settings", "Settings"),
+      ("/account", "Account"),
+    )
+
+    tab = cast.boss.open_tab(path)
+    usual = tab.title()
+    expect not usual.contains("silent")
+    tab.hide()
+    wait(150s)
+    expect tab.title() == "(2 silent) {section}"
+    for it in [copy cast.bo, copy cast.cy] { it.all_well() }
+    wait(1m)
+    expect tab.title() == usual
+  })
+}
+
+test "the title keeps its count as the coordinator moves between screens" {
+  play(() => {
+    cast = Cast()
+    wait(2h)
+    tab = cast.boss.open_tab("/account")
+    for name in ["Stations", "Reports", "People", "Overview"] {
+      tab.click(css("header nav a", text: name))
+      expect tab.title() == "(3 silent) {name}"
+    }
+  })
+}
+
+// ## Its order
+
+fn listed(tab: BrowserTab) -> List<Text> { tab.texts(css(".silent li p a")) }
 
 // Bravo was last heard 30 seconds before Alpha, and it's 10:35.
 fn two_silent_teams() -> Cast {
@@ -49,6 +194,12 @@ test "teams that went on duty together are listed in alphabetical order" {
     expect listed(cast.boss.open_tab(each("/", "/teams")))
       == ["Aardvark", "Alpha", "Bravo", "Charlie"]
   })
+}
+
+// ## "We reached them"
+
+fn is_asking_about(tab: BrowserTab, name: Str) -> Bool {
+  tab.texts(css("dialog h2")) == ["Did you reach {name}?"]
 }
 
 test "“We reached them” asks first, and clears just the team that it named" {
