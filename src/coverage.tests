@@ -1,5 +1,5 @@
 import test_tabs { css, role }
-import server/scenarios { becomes_true }
+import server/scenarios { becomes_true, wait }
 import ../share/mix { Tally }
 import ./cast { Cast }
 import ./importing
@@ -91,6 +91,24 @@ test "the overview's figures and districts follow what the teams do" with test_t
       3s,
       () => tab.texts(css(".stats dd"))[..5] == ["4", "50% of 8", "Rural", "13 points under", "0"],
     )
+  })
+}
+
+test "once every station is observed, all is in proportion, and another claim changes nothing"
+    with test_tabs {
+  play(() => {
+    cast = Cast()
+    for name in ["School", "Hall", "Mill", "Farm", "Peak"] { cast.ann.observe(cast.id(name)) }
+    for name in ["Library", "Depot", "Barn"] { cast.cy.observe(cast.id(name)) }
+    tab = cast.boss.open_tab("/")
+    for has_claimed in [false, true] {
+      if has_claimed { cast.bo.claim_next(cast.id("Peak")) }
+      wait(3s)
+      expect tab.texts(css(".stats dd"))[..4]
+        == ["8", "100% of 8", "None", "Every kind is in proportion"]
+      expect tab.texts(css(".mix .badge")) == ["In proportion", "In proportion", "In proportion"]
+      expect not tab.is_visible("Where teams are needed") and tab.count(css(".of-expected")) == 0
+    }
   })
 }
 

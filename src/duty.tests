@@ -3,8 +3,10 @@ import test_tabs { css }
 import server/scenarios { wait }
 import ./cast { Cast }
 import ./main { play }
+import ./reports
+import ./scene_clock { today_at, wait_until }
 import ./users { invited }
-import ./watch
+import ./watch { SignOffs }
 
 with scenarios, test_tabs
 
@@ -24,6 +26,22 @@ test "a team that has signed off isn't watched until it's back on duty" {
     expect cast.silent() == ["Bravo 91"]
     wait(1h)
     expect cast.silent() == ["Bravo 151", "Alpha 91", "Charlie 91"]
+  })
+}
+
+test "a refusal that's recorded for a team puts it back on duty, and isn't word from it" {
+  play(() => {
+    cast = Cast()
+    (boss, team) = (cast.boss, cast.ann.team)
+    boss.send(Server.watch.sign_off(team))
+    wait_until("09:30:00")
+    boss.send(Server.reports.report_refusal(team, cast.id("Mill"), false, :closed))
+    alpha = cast.ann.whereabouts()
+    expect alpha.due?.round_down(1m) == today_at("11:00:00") and alpha.last_heard is none
+    wait(91m)
+    expect cast.warning("Alpha") == "Alpha, silent for 1h 31m: North · Last at Mill"
+    expect boss.send(Server.watch.sign_all_off()) == SignOffs { count: 2, still_on_duty: ["Alpha"] }
+    expect cast.silent() == ["Alpha 91"]
   })
 }
 

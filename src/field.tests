@@ -265,6 +265,23 @@ test "a team can choose another station, and is warned if it's unsafe or taken" 
   })
 }
 
+test "a claim's card says if a team couldn't get in there, or if it has been observed"
+    with test_tabs {
+  play(() => {
+    cast = Cast()
+    cast.bo.refused_at(cast.id("Peak"))
+    cast.bo.observe(cast.id("Mill"))
+    tab = cast.ann.client.open_tab("/")
+    tab.click("Claim Peak")
+    expect tab.texts(css(".next .alert")) == ["A team couldn't get in here earlier."]
+    tab.click("Claim Mill")
+    expect tab.texts(css(".next .alert"))
+      == ["This station has been observed, so another visit won't add to coverage."]
+    tab.click("Claim Farm")
+    expect tab.texts(css(".next h2")) == ["Farm"] and tab.count(css(".next .alert")) == 0
+  })
+}
+
 // Until the report is withdrawn, the warning has to outlast whatever else happens at the station.
 test "a team that has claimed a station or is there is warned just while it's reported unsafe"
     with test_tabs {

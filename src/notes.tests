@@ -86,6 +86,22 @@ test "if someone else ends the visit first, the note is quoted, whichever box it
   })
 }
 
+test "details that are too long aren't sent, and canceling brings the visit's note back" {
+  play(() => {
+    cast = Cast()
+    tab = at_mill_with_a_note(cast)
+    tab.type(note_box, "Queue")
+    start_refusal(tab)
+    tab.type(details_box(), tab.value(details_box()) + "x".repeat(1_001))
+    send_refusal(tab)
+    expect tab.is_visible("Keep the note to 1,000 characters.") and notes(cast).is_empty()
+    tab.click("Cancel")
+    expect tab.value(note_box) == "Queue"
+    tab.click("Check out")
+    expect notes(cast) == ["Mill: Queue"]
+  })
+}
+
 table Words | text: Str {
   nothing   | ""
   short     | "Queue"

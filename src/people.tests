@@ -1,5 +1,6 @@
-import test_tabs
+import test_tabs { css }
 import server/scenarios { anonymous, checkpoint, wait }
+import ./cast { Cast }
 import ./main { play }
 import ./office { add_station, add_team }
 import ./people
@@ -77,5 +78,39 @@ test "inviting someone again leaves them on their team" with scenarios {
     }
 
     expect boss.send(Server.teams.list())[0].members == ["ann"]
+  })
+}
+
+test "a disabled account can't be put on a team, and waits for one once it's enabled"
+    with scenarios, test_tabs {
+  play(() => {
+    cast = Cast()
+    office = cast.boss.open_tab("/people")
+    office.click("More for ann@example.com")
+    office.click("Disable account")
+    expect cast.boss.send(Server.people.set_team(id_of(cast.boss, "ann"), cast.ann.team)) fails e
+      and e.message == "That account is disabled. Enable it first."
+    office.click("More for ann@example.com")
+    office.click("Enable account")
+    expect office.has_text(css("tbody tr:first-child"), "ann@example.com")
+    expect office.texts(css("tbody tr:first-child .badge")) == ["Waiting for a team"]
+    expect signed_in("ann")
+      .open_tab("/")
+      .has_text(css("main"), "The coordinator hasn't put you on a team yet.")
+  })
+}
+
+test "withdrawing an invitation takes that person off People, and off their team"
+    with scenarios, test_tabs {
+  play(() => {
+    cast = Cast()
+    cast.boss.send(Server.people.invite("Di", "di@example.com", :observer, cast.ann.team))
+    expect cast.boss.send(Server.teams.list())[0].members.sorted() == ["Di", "ann"]
+    office = cast.boss.open_tab("/people")
+    office.click("More for di@example.com")
+    office.click("Withdraw invitation")
+    expect office.texts(css("tbody small"))
+      == ["ann@example.com", "bo@example.com", "admin@example.com", "cy@example.com"]
+    expect cast.boss.send(Server.teams.list())[0].members == ["ann"]
   })
 }

@@ -7,6 +7,7 @@ import ./main { play }
 import ./moves
 import ./office { add_team }
 import ./reports
+import ./scene_clock { wait_until }
 import ./screens { found, search, team_names }
 import ./watch
 
@@ -50,6 +51,39 @@ test "a numbered team's report is found by its name, and the table still sorts b
     expect found(tab, "Turned away") == ["Team 20", "Team 12", "Team 7", "Team 2"]
     tab.click(css("th button", text: "When"))
     expect team_names(tab) == ["Team 2", "Team 7", "Team 12", "Team 20"]
+  })
+}
+
+test "a report is found by the words of its details, and not by their duration" {
+  play(() => {
+    cast = Cast()
+    (ann, bo, hall) = (cast.ann, cast.bo, cast.id("Hall"))
+    ann.refused_at(cast.id("Mill"))
+    ann.client.send(Server.reports.withdraw(ann.team, 1))
+    bo.check_in(hall)
+    wait(25m)
+    bo.client.send(Server.reports.check_out(bo.team, hall))
+    tab = cast.boss.open_tab("/reports")
+    expect tab.texts(css("tbody .status + small"))
+      == ["Stayed 25 min", "Turned away. Withdrawn by ann"]
+    expect found(tab, "Turned away Withdrawn") == ["Alpha"]
+    expect found(tab, "Turned away. Withdrawn by ann") == ["Alpha"]
+    expect found(tab, "Stayed") == ["Bravo"]
+    expect found(tab, "25").is_empty()
+  })
+}
+
+test "a team is found by where it is or was heading, and not by the time that it got there" {
+  play(() => {
+    cast = Cast()
+    wait_until("09:25:00")
+    cast.ann.claim_next(cast.id("Peak"))
+    cast.boss.send(Server.moves.release(cast.ann.team, cast.id("Peak")))
+    cast.bo.check_in(cast.id("Farm"))
+    tab = cast.boss.open_tab("/teams")
+    expect found(tab, "Was heading Peak") == ["Alpha"]
+    expect found(tab, "Farm") == ["Bravo"] and tab.is_visible("Since 9:25 AM")
+    expect found(tab, "9:25").is_empty()
   })
 }
 
