@@ -1,8 +1,9 @@
 // These tests break each rule in `State.rules` on purpose. The mutations never do, so nothing else
 // would notice if a rule were weakened or removed.
 
-import ./position { Lead }
-import ./report { Outcome }
+import server/private_rows { Private }
+import ./position { Lead, Position, Stop }
+import ./report { Outcome, Report }
 
 const school = Station {
   code: "N-1",

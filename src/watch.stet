@@ -4,11 +4,11 @@ import server/backend { Now, Staff, Tx }
 import ./access { TeamPass }
 import ./moves
 import ./position { Lead, Position }
+import ./roles
+import ./rules/safety
 import ./state { State }
 import ./teams
-import ./watch_rules
 import ./whereabouts { Whereabouts }
-import ./roles
 
 // A team says that all is well, or a coordinator records that they've spoken to it.
 export mutation all_well(edit db: State, edit tx: Tx, team_id: Text) {
@@ -134,8 +134,7 @@ spec fn is_on_duty(db: State, team_id: Str) -> Bool {
 
 spec fn should_sign_off(db: State, team_id: Str, now: Moment) -> Bool {
   saved = position.of_team(db.positions, team_id) else return false
-  may_be_missing =
-    watch_rules.is_silent(db, saved, now) and watch_rules.has_set_out(db, team_id, saved)
+  may_be_missing = safety.is_silent(db, saved, now) and safety.has_set_out(db, team_id, saved)
   saved.quiet_since is not none and saved.at is none and not may_be_missing
 }
 
