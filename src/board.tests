@@ -5,7 +5,6 @@ import ./cast { Cast }
 import ./main { play }
 import ./reports
 import ./screens { column, places }
-import ./watch
 
 with scenarios, test_tabs
 

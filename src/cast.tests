@@ -8,7 +8,7 @@ import ./office { add_station, add_team }
 import ./reports
 import ./screens { places, team_names }
 import ./users { invited, signed_in }
-import ./watch
+import ./watch { SignOffs }
 import ./whereabouts { Whereabouts }
 
 // An observer who is signed in, and their team's id.
@@ -65,6 +65,9 @@ pub fn Cast.place(self, team_name: Str) -> Text? {
   tab.close()
   shown[try names.find_where(it => it == team_name)]
 }
+
+// The coordinator's "Sign all off".
+pub fn Cast.sign_all_off(self) -> SignOffs { @boss.send(Server.watch.sign_all_off()) }
 
 // Each team signs itself off.
 pub fn Cast.sign_each_off(self) {

@@ -6,7 +6,6 @@ import ./main { play }
 import ./reports
 import ./scene_clock { today_at, wait_until }
 import ./users { invited }
-import ./watch { SignOffs }
 
 with scenarios, test_tabs
 
@@ -40,7 +39,7 @@ test "a refusal that's recorded for a team puts it back on duty, and isn't word 
     expect alpha.due?.round_down(1m) == today_at("11:00:00") and alpha.last_heard is none
     wait(91m)
     expect cast.warning("Alpha") == "Alpha, silent for 1h 31m: North · Last at Mill"
-    expect boss.send(Server.watch.sign_all_off()) == SignOffs { count: 2, still_on_duty: ["Alpha"] }
+    expect cast.sign_all_off() == SignOffs { count: 2, still_on_duty: ["Alpha"] }
     expect cast.silent() == ["Alpha 91"]
   })
 }

@@ -61,8 +61,15 @@ export mutation undo_check_in(edit db: State, edit tx: Tx, team_id: Text, statio
   save(edit db, tx, pass, Position { ..current, at: none, lead })
 }
 
+// For a team that a coordinator is moving or removing. Its claim can't go with it.
+pub fn leave_district(edit db: State, tx: Tx, pass: TeamPass) {
+  current = pass.position(db)
+  check_not_at_station(db, current)
+  save(edit db, tx, pass, without_claim(db, current))
+}
+
 // This leaves a lead, which `save` drops if the change turns out to be word from the team.
-pub fn without_claim(db: State, current: Position) -> Position {
+fn without_claim(db: State, current: Position) -> Position {
   claimed = current.next else return current
   Position { ..current, next: none, lead: lead_to(db, claimed.station_id, had_arrived: false) }
 }
@@ -76,27 +83,6 @@ pub fn check_claim_was_shown(db: State, current: Position, shown_id: Text?) {
   if current.next is some(claimed) and claimed.station_id != shown_id {
     fail calls.invalid("The team has just claimed {db.station(claimed.station_id).name}.")
   }
-}
-
-// Signing a silent team off or removing it would end the warning, though nobody had reached it.
-pub fn must_be_reached(db: State, tx: Tx, pass: TeamPass) -> Bool {
-  is_silent = pass.position(db).silence(db.mission.silence_limit(), tx.now) is not none
-  is_silent and has_set_out(db, pass) and not pass.speaks_for_team
-}
-
-pub fn check_may_stand_down(db: State, tx: Tx, pass: TeamPass) {
-  if must_be_reached(db, tx, pass) {
-    fail calls.invalid(
-      "{pass.team.name} has been silent too long. Reach the team, and press “We reached them” first."
-    )
-  }
-}
-
-// Whether the team has ever been heard from, or has had a claim, a check-in or a report.
-pub fn has_set_out(db: State, pass: TeamPass) -> Bool {
-  Position { last_heard, at, next, lead, had_set_out, .. } = pass.position(db)
-  has_place = at is not none or next is not none or lead is not none
-  had_set_out or has_place or last_heard is not none or db.reports.count_under(pass.team_id) > 0
 }
 
 pub fn check_not_at_station(db: State, current: Position) {

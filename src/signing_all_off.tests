@@ -12,11 +12,8 @@ import ./reports
 import ./scene_clock { today_at }
 import ./screens { column, places }
 import ./users { invited, joined }
-import ./watch { SignOffs }
 
 with scenarios, test_tabs
-
-fn sign_all_off(cast: Cast) -> SignOffs { cast.boss.send(Server.watch.sign_all_off()) }
 
 fn on_duty(cast: Cast) -> List<Text> {
   board = cast.boss.send(Server.watch.board())
@@ -49,8 +46,8 @@ test "the teams that are left on duty are named in alphabetical order, whatever 
     }
 
     still_on_duty: List<Text> = ["delta", "Équipe", "Team 2", "Team 10", "Zulu"]
-    expect sign_all_off(cast) == SignOffs { count: 3, still_on_duty }
-    expect sign_all_off(cast) == SignOffs { count: 0, still_on_duty }
+    expect cast.sign_all_off() == SignOffs { count: 3, still_on_duty }
+    expect cast.sign_all_off() == SignOffs { count: 0, still_on_duty }
   })
 }
 
@@ -70,7 +67,7 @@ test "a silent team that has set out stays in the warning, with its claim or lea
     expect cast.place("Charlie") == "Off duty"
 
     cast.boss.send(Server.watch.all_well(cast.ann.team))
-    expect sign_all_off(cast) == SignOffs { count: 1, still_on_duty: ["Bravo"] }
+    expect cast.sign_all_off() == SignOffs { count: 1, still_on_duty: ["Bravo"] }
     expect cast.place("Alpha") == "Off duty"
   })
 }
@@ -83,10 +80,10 @@ test "a team has still set out after it's signed off with the rest, and has lost
       cast.boss.send(Server.moves.release(cast.ann.team, cast.id("Peak")))
     }
 
-    expect sign_all_off(cast).count == 3
+    expect cast.sign_all_off().count == 3
     cast.boss.send(Server.watch.start_all())
     wait(2h)
-    expect sign_all_off(cast) == SignOffs { count: 2, still_on_duty: ["Alpha"] }
+    expect cast.sign_all_off() == SignOffs { count: 2, still_on_duty: ["Alpha"] }
     expect cast.warning("Alpha") == "Alpha, silent for 2h: North · Not heard from yet"
   })
 }
@@ -98,7 +95,7 @@ test "if two coordinators sign all off as a team checks in, no team is counted t
     simulate(only: [], () => {
       answers = tasks
         .map_index(3, i => match i {
-          0 => some(sign_all_off(cast))
+          0 => some(cast.sign_all_off())
           1 => some(di.send(Server.watch.sign_all_off()))
           else => {
             cast.bo.check_in(cast.id("Mill"))
@@ -284,7 +281,7 @@ test "if another coordinator gets there first, the press counts no team, or its 
     cast = Cast()
     tab = invited("di", :coordinator).0.open_tab("/teams")
     tab.click("Sign all off")
-    expect sign_all_off(cast).count == 3
+    expect cast.sign_all_off().count == 3
     has_caught_up = each(false, true)
     if has_caught_up {
       wait(3s)

@@ -9,6 +9,7 @@ import ./labels
 import ./moves
 import ./position { Position }
 import ./spelling
+import ./standing_down
 import ./state { State }
 import ./station { Label }
 import ./team { Phone, Team }
@@ -53,28 +54,22 @@ export mutation update(
 ) -> Details {
   pass = access.to_write(db, tx, id)
   save(edit db, id, change.over(Details(pass.team)))
-  if db.team(id).district != pass.team.district { leave_district(edit db, pass) }
+  if db.team(id).district != pass.team.district { moves.leave_district(edit db, tx, pass) }
   Details(db.team(id))
 }
 
 export mutation remove(_: Staff, edit db: State, edit tx: Tx, id: Text, seen: Seen<Details>) {
   pass = access.to_write(db, tx, id)
-  moves.check_may_stand_down(db, tx, pass)
+  standing_down.check_allowed(db, tx, pass)
   seen.check_unchanged(Details(pass.team))
   if db.reports.count_under(id) > 0 {
     fail calls.invalid("That team has made reports, so it can't be removed. Sign it off instead.")
   }
 
-  leave_district(edit db, pass)
+  moves.leave_district(edit db, tx, pass)
   for user_id in db.member_ids(id) { db.memberships.remove(user_id) }
   db.positions.remove(id)
   db.teams.remove(id)
-}
-
-fn leave_district(edit db: State, pass: TeamPass) {
-  current = pass.position(db)
-  moves.check_not_at_station(db, current)
-  db.positions.put(pass.team_id, Private(pass.team_id, moves.without_claim(db, current)))
 }
 
 fn save(edit db: State, id: Str, details: Details) {
