@@ -64,6 +64,15 @@ pub fn Mix.tally(self, kind: Str) -> Tally {
 // teams in every district are doing.
 pub data Outlook { mix: Mix, under_way: Mix, expected: Mix }
 
+// `expected` counts a station that's under way as observed, so these say what its figures mean.
+pub fn Outlook.observed_or_under_way(self) -> Size { @expected.total.observed }
+
+pub fn Outlook.observed_or_under_way_of(self, kind: Str) -> Size { @expected.tally(kind).observed }
+
+pub fn Outlook.expected_percent(self, kind: Str) -> Int {
+  percent(@observed_or_under_way_of(kind), @observed_or_under_way())
+}
+
 // What this mix would be if some of the stations that it has yet to observe were observed.
 pub fn Mix.after_visiting(self, visited: Mix) -> Mix {
   claim adds_up(@total, visited.total, result.total)

@@ -72,11 +72,6 @@ fn is_under_way(db: State, id: Str) -> Bool {
   position.is_taken(db.positions, id) and report.progress(db.reports, id) is :unvisited | :refused
 }
 
-pub fn is_open(db: State, id: Str) -> Bool {
-  not position.is_taken(db.positions, id)
-    and report.progress(db.reports, id) is :unvisited | :refused
-}
-
 fn mix_of(db: State, stations: [(Text, Station)]) -> Mix {
   claim describes(result, db, stations)
 

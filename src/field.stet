@@ -1,6 +1,5 @@
 // What a team needs in the field: where it is, and where it's needed next.
 import fields
-import unicode
 import server/backend { User }
 import ../share/mix { Mix, Progress }
 import ./access { TeamPass }
@@ -67,16 +66,6 @@ export query own_briefing(user: User, db: State) -> Briefing? {
 
 fn Briefing.new(db: State, pass: TeamPass) -> Briefing {
   claim if succeeds { result.team_id == pass.team_id }
-
-  // The station that a team is sent is in its district, and isn't observed, unsafe or taken.
-  claim if succeeds and result.suggested_id is some(id) {
-    db.stations.row(id) is some(station)
-      and unicode.name_key(station.district) == unicode.name_key(pass.team.district)
-      and report.progress(db.reports, id) is not :observed
-      and not report.is_unsafe(db.reports, id)
-      and not position.is_taken(db.positions, id)
-  }
-
   claim if succeeds {
     is_best(db, pass.team_id, pass.team.district, result.suggested_id)
   }

@@ -10,6 +10,8 @@ import ./labels
 import ./position
 import ./report
 import ./state { State }
+import ./steering
+import ./steering_spec
 
 const min_points_behind = 5
 const max_districts = 3
@@ -46,7 +48,7 @@ export query list(staff: Staff, db: State, now: Now) -> List<Need> {
   }
 
   region = coverage.region_outlook(db)
-  if region.expected.total.observed == 0 { return [] }
+  if region.observed_or_under_way() == 0 { return [] }
   in_touch = teams_in_touch(db, staff, now)
   districts = labels.districts(db)
   region.mix.kinds.filter_map(row => need_for(db, region, row.kind, districts, in_touch))
@@ -63,14 +65,8 @@ spec fn has_open(db: State, district: Str, kind: Str) -> Bool {
     db.stations.row(id) is some(station)
       and station.district == district
       and unicode.name_key(station.kind) == unicode.name_key(kind)
-      and is_waiting(db, id)
+      and steering_spec.is_open(db, id)
   }
-}
-
-spec fn is_waiting(db: State, id: Text) -> Bool {
-  report.progress(db.reports, id) is not :observed
-    and not report.is_unsafe(db.reports, id)
-    and not position.is_taken(db.positions, id)
 }
 
 fn need_for(
@@ -88,9 +84,8 @@ fn need_for(
       and every district in need.districts { has_open(db, district.name, kind) }
   }
 
-  (expected, total) = (region.expected.tally(kind), region.expected.total)
-  points_behind =
-    mix.percent(expected.stations, total.stations) - mix.percent(expected.observed, total.observed)
+  share_of_all = mix.percent(region.mix.tally(kind).stations, region.mix.total.stations)
+  points_behind = share_of_all - region.expected_percent(kind)
   if points_behind < min_points_behind { return none }
 
   open = open_by_district(db, kind)
@@ -108,10 +103,11 @@ fn open_by_district(db: State, kind: Str) -> Map<Text, Int> {
   for at, (id, station) in of_kind {
     invariant every district: Text {
       counts.has(district)
-        == of_kind[..at].any(it => it.1.district == district and is_waiting(db, it.0))
+        == of_kind[..at].any(it => it.1.district == district and steering_spec.is_open(db, it.0))
     }
 
-    if coverage.is_open(db, id) { counts.get_or_insert(station.district, 0) += 1 }
+    is_open = steering.is_open(report.progress(db.reports, id), position.is_taken(db.positions, id))
+    if is_open { counts.get_or_insert(station.district, 0) += 1 }
   }
 
   counts

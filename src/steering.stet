@@ -1,6 +1,14 @@
 // Which station a team should go to next.
 import ../share/mix { Mix, Progress }
 
+// Whether a team may be sent to a station.
+pub fn is_open(progress: Progress, is_taken: Bool) -> Bool {
+  // The claims on `best` rest on this, and would all hold if no station were ever open.
+  claim result == not (is_taken or progress is :observed or progress is :unsafe)
+
+  not is_taken and progress is :unvisited | :refused
+}
+
 // One of the stations in a team's district. `shortfall` is its kind's, in the whole region's
 // expected mix, so a team mustn't be sent it.
 pub data Candidate {
@@ -12,12 +20,7 @@ pub data Candidate {
   shortfall: i128,
 }
 
-pub fn Candidate.is_open(self) -> Bool {
-  // The claims on `best` rest on this, and would all hold if no station were ever open.
-  claim result == not (@is_taken or @progress is :observed or @progress is :unsafe)
-
-  not @is_taken and @progress is :unvisited | :refused
-}
+pub fn Candidate.is_open(self) -> Bool { is_open(@progress, @is_taken) }
 
 // The lowest comes first. A station that has refused this team comes last, or they'd be sent
 // straight back. Otherwise the most needed kind leads, and within it the untried stations do.

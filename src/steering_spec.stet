@@ -7,13 +7,21 @@ import ./report
 import ./state { State }
 import ./steering { Candidate }
 
-// There's a suggestion whenever a station is open. It's one that has refused this team only if all
-// of them have, and otherwise no open station is of a kind that's further behind.
+// The claims' own definition, which is kept apart from the code's `steering.is_open`.
+pub spec fn is_open(db: State, id: Text) -> Bool {
+  report.progress(db.reports, id) is not :observed
+    and not report.is_unsafe(db.reports, id)
+    and not position.is_taken(db.positions, id)
+}
+
+// There's a suggestion just when the district has an open station, and it's one of those. It has
+// refused this team only if all of them have, and otherwise none is of a kind that's further
+// behind.
 pub spec fn is_best(db: State, team_id: Text, district: Str, suggested_id: Text?) -> Bool {
-  chosen = suggested_id else return every id: Text { not is_open(db, district, id) }
+  chosen = suggested_id else return every id: Text { not is_open_in(db, district, id) }
   refused_us = report.was_refused(db.reports, team_id, chosen)
-  is_open(db, district, chosen) and every other: Text {
-    if is_open(db, district, other) {
+  is_open_in(db, district, chosen) and every other: Text {
+    if is_open_in(db, district, other) {
       if report.was_refused(db.reports, team_id, other) == refused_us {
         not gap_at(db, other).exceeds(gap_at(db, chosen))
       } else {
@@ -33,7 +41,7 @@ pub proof fn underseen_comes_first(
   waiting: Text,
 ) {
   require is_best(db, team_id, district, suggested_id)
-  require is_open(db, district, waiting) and not report.was_refused(db.reports, team_id, waiting)
+  require is_open_in(db, district, waiting) and not report.was_refused(db.reports, team_id, waiting)
   require gap_at(db, waiting).top > 0
   claim suggested_id is some(chosen) and gap_at(db, chosen).top > 0
 }
@@ -45,7 +53,7 @@ pub spec fn are_candidates(db: State, team_id: Text, district: Str, all: [Candid
   })
     and (every it in all {
       is_in(db, district, it.station_id)
-        and it.is_open() == is_open(db, district, it.station_id)
+        and it.is_open() == is_open_in(db, district, it.station_id)
         and it.refused_us == report.was_refused(db.reports, team_id, it.station_id)
     })
     and every one in all {
@@ -61,11 +69,8 @@ spec fn is_in(db: State, district: Str, id: Text) -> Bool {
     and unicode.name_key(station.district) == unicode.name_key(district)
 }
 
-spec fn is_open(db: State, district: Str, id: Text) -> Bool {
-  is_in(db, district, id)
-    and report.progress(db.reports, id) is not :observed
-    and not report.is_unsafe(db.reports, id)
-    and not position.is_taken(db.positions, id)
+spec fn is_open_in(db: State, district: Str, id: Text) -> Bool {
+  is_in(db, district, id) and is_open(db, id)
 }
 
 // How far behind this station's kind is in the expected mix. The claims on `region_outlook` say

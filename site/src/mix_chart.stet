@@ -19,7 +19,7 @@ fn longest_bar(row: KindTally, total: Tally, outlook: Outlook?) -> Int {
   longest =
     max(mix.percent(kind.stations, total.stations), mix.percent(kind.observed, total.observed))
   ahead = outlook else return longest
-  max(longest, mix.percent(ahead.expected.tally(row.kind).observed, ahead.expected.total.observed))
+  max(longest, ahead.expected_percent(row.kind))
 }
 
 view KindRow(row: KindTally, total: Tally, outlook: Outlook?, scale: Int) {
@@ -56,8 +56,8 @@ view KindRow(row: KindTally, total: Tally, outlook: Outlook?, scale: Int) {
       <Bar
         class="of-expected"
         label="With visits under way"
-        part={ahead.expected.tally(row.kind).observed}
-        whole={ahead.expected.total.observed}
+        part={ahead.observed_or_under_way_of(row.kind)}
+        whole={ahead.observed_or_under_way()}
         scale={scale}
       />
     }
