@@ -4,6 +4,7 @@ import locale
 import extra/data_table { DataTable }
 import widgets/dialog
 import ../../src/reports { Entry }
+import ./timed_phrase { TimedPhrase }
 
 type Status = observed | refused | withdrawn
 
@@ -13,8 +14,7 @@ table Status.label(self) -> Str {
   :withdrawn => "Withdrawn"
 }
 
-// An entry, flattened so that the table can sort, search and filter it. The search reads
-// `detail_words`, which has no duration, since its digits would be taken for a team's number.
+// An entry, flattened so that the table can sort, search and filter it.
 data Row {
   team_id: Text,
   number: Int,
@@ -24,8 +24,7 @@ data Row {
   station: Text,
   place: Text,
   outcome: Text,
-  detail: Text,
-  detail_words: Text,
+  detail: TimedPhrase,
   note: Text,
   status: Status,
 }
@@ -33,7 +32,7 @@ data Row {
 Row is fields.Fields
 
 fn Row.new(entry: Entry) -> Row {
-  (status, detail, detail_words) = describe(entry)
+  status = status_of(entry)
   Row {
     team_id: entry.team_id,
     number: entry.number,
@@ -43,31 +42,31 @@ fn Row.new(entry: Entry) -> Row {
     station: entry.station.name,
     place: "{entry.station.kind} · {entry.station.code}",
     outcome: status.label(),
-    detail,
-    detail_words,
+    detail: detail_of(entry),
     note: entry.note,
     status,
   }
 }
 
-// Returns the detail with its duration, and without.
-fn describe(entry: Entry) -> (Status, Text, Text) {
-  (status, words, duration): (Status, Text, Text) = match entry.outcome {
-    :completed(arrived) => (:observed, "Stayed", " {(entry.at - arrived).ms() / 60_000} min")
-    :refused(reason) => (:refused, reason.label, "")
+fn status_of(entry: Entry) -> Status {
+  if entry.withdrawn_by is not none { return :withdrawn }
+  if entry.outcome is :completed(_) { :observed } else { :refused }
+}
+
+fn detail_of(entry: Entry) -> TimedPhrase {
+  outcome = match entry.outcome {
+    :completed(arrived) => TimedPhrase("Stayed", "{(entry.at - arrived).ms() / 60_000} min")
+    :refused(reason) => TimedPhrase { words: reason.label }
   }
 
-  if entry.withdrawn_by is some(name) {
-    (:withdrawn, "{words}{duration}. Withdrawn by {name}", "{words}. Withdrawn by {name}")
-  } else {
-    (status, "{words}{duration}", words)
-  }
+  name = entry.withdrawn_by else return outcome
+  outcome.followed_by(". Withdrawn by {name}")
 }
 
 pub view ReportTable(entries: List<Entry>?, shows_team: Bool) {
   live columns = [
     data_table.column("station", "Station", also_shows: ["place"]),
-    data_table.column("outcome", "Outcome", filter: true, also_shows: ["detail_words"]),
+    data_table.column("outcome", "Outcome", filter: true, also_shows: ["detail.words"]),
     if shows_team {
       data_table.column("team", "Team", filter: true, also_shows: ["author"])
     } else {
@@ -98,7 +97,7 @@ pub view ReportTable(entries: List<Entry>?, shows_team: Bool) {
           >
             {row.outcome}
           </span>
-          <small>{row.detail}</small>
+          <small>{row.detail.text()}</small>
         </div>
         "team" => <div class="two-lines">
           <a href="/teams/{row.team_id}">{row.team}</a><small>{row.author}</small>

@@ -7,9 +7,11 @@ import widgets/dialog
 import widgets/relative_time { RelativeTime }
 import ../../src/teams
 import ../../src/watch { SignOffs, WatchedTeam }
+import ../../src/whereabouts { Whereabouts }
 import ./layout { Shell }
 import ./silent_teams { SilentTeams }
 import ./team_forms { NewTeamDialog }
+import ./timed_phrase { TimedPhrase }
 import ./wording { members_text, place_text }
 
 view TeamsScreen() at "/teams" in Shell {
@@ -81,61 +83,55 @@ view SignOffNotice(sign_offs: SignOffs, on.dismiss) {
   </div>
 }
 
-// A team, flattened so that the table can sort, search and filter it. The search reads the `_words`
-// in place of any text that has a time in it, whose digits would be taken for a team's number.
+// A team, flattened so that the table can sort, search and filter it. The search only finds what's
+// here, so a cell has no words of its own.
 data Row {
   id: Text,
   name: Text,
   members: Text,
   district: Text,
   place: Text,
-  place_detail: Text,
-  place_words: Text,
+  place_detail: TimedPhrase,
   last_heard: Moment?,
-  last_heard_words: Text,
+  never_heard_label: Text?,
+  silent_label: Text?,
   is_on_duty: Bool,
   is_at_station: Bool,
-  is_silent: Bool,
 }
 
 Row is fields.Fields
 
 fn Row.new(team: WatchedTeam) -> Row {
-  now = team.whereabouts
-  (place_detail, place_words): (Text, Text) = match (now.at, now.next) {
-    (some(at), some(next)) => (
-      "Since {locale.moment_time(at.since)}, then {next.station.name}",
-      "Since, then {next.station.name}",
-    )
-    (some(stop), none) | (none, some(stop)) => ("Since {locale.moment_time(stop.since)}", "Since")
-    (none, none) => ("", "")
-  }
-
-  never_word = if now.last_heard is none { "Never" } else { "" }
-  silent_word = if team.silent_minutes is none { "" } else { "Silent" }
+  whereabouts = team.whereabouts
   Row {
     id: team.id,
     name: team.details.name,
     members: members_text(team.members),
     district: team.details.district,
     place: place_text(team),
-    place_detail,
-    place_words,
-    last_heard: now.last_heard,
-    last_heard_words: "{never_word} {silent_word}",
-    is_on_duty: now.due is not none,
-    is_at_station: now.at is not none,
-    is_silent: team.silent_minutes is not none,
+    place_detail: place_detail(whereabouts),
+    last_heard: whereabouts.last_heard,
+    never_heard_label: if whereabouts.last_heard is none { "Never" } else { none },
+    silent_label: if team.silent_minutes is none { none } else { "Silent" },
+    is_on_duty: whereabouts.due is not none,
+    is_at_station: whereabouts.at is not none,
   }
+}
+
+fn place_detail(whereabouts: Whereabouts) -> TimedPhrase {
+  stop = whereabouts.at else whereabouts.next else return TimedPhrase {}
+  since = TimedPhrase("Since", locale.moment_time(stop.since))
+  (some(_), some(next)) = (whereabouts.at, whereabouts.next) else return since
+  since.followed_by(", then {next.station.name}")
 }
 
 view TeamTable(board: List<WatchedTeam>) {
   live columns = [
     data_table.column("name", "Team", also_shows: ["members"]),
     data_table.column("district", "District", filter: true, cell_class: "card-top"),
-    data_table.column("place", "Whereabouts", also_shows: ["place_words"]),
+    data_table.column("place", "Whereabouts", also_shows: ["place_detail.words"]),
     data_table.column("last_heard", "Last heard", searchable: false, also_shows: [
-      "last_heard_words",
+      "never_heard_label", "silent_label",
     ]),
   ]
   live rows = board.map(team => Row(team))
@@ -151,11 +147,12 @@ view TeamTable(board: List<WatchedTeam>) {
           <span class="status" class.primary={row.is_at_station} class.muted={not row.is_on_duty}>
             {row.place}
           </span>
-          <small>{row.place_detail}</small>
+          <small>{row.place_detail.text()}</small>
         </div>
         "last_heard" => <span class="row">
-          if row.last_heard is some(at) { <RelativeTime at={at} is_past={true}/> } else { "Never" }
-          if row.is_silent { <span class="badge danger">"Silent"</span> }
+          if row.last_heard is some(at) { <RelativeTime at={at} is_past={true}/> }
+          if row.never_heard_label is some(label) { {label} }
+          if row.silent_label is some(label) { <span class="badge danger">{label}</span> }
         </span>
         else => "{@table.cell_text(row, field)}"
       }
