@@ -130,7 +130,7 @@ test "each report has the note that was typed for its visit, as it was last left
   play(() => {
     cast = Cast()
     tab = at_mill_with_a_note(cast)
-    var note = "Ballot box unsealed", expected = List<Text>(), has_shown_more = false
+    var note = "Ballot box unsealed", expected = List<Text>(), has_shown_toast_or_question = false
     for step in steps + [Step.be_refused(none)] {
       match step {
         :write(words) => {
@@ -153,13 +153,13 @@ test "each report has the note that was typed for its visit, as it was last left
           tab.reload()
 
           // Once a toast or a question has been shown, Stet may quote typing and not put it back.
-          if has_shown_more and tab.value(note_box) != note {
+          if has_shown_toast_or_question and tab.value(note_box) != note {
             expect tab.value(note_box) == ""
               and tab.has_text(css("body"), "You had typed: “{note}”")
             note = ""
           }
 
-          has_shown_more = false
+          has_shown_toast_or_question = false
         }
         :check_out => {
           tab.click("Check out")
@@ -178,7 +178,7 @@ test "each report has the note that was typed for its visit, as it was last left
       }
 
       if step is :report_farm(_) | :check_out | :be_refused(_) | :undo_check_in {
-        has_shown_more = true
+        has_shown_toast_or_question = true
       }
 
       // The team goes back in, and that's a new visit with no note.

@@ -11,13 +11,14 @@ pub type Name = Text
   where not unicode.trim(it).is_empty() and it.char_count() <= 100,
     "Enter a name of up to 100 characters."
 
-// The name of a district or a kind. Neither is saved by itself, so each lasts while it's in use.
+// A short name, as of a district, a kind, a team or the mission.
 pub type Label = Text
   where not unicode.trim(it).is_empty() and it.char_count() <= 40,
     "Enter a name of up to 40 characters."
 
 pub type Address = Text where it.char_count() <= 200, "Keep the address to 200 characters."
 
+// A district or a kind isn't saved by itself, so each lasts while it's in use.
 pub data Station { code: Code, name: Name, district: Label, kind: Label, address: Address }
 
 // Each key is a `name_key`, so "Rural" and "rural" are the same kind.

@@ -44,7 +44,7 @@ view PeopleScreen() at "/people" in Shell {
     view cell(person, field) {
       match field {
         "name" => <div class="two-lines">{person.name}<small>{person.email}</small></div>
-        "role" => <Standing person={person}/>
+        "role" => <RoleCell person={person}/>
         "team_id" => if not person.is_disabled {
           <TeamPicker person={person} choices={@all_teams}/>
         }
@@ -57,7 +57,7 @@ view PeopleScreen() at "/people" in Shell {
   }
 }
 
-view Standing(person: Person) {
+view RoleCell(person: Person) {
   <span class="row">
     {role_label(person.role)}
     if person.is_disabled {
