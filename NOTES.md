@@ -16,7 +16,7 @@ Coverage:
 - A report is never edited or deleted. It can be withdrawn, and then stays in the log and counts for nothing.
 - Once a team has 1,000 reports, including withdrawn ones, only a coordinator can add more.
 - Each kind and each district has one saved spelling. That's the first one, until it's renamed in Settings, with any run of whitespace saved as one space.
-- An import adds, or counts as skipped, one station for each line after the first that isn't blank, with that line's own cells. If any line is wrong, it adds nothing. An open quote makes even the first line wrong, and even in a column that isn't imported.
+- An import adds, or counts as skipped, one station for each line after the first that isn't blank, with that line's own cells. If any line is wrong, it adds nothing. A cell that starts with a quote and doesn't close it is wrong even in the first line, or in a column that isn't imported.
 
 Steering:
 - Two teams never claim the same next station.
